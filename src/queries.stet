@@ -1,0 +1,15 @@
+// The commands that only read.
+import ./protocol { Query }
+import ./reply { Reply }
+import ./state { State }
+
+pub fn run(state: State, query: Query) -> Reply {
+  network = state.network
+  match query {
+    :junctions => listing("junction", network.junctions.all().keys().map(id => "{id}"))
+  }
+}
+
+fn listing(noun: Str, take lines: List<Text>) -> Reply {
+  reply.ok(lines.size.with_noun(noun), lines)
+}

@@ -1,0 +1,21 @@
+import ./values { Id, Kind }
+
+// Why a command was refused. A refused command changes nothing.
+pub type Refusal =
+  | unknown_command
+  | usage(form: Text)
+  | bad_value(rule: Text)
+  | missing(kind: Kind, id: Id)
+  | exists(kind: Kind, id: Id)
+  | over_quota(kind: Kind)
+
+pub fn Refusal.message(self) -> Text {
+  match self {
+    :unknown_command => "unknown command; try help"
+    :usage(form) => "usage: {form}"
+    :bad_value(rule) => rule
+    :missing(kind, id) => "there is no {kind.name} {id}"
+    :exists(kind, id) => "there is already a {kind.name} {id}"
+    :over_quota(kind) => "a network holds at most {kind.quota.with_noun(kind.name)}"
+  }
+}

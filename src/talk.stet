@@ -1,0 +1,67 @@
+// Handles one connection: it reads each line, parses it, and sends the reply.
+import error
+import net
+import server/listener
+import ./protocol { Request }
+import ./refusal { Refusal }
+import ./reply { Reply }
+import ./session { Session }
+
+const max_line_size = 4_096
+
+pub const options: listener.Options = listener.Options {
+  idle_timeout: 2h,  // A person may study the map for a long time between commands.
+  request_read_timeout: 5m,
+  shutdown_timeout: 10s,
+  files_per_connection: 0,
+}
+
+pub fn handle_connection(edit connection: listener.Connection) {
+  var session = Session.new(), has_sent_command = false
+  while not session.has_quit {
+    connection.mark_idle()  // A shutdown doesn't wait for a connection that is between requests.
+    line = connection.read_line(max_line_size)
+    if line.trim().is_empty() { continue }
+
+    request = protocol.parse(line) catch refusal {
+      connection.send(reply.refused(refusal.message()).encode())
+
+      // A client that opens with something else may be speaking another protocol, so its later
+      // lines mustn't run. After a real command, a bad line is just a typing mistake.
+      if has_sent_command { continue } else { return }
+    }
+
+    has_sent_command = true
+    connection.send(respond(edit session, request).encode())
+  }
+}
+
+fn respond(edit session: Session, request: Request) -> Reply {
+  session.run(request) catch e {
+    match e {
+      Refusal(refusal) => reply.refused(refusal.message())
+      error.Error(failure) => {
+        Log.line("can't save a change: {failure}")
+        reply.refused(
+          if failure.had_no_effect() {
+            "not saved; try again later"
+          } else {
+            "this may not have been saved; look before you repeat it"
+          }
+        )
+      }
+    }
+  }
+}
+
+pub fn send_goodbye(socket: net.Conn, reason: listener.EndReason) {
+  why = match reason {
+    :full => "the server is full"
+    :idle => "idle for too long"
+    :draining => "the server is stopping"
+    :too_long => "the line is too long"
+    :stopped(_) | :closed | :aborted => return
+  }
+
+  _ = Net.write(socket, reply.refused(why).encode())
+}

@@ -1,0 +1,16 @@
+// What the cartographer types. Each range is part of a type, so it's checked where the value is
+// read, from a command or from the disk.
+
+pub const max_id_size = 32
+
+// The short code of a junction, a path or a place. Each of the three has its own set of ids.
+pub type Id = Text where is_id(it)
+
+fn is_id(text: Str) -> Bool {
+  1 <= text.size <= max_id_size and text.bytes.all(c => c is 'a'..='z' | '0'..='9' | '-')
+}
+
+// The quotas keep the largest schedule to a size that's worked out in seconds.
+pub table Kind | quota: Int {
+  junction     | 2_000
+}
