@@ -1,7 +1,9 @@
 // The commands that edit the network. Each runs on a draft, which is discarded if it's refused.
+import ./describe
 import ./network { Network }
 import ./protocol { Edit }
 import ./reply { Reply }
+import ./values { Id }
 
 pub fn run(edit network: Network, command: Edit) -> Reply {
   match command {
@@ -9,5 +11,29 @@ pub fn run(edit network: Network, command: Edit) -> Reply {
       network.add_junction(id)
       reply.ok("junction {id}")
     }
+    :add_path(id, path) => {
+      network.add_path(id, path)
+      path_reply(network, id)
+    }
+    :set_length(id, length) => {
+      network.set_length(id, length)
+      path_reply(network, id)
+    }
+    :set_climb(id, climb) => {
+      network.set_climb(id, climb)
+      path_reply(network, id)
+    }
+    :delete(kind, id) => {
+      match kind {
+        :junction => network.delete_junction(id)
+        :path => network.delete_path(id)
+      }
+
+      reply.ok("deleted {kind.name} {id}")
+    }
   }
+}
+
+fn path_reply(network: Network, id: Id) -> Reply {
+  reply.ok("path {describe.path(id, network.path(id))}")
 }

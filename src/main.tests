@@ -13,6 +13,12 @@ fn send(connection: Str, line: Str) -> Text {
 
 fn say(line: Str) -> Text { send("cartographer", line) }
 
+fn say_all(lines: [Str]) {
+  for line in lines {
+    expect say(line).lines().last() is some(last) and last.starts_with("OK ")
+  }
+}
+
 // ## The connection
 
 test "a bad first line closes the connection, and the lines after it aren't run" {
@@ -47,6 +53,45 @@ test "a shutdown doesn't wait for an idle client" {
     send_sigterm()
     expect since.exit_codes() == [0]
     expect checkpoint().at - since.at < 1000
+  })
+}
+
+// ## Entering the network
+
+test "a path's climb gives it a different time in each direction" {
+  with_server(() => {
+    say_all(["junction a", "junction b"])
+    expect say("path p a b 4000") == "OK path p: a to b, 4000 m, up 0, down 0; 1 h out, 1 h back"
+    expect say("climb p 600 0").ends_with("up 600, down 0; 2 h 30 min out, 1 h 42 min back")
+    say_all(["length p 2000"])
+    expect say("paths")
+      == "  p: a to b, 2000 m, up 600, down 0; 2 h 15 min out, 1 h 27 min back\nOK 1 path"
+  })
+}
+
+test "a path needs a new id, two known junctions and measures that are in range" {
+  with_server(() => {
+    say_all(["junction a", "junction b", "path p a b 1000000 100000 100000"])
+    expect say("path p b a 5") == "ERR there is already a path p"
+    expect say("path q a c 5") == "ERR there is no junction c"
+    expect say("path q c a 5") == "ERR there is no junction c"
+    expect say("path q a a 5") == "ERR a path joins two different junctions"
+    for length in ["0", "-1", "1.5", "1000001", "99999999999999999999"] {
+      expect say("path q a b {length}")
+        == "ERR a length in metres is a whole number from 1 to 1000000"
+    }
+
+    expect say("climb p 0 100001") == "ERR a climb in metres is a whole number from 0 to 100000"
+    expect say("climb q 1 1") == "ERR there is no path q"
+  })
+}
+
+test "a junction can't be deleted while a path ends there" {
+  with_server(() => {
+    say_all(["junction a", "junction b", "path p a b 5"])
+    expect say("delete junction b") == "ERR path p is still at that junction"
+    say_all(["delete path p", "delete junction b"])
+    expect say("junctions") == "  a\nOK 1 junction"
   })
 }
 

@@ -1,12 +1,26 @@
 // The trail network as the cartographer entered it. Only this module edits it.
 import server/store
 import ./refusal { Refusal }
-import ./values { Id, Kind }
+import ./values { Height, Id, Kind, Length }
+import ./walking { Seconds }
 
 // Every junction has one signpost.
 pub data Junction {}
 
-pub type Network { pub readonly junctions: store.Table<Id, Junction> = store.Table() }
+// The total ascent and descent on the way from a path's first junction to its second.
+pub data Climb { up: Height, down: Height }
+
+pub data TrailPath { from: Id, to: Id, length: Length, climb: Climb } where from != to
+
+pub fn TrailPath.seconds_out(self) -> Seconds { walking.seconds(@length, @climb.up, @climb.down) }
+pub fn TrailPath.seconds_back(self) -> Seconds { walking.seconds(@length, @climb.down, @climb.up) }
+
+pub fn TrailPath.touches(self, junction: Id) -> Bool { @from == junction or @to == junction }
+
+pub type Network {
+  pub readonly junctions: store.Table<Id, Junction> = store.Table(),
+  pub readonly paths: store.Table<Id, TrailPath> = store.Table(),
+}
 
 pub Network is store.Tables
 
@@ -18,8 +32,48 @@ fn check_quota(kind: Kind, count: Size) {
 
 // ## Junctions
 
+pub fn Network.check_junction(self, id: Id) {
+  if not @junctions.has(id) { fail Refusal.missing(:junction, id) }
+}
+
 pub fn Network.add_junction(edit self, id: Id) {
   if @junctions.has(id) { fail Refusal.exists(:junction, id) }
   check_quota(:junction, @junctions.size())
   @junctions.insert(id, Junction {})
+}
+
+pub fn Network.delete_junction(edit self, id: Id) {
+  @check_junction(id)
+  for row in @paths.all() {
+    if row.value().touches(id) { fail Refusal.in_use(:path, row.key()) }
+  }
+
+  @junctions.remove(id)
+}
+
+// ## Paths
+
+pub fn Network.path(self, id: Id) -> TrailPath {
+  @paths.get(id) else fail Refusal.missing(:path, id)
+}
+
+pub fn Network.add_path(edit self, id: Id, path: TrailPath) {
+  if @paths.has(id) { fail Refusal.exists(:path, id) }
+  @check_junction(path.from)
+  @check_junction(path.to)
+  check_quota(:path, @paths.size())
+  @paths.insert(id, path)
+}
+
+pub fn Network.set_length(edit self, id: Id, length: Length) {
+  @paths.put(id, TrailPath { ..@path(id), length })
+}
+
+pub fn Network.set_climb(edit self, id: Id, climb: Climb) {
+  @paths.put(id, TrailPath { ..@path(id), climb })
+}
+
+pub fn Network.delete_path(edit self, id: Id) {
+  _ = @path(id)
+  @paths.remove(id)
 }

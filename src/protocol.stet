@@ -1,18 +1,29 @@
 // Parses a line into a request.
+import ./network { Climb, TrailPath }
 import ./refusal { Refusal }
-import ./values { Id }
+import ./values { Height, Id, Kind, Length }
 
 pub type Request = change(Edit) | query(Query) | help | quit
 
-pub type Edit = add_junction(id: Id)
+pub type Edit =
+  | add_junction(id: Id)
+  | add_path(id: Id, path: TrailPath)
+  | set_length(path: Id, length: Length)
+  | set_climb(path: Id, climb: Climb)
+  | delete(kind: Kind, id: Id)
 
-pub type Query = junctions
+pub type Query = junctions | paths
 
-table Verb  | arguments: Str | purpose: Str {
-  junction  | "ID"           | "enter a junction, which has one post"
-  junctions | ""             | "list the junctions"
-  help      | ""             | "list the commands"
-  quit      | ""             | "close the connection"
+table Verb  | arguments: Str                | purpose: Str {
+  junction  | "ID"                          | "enter a junction, which has one post"
+  path      | "ID FROM TO METRES [UP DOWN]" | "enter a path between two junctions"
+  climb     | "PATH UP DOWN"                | "set a path's ascent and descent, from FROM to TO"
+  length    | "PATH METRES"                 | "correct a path's length"
+  delete    | "junction|path ID"            | "take something out of the network"
+  junctions | ""                            | "list the junctions"
+  paths     | ""                            | "list the paths, with the time in each direction"
+  help      | ""                            | "list the commands"
+  quit      | ""                            | "close the connection"
 }
 
 fn Verb.form(self) -> Text { "{@name} {@arguments}".trim_end() }
@@ -27,7 +38,16 @@ pub fn parse(line: [u8]) -> Request {
   verb = Verb.from_name(words.first() else "") else fail Refusal.unknown_command
   match (verb, words[1..]) {
     (:junction, [id]) => :change(:add_junction(parse_id(id)))
+    (:path, [id, from, to, length]) =>
+      :change(:add_path(parse_id(id), parse_path(from, to, length, Climb { up: 0, down: 0 })))
+    (:path, [id, from, to, length, up, down]) =>
+      :change(:add_path(parse_id(id), parse_path(from, to, length, parse_climb(up, down))))
+    (:climb, [path, up, down]) => :change(:set_climb(parse_id(path), parse_climb(up, down)))
+    (:length, [path, length]) => :change(:set_length(parse_id(path), parse_length(length)))
+    (:delete, [word, id]) if Kind.from_name(word) is some(kind) =>
+      :change(:delete(kind, parse_id(id)))
     (:junctions, []) => :query(:junctions)
+    (:paths, []) => :query(:paths)
     (:help, []) => :help
     (:quit, []) => :quit
     else => fail Refusal.usage(verb.form())
@@ -36,4 +56,28 @@ pub fn parse(line: [u8]) -> Request {
 
 fn parse_id(word: Str) -> Id {
   Id.of(word) else fail Refusal.bad_value("an id is 1 to {values.max_id_size} of a-z, 0-9 and -")
+}
+
+fn parse_path(from: Str, to: Str, length: Str, climb: Climb) -> TrailPath {
+  if from == to { fail Refusal.same_ends }
+  TrailPath { from: parse_id(from), to: parse_id(to), length: parse_length(length), climb }
+}
+
+fn parse_climb(up: Str, down: Str) -> Climb {
+  Climb { up: parse_height(up), down: parse_height(down) }
+}
+
+fn parse_length(word: Str) -> Length {
+  parse_number(word, "a length in metres", 1, values.max_length)
+}
+
+fn parse_height(word: Str) -> Height {
+  parse_number(word, "a climb in metres", 0, values.max_height)
+}
+
+fn parse_number(word: Str, what: Str, low: Int, high: Int) -> Int {
+  claim if succeeds { low <= result <= high }
+
+  if word.parse_digits(10) is some(number) and low <= number <= high { return number }
+  fail Refusal.bad_value("{what} is a whole number from {low} to {high}")
 }

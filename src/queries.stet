@@ -1,4 +1,5 @@
 // The commands that only read.
+import ./describe
 import ./protocol { Query }
 import ./reply { Reply }
 import ./state { State }
@@ -7,6 +8,8 @@ pub fn run(state: State, query: Query) -> Reply {
   network = state.network
   match query {
     :junctions => listing("junction", network.junctions.all().keys().map(id => "{id}"))
+    :paths =>
+      listing("path", network.paths.all().to_list().map(((id, path)) => describe.path(id, path)))
   }
 }
 

@@ -8,6 +8,8 @@ pub type Refusal =
   | missing(kind: Kind, id: Id)
   | exists(kind: Kind, id: Id)
   | over_quota(kind: Kind)
+  | same_ends
+  | in_use(kind: Kind, id: Id)
 
 pub fn Refusal.message(self) -> Text {
   match self {
@@ -17,5 +19,7 @@ pub fn Refusal.message(self) -> Text {
     :missing(kind, id) => "there is no {kind.name} {id}"
     :exists(kind, id) => "there is already a {kind.name} {id}"
     :over_quota(kind) => "a network holds at most {kind.quota.with_noun(kind.name)}"
+    :same_ends => "a path joins two different junctions"
+    :in_use(kind, id) => "{kind.name} {id} is still at that junction"
   }
 }

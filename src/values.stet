@@ -2,6 +2,8 @@
 // read, from a command or from the disk.
 
 pub const max_id_size = 32
+pub const max_length = 1_000_000
+pub const max_height = 100_000
 
 // The short code of a junction, a path or a place. Each of the three has its own set of ids.
 pub type Id = Text where is_id(it)
@@ -10,7 +12,12 @@ fn is_id(text: Str) -> Bool {
   1 <= text.size <= max_id_size and text.bytes.all(c => c is 'a'..='z' | '0'..='9' | '-')
 }
 
+// Both are in metres.
+pub type Length = Int where 1 <= it <= max_length
+pub type Height = Int where 0 <= it <= max_height
+
 // The quotas keep the largest schedule to a size that's worked out in seconds.
 pub table Kind | quota: Int {
   junction     | 2_000
+  path         | 5_000
 }
