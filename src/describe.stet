@@ -1,5 +1,5 @@
 // The lines that replies are made of.
-import ./network { TrailPath }
+import ./network { Place, TrailPath }
 import ./values { Id }
 import ./walking { Seconds }
 
@@ -11,3 +11,5 @@ pub fn path(id: Id, entered: TrailPath) -> Text {
   times = "{to_the_minute(entered.seconds_out())} out, {to_the_minute(entered.seconds_back())} back"
   "{id}: {entered.from} to {entered.to}, {measures}; {times}"
 }
+
+pub fn place(id: Id, entered: Place) -> Text { "{id}: {entered.name}, at {entered.junction}" }

@@ -23,10 +23,19 @@ pub fn run(edit network: Network, command: Edit) -> Reply {
       network.set_climb(id, climb)
       path_reply(network, id)
     }
+    :add_place(id, place) => {
+      network.add_place(id, place)
+      place_reply(network, id)
+    }
+    :rename_place(id, name) => {
+      network.rename_place(id, name)
+      place_reply(network, id)
+    }
     :delete(kind, id) => {
       match kind {
         :junction => network.delete_junction(id)
         :path => network.delete_path(id)
+        :place => network.delete_place(id)
       }
 
       reply.ok("deleted {kind.name} {id}")
@@ -36,4 +45,8 @@ pub fn run(edit network: Network, command: Edit) -> Reply {
 
 fn path_reply(network: Network, id: Id) -> Reply {
   reply.ok("path {describe.path(id, network.path(id))}")
+}
+
+fn place_reply(network: Network, id: Id) -> Reply {
+  reply.ok("place {describe.place(id, network.place(id))}")
 }

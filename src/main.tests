@@ -95,6 +95,29 @@ test "a junction can't be deleted while a path ends there" {
   })
 }
 
+test "a place is at a junction, and can be renamed or deleted" {
+  with_server(() => {
+    expect say("place hut a Eagle Hut") == "ERR there is no junction a"
+    say_all(["junction a"])
+    expect say("place hut a  Eagle \u{a0}Hut ") == "OK place hut: Eagle Hut, at a"
+    expect say("place hut a Other Hut") == "ERR there is already a place hut"
+    expect say("rename hut \u{1b}[2J") == "ERR a name is 1 to 120 bytes of printable text"
+    say_all(["rename hut Adlerhütte"])
+    expect say("places") == "  hut: Adlerhütte, at a\nOK 1 place"
+    expect say("delete junction a") == "ERR place hut is still at that junction"
+    say_all(["delete place hut", "delete junction a"])
+  })
+}
+
+test "two places can't have names that a hiker would take for the same" {
+  with_server(() => {
+    say_all(["junction a", "place hut a Hütte", "place lake a Lake"])
+    expect say("place other a HU\u{308}TTE") == "ERR place hut already has that name"
+    expect say("rename lake hütte") == "ERR place hut already has that name"
+    say_all(["rename hut HÜTTE"])
+  })
+}
+
 // ## Saving
 
 test "a junction survives a power failure" {

@@ -1,7 +1,8 @@
 // The trail network as the cartographer entered it. Only this module edits it.
+import unicode
 import server/store
 import ./refusal { Refusal }
-import ./values { Height, Id, Kind, Length }
+import ./values { Height, Id, Kind, Length, Name }
 import ./walking { Seconds }
 
 // Every junction has one signpost.
@@ -17,9 +18,19 @@ pub fn TrailPath.seconds_back(self) -> Seconds { walking.seconds(@length, @climb
 
 pub fn TrailPath.touches(self, junction: Id) -> Bool { @from == junction or @to == junction }
 
+pub data Place { name: Name, junction: Id }
+
+// Hikers go by the name, so two places that shared one could send them back and forth.
+pub data PlaceIndexes { name: store.Index<Text> }
+
+pub PlaceIndexes is store.Indexes<Id, Place> {
+  fn add_keys(edit self, _id: Id, place: Place) { @name.add_unique(unicode.name_key(place.name)) }
+}
+
 pub type Network {
   pub readonly junctions: store.Table<Id, Junction> = store.Table(),
   pub readonly paths: store.Table<Id, TrailPath> = store.Table(),
+  pub readonly places: store.Table<Id, Place, store.InMemory, PlaceIndexes> = store.Table(),
 }
 
 pub Network is store.Tables
@@ -46,6 +57,10 @@ pub fn Network.delete_junction(edit self, id: Id) {
   @check_junction(id)
   for row in @paths.all() {
     if row.value().touches(id) { fail Refusal.in_use(:path, row.key()) }
+  }
+
+  for row in @places.all() {
+    if row.value().junction == id { fail Refusal.in_use(:place, row.key()) }
   }
 
   @junctions.remove(id)
@@ -76,4 +91,35 @@ pub fn Network.set_climb(edit self, id: Id, climb: Climb) {
 pub fn Network.delete_path(edit self, id: Id) {
   _ = @path(id)
   @paths.remove(id)
+}
+
+// ## Places
+
+pub fn Network.place(self, id: Id) -> Place {
+  @places.get(id) else fail Refusal.missing(:place, id)
+}
+
+fn Network.check_name_is_free(self, id: Id, name: Name) {
+  if @places.find(it => it.name, unicode.name_key(name)) is some((owner, _)) and owner != id {
+    fail Refusal.name_taken(owner)
+  }
+}
+
+pub fn Network.add_place(edit self, id: Id, place: Place) {
+  if @places.has(id) { fail Refusal.exists(:place, id) }
+  @check_junction(place.junction)
+  @check_name_is_free(id, place.name)
+  check_quota(:place, @places.size())
+  @places.insert(id, place)
+}
+
+pub fn Network.rename_place(edit self, id: Id, name: Name) {
+  place = @place(id)
+  @check_name_is_free(id, name)
+  @places.put(id, Place { ..place, name })
+}
+
+pub fn Network.delete_place(edit self, id: Id) {
+  _ = @place(id)
+  @places.remove(id)
 }

@@ -1,7 +1,8 @@
 // Parses a line into a request.
-import ./network { Climb, TrailPath }
+import unicode
+import ./network { Climb, Place, TrailPath }
 import ./refusal { Refusal }
-import ./values { Height, Id, Kind, Length }
+import ./values { Height, Id, Kind, Length, Name }
 
 pub type Request = change(Edit) | query(Query) | help | quit
 
@@ -10,18 +11,23 @@ pub type Edit =
   | add_path(id: Id, path: TrailPath)
   | set_length(path: Id, length: Length)
   | set_climb(path: Id, climb: Climb)
+  | add_place(id: Id, place: Place)
+  | rename_place(id: Id, name: Name)
   | delete(kind: Kind, id: Id)
 
-pub type Query = junctions | paths
+pub type Query = junctions | paths | places
 
 table Verb  | arguments: Str                | purpose: Str {
   junction  | "ID"                          | "enter a junction, which has one post"
   path      | "ID FROM TO METRES [UP DOWN]" | "enter a path between two junctions"
   climb     | "PATH UP DOWN"                | "set a path's ascent and descent, from FROM to TO"
   length    | "PATH METRES"                 | "correct a path's length"
-  delete    | "junction|path ID"            | "take something out of the network"
+  place     | "ID JUNCTION NAME"            | "enter a place of interest at a junction"
+  rename    | "PLACE NAME"                  | "change a place's name"
+  delete    | "junction|path|place ID"      | "take something out of the network"
   junctions | ""                            | "list the junctions"
   paths     | ""                            | "list the paths, with the time in each direction"
+  places    | ""                            | "list the places"
   help      | ""                            | "list the commands"
   quit      | ""                            | "close the connection"
 }
@@ -44,10 +50,16 @@ pub fn parse(line: [u8]) -> Request {
       :change(:add_path(parse_id(id), parse_path(from, to, length, parse_climb(up, down))))
     (:climb, [path, up, down]) => :change(:set_climb(parse_id(path), parse_climb(up, down)))
     (:length, [path, length]) => :change(:set_length(parse_id(path), parse_length(length)))
+    (:place, [id, junction, _, ..]) => {
+      place = Place { name: parse_name(words[3..]), junction: parse_id(junction) }
+      :change(:add_place(parse_id(id), place))
+    }
+    (:rename, [id, _, ..]) => :change(:rename_place(parse_id(id), parse_name(words[2..])))
     (:delete, [word, id]) if Kind.from_name(word) is some(kind) =>
       :change(:delete(kind, parse_id(id)))
     (:junctions, []) => :query(:junctions)
     (:paths, []) => :query(:paths)
+    (:places, []) => :query(:places)
     (:help, []) => :help
     (:quit, []) => :quit
     else => fail Refusal.usage(verb.form())
@@ -56,6 +68,12 @@ pub fn parse(line: [u8]) -> Request {
 
 fn parse_id(word: Str) -> Id {
   Id.of(word) else fail Refusal.bad_value("an id is 1 to {values.max_id_size} of a-z, 0-9 and -")
+}
+
+fn parse_name(words: [Str]) -> Name {
+  // The line was only split at ASCII spaces, and a pasted name may have other kinds.
+  Name.of(unicode.words(words.join(" ")).join(" "))
+    else fail Refusal.bad_value("a name is 1 to {values.max_name_size} bytes of printable text")
 }
 
 fn parse_path(from: Str, to: Str, length: Str, climb: Climb) -> TrailPath {

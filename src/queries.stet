@@ -10,6 +10,10 @@ pub fn run(state: State, query: Query) -> Reply {
     :junctions => listing("junction", network.junctions.all().keys().map(id => "{id}"))
     :paths =>
       listing("path", network.paths.all().to_list().map(((id, path)) => describe.path(id, path)))
+    :places => listing(
+      "place",
+      network.places.all().to_list().map(((id, place)) => describe.place(id, place)),
+    )
   }
 }
 

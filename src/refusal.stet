@@ -9,6 +9,7 @@ pub type Refusal =
   | exists(kind: Kind, id: Id)
   | over_quota(kind: Kind)
   | same_ends
+  | name_taken(place: Id)
   | in_use(kind: Kind, id: Id)
 
 pub fn Refusal.message(self) -> Text {
@@ -20,6 +21,7 @@ pub fn Refusal.message(self) -> Text {
     :exists(kind, id) => "there is already a {kind.name} {id}"
     :over_quota(kind) => "a network holds at most {kind.quota.with_noun(kind.name)}"
     :same_ends => "a path joins two different junctions"
+    :name_taken(place) => "place {place} already has that name"
     :in_use(kind, id) => "{kind.name} {id} is still at that junction"
   }
 }

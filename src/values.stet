@@ -2,6 +2,7 @@
 // read, from a command or from the disk.
 
 pub const max_id_size = 32
+pub const max_name_size = 120
 pub const max_length = 1_000_000
 pub const max_height = 100_000
 
@@ -12,6 +13,13 @@ fn is_id(text: Str) -> Bool {
   1 <= text.size <= max_id_size and text.bytes.all(c => c is 'a'..='z' | '0'..='9' | '-')
 }
 
+// A place's name, as it's written on a plate.
+pub type Name = Text where is_name(it)
+
+fn is_name(text: Str) -> Bool {
+  1 <= text.size <= max_name_size and not text.char_list().any(c => c.is_unsafe_to_print())
+}
+
 // Both are in metres.
 pub type Length = Int where 1 <= it <= max_length
 pub type Height = Int where 0 <= it <= max_height
@@ -20,4 +28,5 @@ pub type Height = Int where 0 <= it <= max_height
 pub table Kind | quota: Int {
   junction     | 2_000
   path         | 5_000
+  place        | 500
 }
