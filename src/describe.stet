@@ -1,5 +1,6 @@
 // The lines that replies are made of.
 import ./network { Place, TrailPath }
+import ./routes { Step }
 import ./values { Id }
 import ./walking { Seconds }
 
@@ -13,3 +14,13 @@ pub fn path(id: Id, entered: TrailPath) -> Text {
 }
 
 pub fn place(id: Id, entered: Place) -> Text { "{id}: {entered.name}, at {entered.junction}" }
+
+fn signed_time(from: Step) -> Text { walking.wording(walking.signed_minutes(from.seconds_left)) }
+
+pub fn walk(goal: Place, first: Step) -> Text {
+  "{goal.name} is {signed_time(first)} from {first.leg.from}"
+}
+
+pub fn step(taken: Step) -> Text {
+  "{taken.leg.from} by {taken.leg.path} to {taken.leg.to}, {signed_time(taken)} to go"
+}

@@ -19,6 +19,30 @@ fn say_all(lines: [Str]) {
   }
 }
 
+// The quickest way to the hut is by the ridge, and the next is by the shore.
+//
+//     village --lane-- fork --ridge-- saddle --steps-- top (Eagle Hut)
+//                        \             /
+//                       meadow     scree
+//                          \       /
+//                        shore (Blue Lake)
+fn with_valley(scenario: fn()) {
+  with_server(() => {
+    for id in ["village", "fork", "saddle", "top", "shore"] { say_all(["junction {id}"]) }
+    say_all([
+      "path lane village fork 2000",
+      "path ridge fork saddle 2000 300 0",
+      "path steps saddle top 1000 150 0",
+      "path meadow fork shore 2000",
+      "path scree shore saddle 2000 300 0",
+      "place hut top Eagle Hut",
+      "place lake shore Blue Lake",
+      "place bus village Bus Stop",
+    ])
+    scenario()
+  })
+}
+
 // ## The connection
 
 test "a bad first line closes the connection, and the lines after it aren't run" {
@@ -115,6 +139,21 @@ test "two places can't have names that a hiker would take for the same" {
     expect say("place other a HU\u{308}TTE") == "ERR place hut already has that name"
     expect say("rename lake hütte") == "ERR place hut already has that name"
     say_all(["rename hut HÜTTE"])
+  })
+}
+
+test "a route lists each junction, with the time that's left" {
+  with_valley(() => {
+    expect say("route village hut") == """
+        village by lane to fork, 2 h 25 min to go
+        fork by ridge to saddle, 1 h 55 min to go
+        saddle by steps to top, 40 min to go
+      OK Eagle Hut is 2 h 25 min from village
+      """
+    expect say("route top bus").ends_with("OK Bus Stop is 1 h 50 min from top")
+    expect say("route top hut") == "ERR place hut is at this junction"
+    say_all(["junction island"])
+    expect say("route island hut") == "ERR no open route leads from island to hut"
   })
 }
 

@@ -2,6 +2,7 @@
 import unicode
 import server/store
 import ./refusal { Refusal }
+import ./routes { Leg, Step, Trails }
 import ./values { Height, Id, Kind, Length, Name }
 import ./walking { Seconds }
 
@@ -122,4 +123,28 @@ pub fn Network.rename_place(edit self, id: Id, name: Name) {
 pub fn Network.delete_place(edit self, id: Id) {
   _ = @place(id)
   @places.remove(id)
+}
+
+// ## Routes
+
+// The legs are in the order of their paths' ids, which settles ties between routes.
+pub fn Network.trails(self) -> Trails {
+  var legs = List<Leg>()
+  for (id, path) in @paths.all().to_list() {
+    legs.push(Leg { path: id, from: path.from, to: path.to, seconds: path.seconds_out() })
+    legs.push(Leg { path: id, from: path.to, to: path.from, seconds: path.seconds_back() })
+  }
+
+  Trails.new(legs)
+}
+
+pub fn Network.walk(self, from: Id, place: Id) -> List<Step> {
+  claim if succeeds { not result.is_empty() }
+
+  @check_junction(from)
+  goal = @place(place).junction
+  if from == goal { fail Refusal.already_there(place) }
+  steps = @trails().routes_to(goal, [from]).walk_from(from)
+  if steps.is_empty() { fail Refusal.no_route(from, place) }
+  steps
 }

@@ -15,7 +15,7 @@ pub type Edit =
   | rename_place(id: Id, name: Name)
   | delete(kind: Kind, id: Id)
 
-pub type Query = junctions | paths | places
+pub type Query = junctions | paths | places | route(from: Id, place: Id)
 
 table Verb  | arguments: Str                | purpose: Str {
   junction  | "ID"                          | "enter a junction, which has one post"
@@ -28,6 +28,7 @@ table Verb  | arguments: Str                | purpose: Str {
   junctions | ""                            | "list the junctions"
   paths     | ""                            | "list the paths, with the time in each direction"
   places    | ""                            | "list the places"
+  route     | "JUNCTION PLACE"              | "show the quickest way to a place"
   help      | ""                            | "list the commands"
   quit      | ""                            | "close the connection"
 }
@@ -60,6 +61,7 @@ pub fn parse(line: [u8]) -> Request {
     (:junctions, []) => :query(:junctions)
     (:paths, []) => :query(:paths)
     (:places, []) => :query(:places)
+    (:route, [from, place]) => :query(:route(parse_id(from), parse_id(place)))
     (:help, []) => :help
     (:quit, []) => :quit
     else => fail Refusal.usage(verb.form())

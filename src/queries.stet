@@ -14,6 +14,10 @@ pub fn run(state: State, query: Query) -> Reply {
       "place",
       network.places.all().to_list().map(((id, place)) => describe.place(id, place)),
     )
+    :route(from, place) => {
+      walk = network.walk(from, place)
+      reply.ok(describe.walk(network.place(place), walk[0]), walk.map(step => describe.step(step)))
+    }
   }
 }
 

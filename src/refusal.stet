@@ -11,6 +11,8 @@ pub type Refusal =
   | same_ends
   | name_taken(place: Id)
   | in_use(kind: Kind, id: Id)
+  | already_there(place: Id)
+  | no_route(from: Id, place: Id)
 
 pub fn Refusal.message(self) -> Text {
   match self {
@@ -23,5 +25,7 @@ pub fn Refusal.message(self) -> Text {
     :same_ends => "a path joins two different junctions"
     :name_taken(place) => "place {place} already has that name"
     :in_use(kind, id) => "{kind.name} {id} is still at that junction"
+    :already_there(place) => "place {place} is at this junction"
+    :no_route(from, place) => "no open route leads from {from} to {place}"
   }
 }

@@ -1,0 +1,120 @@
+// Finds the quickest routes to a junction.
+import graph
+import ./values { Id }
+import ./walking { Seconds }
+
+// A path, walked in one direction.
+pub data Leg { path: Id, from: Id, to: Id, seconds: Seconds }
+
+// The way on from a junction, and the time from that junction to the goal.
+pub data Step { leg: Leg, seconds_left: Int }
+
+// The routes from some junctions to one goal. A junction has only one step, so routes that meet
+// stay together.
+pub type Routes { pub readonly goal: Id, pub readonly steps: Map<Id, Step> }
+  claim not @steps.has(@goal)
+  claim every junction, step in @steps { step.leg.from == junction }
+  claim every _, step in @steps { is_continued(step, @steps, @goal) }
+
+// A step either arrives, or leads to another whose time is less by just the leg between them.
+pub spec fn is_continued(step: Step, steps: Map<Id, Step>, goal: Id) -> Bool {
+  if step.leg.to == goal { return step.seconds_left == step.leg.seconds }
+  steps.get(step.leg.to) is some(next) and step.seconds_left == step.leg.seconds + next.seconds_left
+}
+
+// The steps from `start` to the goal, of which there are none if no route leaves from there.
+pub fn Routes.walk_from(self, start: Id) -> List<Step> {
+  claim result.is_empty() == not @steps.has(start)
+  claim if result.last() is some(last) { last.leg.to == @goal }
+
+  var walk = List<Step>(), junction = start
+  while @steps.get(junction) is some(step) {
+    invariant if walk.last() is some(last) {
+      @steps.has(start) and last.leg.to == junction and (junction == @goal or @steps.has(junction))
+    } else {
+      junction == start
+    }
+
+    walk.push(step)
+    junction = step.leg.to
+  }
+
+  walk
+}
+
+// The legs that can be walked, laid out once for many searches.
+pub type Trails {
+  pub readonly legs: List<Leg>,
+  legs_from: Map<Id, List<Leg>>,
+  nodes: Map<Id, Size>,
+  // This has an edge for each leg, from its end to its start, so that a single search from a goal
+  // gives every junction's time to it.
+  backwards: graph.Network,
+  costs: List<u32>,
+}
+  claim every junction, leaving in @legs_from {
+    every leg in leaving { leg.from == junction and @legs.has(leg) }
+  }
+
+// Where two ways on from a junction are equally quick, the one that's earlier in `legs` is taken.
+pub fn Trails.new(take legs: List<Leg>) -> Trails {
+  claim result.legs == old legs
+
+  var nodes = Map<Id, Size>(), edges = List<(Int, Int)>()
+  for leg in legs {
+    from: Int = nodes.get_or_insert(leg.from, nodes.size)
+    to: Int = nodes.get_or_insert(leg.to, nodes.size)
+    edges.push((to, from))
+  }
+
+  backwards = graph.Network.from_edges(nodes.size, edges) else panic("every end has a node")
+  legs_from = legs.group_by(leg => leg.from)
+  costs = legs.map(leg => u32(leg.seconds))
+  Trails { legs, legs_from, nodes, backwards, costs }
+}
+
+// Follows the quickest route from each start to the goal. A start that can't reach it is left out.
+pub fn Trails.routes_to(self, goal: Id, starts: [Id]) -> Routes {
+  claim result.goal == goal
+  claim every _, step in result.steps { @legs.has(step.leg) }
+
+  goal_node = @nodes.get(goal) else return Routes { goal, steps: Map() }
+  times = @backwards.shortest_paths([goal_node], @costs)
+  var steps = Map<Id, Step>()
+  for start in starts {
+    invariant every at, step in steps { @time_from(at, times) == step.seconds_left }
+    invariant every _, step in steps { is_continued(step, steps, goal) }
+
+    var junction = start, seconds_left = @time_from(start, times) else continue
+    while junction != goal and not steps.has(junction) {
+      invariant @time_from(junction, times) == seconds_left
+      invariant every at, step in steps { @time_from(at, times) == step.seconds_left }
+      invariant every _, step in steps {
+        is_continued(step, steps, goal)
+          or (step.leg.to == junction and step.seconds_left == step.leg.seconds + seconds_left)
+      }
+
+      leg = @first_leg(junction, seconds_left, times)
+      steps[junction] = Step { leg, seconds_left }
+      junction = leg.to
+      seconds_left -= leg.seconds
+    }
+  }
+
+  Routes { goal, steps }
+}
+
+fn Trails.time_from(self, junction: Id, times: graph.ShortestPaths) -> Int? {
+  times.cost(try @nodes.get(junction))
+}
+
+// The search has its own way of settling ties, but that depends on the rest of the network.
+// Choosing here keeps an unrelated closure from moving a name to another arm.
+fn Trails.first_leg(self, junction: Id, seconds_left: Int, times: graph.ShortestPaths) -> Leg {
+  claim result.from == junction and @legs.has(result)
+  claim @time_from(result.to, times) is some(rest) and seconds_left == result.seconds + rest
+
+  leaving = @legs_from.get(junction) else panic("a junction that has a time has a way on")
+  leaving.first_where(leg => @time_from(leg.to, times) == seconds_left - leg.seconds)
+    else panic("a junction's time is that of one of its ways on")
+}
