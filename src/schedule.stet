@@ -1,4 +1,6 @@
 // Carries each destination along its routes, and gathers the names into plates.
+part promises
+
 import ./plates { Arm, Line, Plates, shows }
 import ./routes { Routes, Step, Trails }
 import ./values { Id, Name }
