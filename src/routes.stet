@@ -1,4 +1,6 @@
 // Finds the quickest routes to a junction.
+part quickest
+
 import graph
 import ./values { Id }
 import ./walking { Seconds }
@@ -55,13 +57,45 @@ pub type Trails {
   claim every junction, leaving in @legs_from {
     every leg in leaving { leg.from == junction and @legs.has(leg) }
   }
+  claim @costs == @legs.map(leg => u32(leg.seconds))
+  claim every edge, leg in @legs { is_edge_for(@backwards, @nodes, edge, leg) }
+
+spec fn is_edge_for(backwards: graph.Network, nodes: Map<Id, Size>, edge: Int, leg: Leg) -> Bool {
+  nodes.get(leg.from) is some(from)
+    and nodes.get(leg.to) is some(to)
+    and backwards.has_numbered_edge(to, from, edge)
+}
+
+pub spec fn Trails.has_walk(self, walk: [Leg], start: Id, goal: Id) -> Bool {
+  if walk.size == 0 { return start == goal }
+  @legs.has(walk[0]) and walk[0].from == start and @has_walk(walk[1..], walk[0].to, goal)
+}
+
+pub spec fn duration(walk: [Leg]) -> Int { walk.sum(leg => leg.seconds) }
+
+// The search takes a large enough time for "no route", so claims stop at 35 million years.
+pub const longest_walk = 1 << 50
+
+// If any walk leads from `start` to the goal, a route leaves from there, and is at least as quick.
+pub spec fn Routes.is_quickest_from(self, start: Id, trails: Trails) -> Bool {
+  every walk: [Leg] {
+    if start != @goal and trails.has_walk(walk, start, @goal) and duration(walk) <= longest_walk {
+      @steps.get(start) is some(step) and step.seconds_left <= duration(walk)
+    }
+  }
+}
 
 // Where two ways on from a junction are equally quick, the one that's earlier in `legs` is taken.
 pub fn Trails.new(take legs: List<Leg>) -> Trails {
   claim result.legs == old legs
 
   var nodes = Map<Id, Size>(), edges = List<(Int, Int)>()
-  for leg in legs {
+  for at, leg in legs {
+    invariant edges.size == at
+    invariant every i in 0..at {
+      nodes.get(legs[i].to) == edges[i].0 and nodes.get(legs[i].from) == edges[i].1
+    }
+
     from: Int = nodes.get_or_insert(leg.from, nodes.size)
     to: Int = nodes.get_or_insert(leg.to, nodes.size)
     edges.push((to, from))
@@ -77,16 +111,27 @@ pub fn Trails.new(take legs: List<Leg>) -> Trails {
 pub fn Trails.routes_to(self, goal: Id, starts: [Id]) -> Routes {
   claim result.goal == goal
   claim every _, step in result.steps { @legs.has(step.leg) }
+  claim every start in starts { result.is_quickest_from(start, self) }
 
+  proof walks_end_at_nodes(self, goal)
   goal_node = @nodes.get(goal) else return Routes { goal, steps: Map() }
   times = @backwards.shortest_paths([goal_node], @costs)
   var steps = Map<Id, Step>()
-  for start in starts {
+  for done, start in starts {
+    invariant every earlier in starts[..done] {
+      earlier == goal or steps.has(earlier) or @time_from(earlier, times) is none
+    }
+
     invariant every at, step in steps { @time_from(at, times) == step.seconds_left }
     invariant every _, step in steps { is_continued(step, steps, goal) }
 
     var junction = start, seconds_left = @time_from(start, times) else continue
     while junction != goal and not steps.has(junction) {
+      invariant junction == start or steps.has(start)
+      invariant every earlier in starts[..done] {
+        earlier == goal or steps.has(earlier) or @time_from(earlier, times) is none
+      }
+
       invariant @time_from(junction, times) == seconds_left
       invariant every at, step in steps { @time_from(at, times) == step.seconds_left }
       invariant every _, step in steps {
@@ -101,7 +146,12 @@ pub fn Trails.routes_to(self, goal: Id, starts: [Id]) -> Routes {
     }
   }
 
-  Routes { goal, steps }
+  found = Routes { goal, steps }
+  prove every start in starts { found.is_quickest_from(start, self) } by {
+    search_time_is_quickest(self, times, found, start)
+  }
+
+  found
 }
 
 fn Trails.time_from(self, junction: Id, times: graph.ShortestPaths) -> Int? {

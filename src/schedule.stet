@@ -35,6 +35,7 @@ pub spec fn calls_for(steps: Map<Id, Step>, arm: Arm, line: Line) -> Bool {
 pub spec fn serves(routes: Routes, destination: Destination, trails: Trails) -> Bool {
   routes.goal == destination.junction
     and every _, step in routes.steps { trails.legs.has(step.leg) }
+    and every start in destination.starts { routes.is_quickest_from(start, trails) }
 }
 
 pub fn Schedule.new(trails: Trails, destinations: Map<Name, Destination>) -> Schedule {
