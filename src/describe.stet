@@ -1,6 +1,8 @@
 // The lines that replies are made of.
 import ./network { Place, TrailPath }
+import ./plates { Arm, Line, Plates }
 import ./routes { Step }
+import ./schedule { CutOff }
 import ./values { Id }
 import ./walking { Seconds }
 
@@ -24,3 +26,15 @@ pub fn walk(goal: Place, first: Step) -> Text {
 pub fn step(taken: Step) -> Text {
   "{taken.leg.from} by {taken.leg.path} to {taken.leg.to}, {signed_time(taken)} to go"
 }
+
+pub fn arm(which: Arm) -> Text { "{which.post}/{which.path} to {which.toward}" }
+
+pub fn line(shown: Line) -> Text { "{shown.name} {walking.wording(shown.minutes)}" }
+
+fn wording(lines: [Line]) -> Text { lines.map(shown => line(shown)).join(" | ") }
+
+pub fn all_plates(all: Plates) -> List<Text> {
+  all.keys().sorted().map(which => "{arm(which)}: {wording(all[which])}")
+}
+
+pub fn cut_off(lost: CutOff) -> Text { "cut off: no open route from {lost.post} to {lost.name}" }

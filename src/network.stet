@@ -1,8 +1,10 @@
 // The trail network as the cartographer entered it. Only this module edits it.
 import unicode
 import server/store
+import ./plates { Arm }
 import ./refusal { Refusal }
 import ./routes { Leg, Step, Trails }
+import ./schedule { Destination, Schedule }
 import ./values { Height, Id, Kind, Length, Name }
 import ./walking { Seconds }
 
@@ -28,10 +30,14 @@ pub PlaceIndexes is store.Indexes<Id, Place> {
   fn add_keys(edit self, _id: Id, place: Place) { @name.add_unique(unicode.name_key(place.name)) }
 }
 
+// That the cartographer added a place's name at a post. Names that are carried aren't stored.
+data Addition {}
+
 pub type Network {
   pub readonly junctions: store.Table<Id, Junction> = store.Table(),
   pub readonly paths: store.Table<Id, TrailPath> = store.Table(),
   pub readonly places: store.Table<Id, Place, store.InMemory, PlaceIndexes> = store.Table(),
+  additions: store.Table<(Id, Id), Addition> = store.Table(),  // By place, and then by post.
 }
 
 pub Network is store.Tables
@@ -64,6 +70,7 @@ pub fn Network.delete_junction(edit self, id: Id) {
     if row.value().junction == id { fail Refusal.in_use(:place, row.key()) }
   }
 
+  for place in @places.all().keys() { @additions.remove((place, id)) }
   @junctions.remove(id)
 }
 
@@ -100,10 +107,13 @@ pub fn Network.place(self, id: Id) -> Place {
   @places.get(id) else fail Refusal.missing(:place, id)
 }
 
+pub fn Network.place_named(self, name: Name) -> Id? {
+  (id, _) = try @places.find(it => it.name, unicode.name_key(name))
+  id
+}
+
 fn Network.check_name_is_free(self, id: Id, name: Name) {
-  if @places.find(it => it.name, unicode.name_key(name)) is some((owner, _)) and owner != id {
-    fail Refusal.name_taken(owner)
-  }
+  if @place_named(name) is some(owner) and owner != id { fail Refusal.name_taken(owner) }
 }
 
 pub fn Network.add_place(edit self, id: Id, place: Place) {
@@ -122,6 +132,7 @@ pub fn Network.rename_place(edit self, id: Id, name: Name) {
 
 pub fn Network.delete_place(edit self, id: Id) {
   _ = @place(id)
+  for key in @additions.all().under(id).keys() { @additions.remove(key) }
   @places.remove(id)
 }
 
@@ -147,4 +158,54 @@ pub fn Network.walk(self, from: Id, place: Id) -> List<Step> {
   steps = @trails().routes_to(goal, [from]).walk_from(from)
   if steps.is_empty() { fail Refusal.no_route(from, place) }
   steps
+}
+
+// ## Names on posts
+
+pub fn Network.is_added(self, post: Id, place: Id) -> Bool { @additions.has((place, post)) }
+
+// Returns the walk along which the name is now signed.
+pub fn Network.add_name(edit self, post: Id, place: Id) -> List<Step> {
+  steps = @walk(post, place)
+  if @is_added(post, place) { fail Refusal.already_added(place) }
+  if @additions.size() >= values.max_added_names { fail Refusal.too_many_names }
+  @additions.insert((place, post), Addition {})
+  steps
+}
+
+// Returns whether the name had been added at that post.
+pub fn Network.remove_name(edit self, post: Id, place: Id) -> Bool {
+  was_added = @is_added(post, place)
+  @additions.remove((place, post))
+  was_added
+}
+
+fn Network.starts(self, place: Id) -> List<Id> {
+  @additions.all().under(place).keys().map(((_, post)) => post)
+}
+
+// The posts where a name was added whose routes carry it onto the post `through`.
+pub fn Network.posts_carrying(self, place: Id, through: Id) -> List<Id> {
+  posts = @starts(place)
+  found = @trails().routes_to(@place(place).junction, posts)
+  if not found.steps.has(through) { return [] }
+  posts.filter(post => found.walk_from(post).any(step => step.leg.to == through))
+}
+
+pub fn Network.arms_at(self, post: Id) -> List<Arm> {
+  leaving = @paths.all().to_list().filter(((_, path)) => path.touches(post))
+  leaving.map(((id, path)) => Arm {
+    post,
+    path: id,
+    toward: if path.from == post { path.to } else { path.from },
+  })
+}
+
+// The schedule is worked out afresh each time, so no edit can leave it out of date.
+pub fn Network.schedule(self) -> Schedule {
+  destinations = Map.of(
+    @places.all().to_list(),
+    ((id, place)) => (place.name, Destination { junction: place.junction, starts: @starts(id) }),
+  )
+  Schedule.new(@trails(), destinations)
 }

@@ -4,7 +4,15 @@ import ./network { Climb, Place, TrailPath }
 import ./refusal { Refusal }
 import ./values { Height, Id, Kind, Length, Name }
 
-pub type Request = change(Edit) | query(Query) | help | quit
+pub type Request =
+  | change(Edit)
+  | query(Query)
+  | visit(post: Id)
+  | change_post(PostEdit)
+  | show
+  | leave
+  | help
+  | quit
 
 pub type Edit =
   | add_junction(id: Id)
@@ -15,22 +23,30 @@ pub type Edit =
   | rename_place(id: Id, name: Name)
   | delete(kind: Kind, id: Id)
 
-pub type Query = junctions | paths | places | route(from: Id, place: Id)
+pub type PostEdit = add(place: Id) | remove(place: Id)
 
-table Verb  | arguments: Str                | purpose: Str {
-  junction  | "ID"                          | "enter a junction, which has one post"
-  path      | "ID FROM TO METRES [UP DOWN]" | "enter a path between two junctions"
-  climb     | "PATH UP DOWN"                | "set a path's ascent and descent, from FROM to TO"
-  length    | "PATH METRES"                 | "correct a path's length"
-  place     | "ID JUNCTION NAME"            | "enter a place of interest at a junction"
-  rename    | "PLACE NAME"                  | "change a place's name"
-  delete    | "junction|path|place ID"      | "take something out of the network"
-  junctions | ""                            | "list the junctions"
-  paths     | ""                            | "list the paths, with the time in each direction"
-  places    | ""                            | "list the places"
-  route     | "JUNCTION PLACE"              | "show the quickest way to a place"
-  help      | ""                            | "list the commands"
-  quit      | ""                            | "close the connection"
+pub type Query = junctions | paths | places | route(from: Id, place: Id) | schedule
+
+pub table Verb | arguments: Str                | purpose: Str {
+  junction     | "ID"                          | "enter a junction, which has one post"
+  path         | "ID FROM TO METRES [UP DOWN]" | "enter a path between two junctions"
+  climb        | "PATH UP DOWN"                | "set a path's ascent and descent, from FROM to TO"
+  length       | "PATH METRES"                 | "correct a path's length"
+  place        | "ID JUNCTION NAME"            | "enter a place of interest at a junction"
+  rename       | "PLACE NAME"                  | "change a place's name"
+  delete       | "junction|path|place ID"      | "take something out of the network"
+  junctions    | ""                            | "list the junctions"
+  paths        | ""                            | "list the paths, with the time in each direction"
+  places       | ""                            | "list the places"
+  route        | "JUNCTION PLACE"              | "show the quickest way to a place"
+  visit        | "JUNCTION"                    | "go to a post, to edit it"
+  add          | "PLACE"                       | "at a post: sign a place from here on"
+  remove       | "PLACE"                       | "at a post: take back a name that was added here"
+  show         | ""                            | "at a post: show its arms"
+  leave        | ""                            | "at a post: stop editing it"
+  schedule     | ""                            | "list the wording of every plate"
+  help         | ""                            | "list the commands"
+  quit         | ""                            | "close the connection"
 }
 
 fn Verb.form(self) -> Text { "{@name} {@arguments}".trim_end() }
@@ -39,10 +55,12 @@ pub fn help() -> List<Text> {
   Verb.all.map(verb => "{verb.form().pad_end(36)}{verb.purpose}")
 }
 
+pub fn verb_of(line: [u8]) -> Verb? { Verb.from_name(try line.words().first()?.utf8()) }
+
 pub fn parse(line: [u8]) -> Request {
   text = line.utf8() else fail Refusal.bad_value("a command is UTF-8 text")
   words = text.words().list()
-  verb = Verb.from_name(words.first() else "") else fail Refusal.unknown_command
+  verb = verb_of(line) else fail Refusal.unknown_command
   match (verb, words[1..]) {
     (:junction, [id]) => :change(:add_junction(parse_id(id)))
     (:path, [id, from, to, length]) =>
@@ -62,6 +80,12 @@ pub fn parse(line: [u8]) -> Request {
     (:paths, []) => :query(:paths)
     (:places, []) => :query(:places)
     (:route, [from, place]) => :query(:route(parse_id(from), parse_id(place)))
+    (:visit, [post]) => :visit(parse_id(post))
+    (:add, [place]) => :change_post(:add(parse_id(place)))
+    (:remove, [place]) => :change_post(:remove(parse_id(place)))
+    (:show, []) => :show
+    (:leave, []) => :leave
+    (:schedule, []) => :query(:schedule)
     (:help, []) => :help
     (:quit, []) => :quit
     else => fail Refusal.usage(verb.form())
@@ -74,8 +98,9 @@ fn parse_id(word: Str) -> Id {
 
 fn parse_name(words: [Str]) -> Name {
   // The line was only split at ASCII spaces, and a pasted name may have other kinds.
-  Name.of(unicode.words(words.join(" ")).join(" "))
-    else fail Refusal.bad_value("a name is 1 to {values.max_name_size} bytes of printable text")
+  Name.of(unicode.words(words.join(" ")).join(" ")) else fail Refusal.bad_value(
+    "a name is 1 to {values.max_name_size} bytes of printable text, without |"
+  )
 }
 
 fn parse_path(from: Str, to: Str, length: Str, climb: Climb) -> TrailPath {

@@ -18,6 +18,7 @@ pub fn run(state: State, query: Query) -> Reply {
       walk = network.walk(from, place)
       reply.ok(describe.walk(network.place(place), walk[0]), walk.map(step => describe.step(step)))
     }
+    :schedule => listing("plate", describe.all_plates(network.schedule().plates))
   }
 }
 

@@ -13,6 +13,12 @@ pub type Refusal =
   | in_use(kind: Kind, id: Id)
   | already_there(place: Id)
   | no_route(from: Id, place: Id)
+  | not_visiting
+  | already_added(place: Id)
+  | too_many_names
+  | not_shown(place: Id)
+  | carried(place: Id, sources: Text)
+  | interrupted
 
 pub fn Refusal.message(self) -> Text {
   match self {
@@ -27,5 +33,11 @@ pub fn Refusal.message(self) -> Text {
     :in_use(kind, id) => "{kind.name} {id} is still at that junction"
     :already_there(place) => "place {place} is at this junction"
     :no_route(from, place) => "no open route leads from {from} to {place}"
+    :not_visiting => "visit a post first"
+    :already_added(place) => "{place} was already added here"
+    :too_many_names => "a network holds at most {values.max_added_names.with_noun("added name")}"
+    :not_shown(place) => "{place} isn't on this post"
+    :carried(place, sources) => "{place} is carried through this post; remove it at {sources}"
+    :interrupted => "interrupted; try again later"
   }
 }

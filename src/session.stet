@@ -1,24 +1,63 @@
 // Carries out one client's requests. An edit is answered only once it's on disk.
+import cores
 import server/rules
 import ./edits
-import ./protocol { Request }
+import ./posts
+import ./protocol { Request, Verb }
 import ./queries
+import ./refusal { Refusal }
 import ./reply { Reply }
-import ./state { database }
+import ./state { State, database }
+import ./values { Id }
 
-pub type Session { pub readonly has_quit: Bool = false }
+pub type Session { visiting: Id? = none, pub readonly has_quit: Bool = false }
 
 pub fn Session.new() -> Session { Session {} }
 
+// This comes before a command's arguments are even parsed. If a visit is refused, the edits that
+// were meant for it mustn't land on the post before.
+pub fn Session.begin(edit self, verb: Verb) {
+  if verb is :visit { @visiting = none }
+}
+
 pub fn Session.run(edit self, request: Request) -> Reply {
   match request {
-    :change(command) =>
-      database.change(rules.no_caller(), (state, _) => edits.run(edit state.network, command))
-    :query(query) => queries.run(database.state(), query)
+    :change(command) => change(state => edits.run(edit state.network, command))
+    :query(query) => look(state => queries.run(state, query))
+    :visit(post) => {
+      view = look(state => posts.show(state.network, post))
+      @visiting = post
+      view
+    }
+    :change_post(command) => {
+      post = @post()
+      change(state => posts.run(edit state.network, post, command))
+    }
+    :show => {
+      post = @post()
+      look(state => posts.show(state.network, post))
+    }
+    :leave => {
+      post = @visiting.take() else fail Refusal.not_visiting
+      reply.ok("left post {post}")
+    }
     :help => reply.ok("help", protocol.help())
     :quit => {
       @has_quit = true
       reply.ok("goodbye")
     }
   }
+}
+
+fn Session.post(self) -> Id { @visiting else fail Refusal.not_visiting }
+
+// Runs `apply` on a draft of the State, which is saved unless it fails.
+fn change(apply: pure fn(edit State) -> Reply fails Refusal uses nothing) -> Reply {
+  database.change(rules.no_caller(), (state, _) => apply(edit state))
+}
+
+// Runs `work` on a snapshot of the State. Other clients are served meanwhile.
+fn look<T: Copy + Owned>(work: pure fn(State) -> T fails Refusal uses nothing) -> T {
+  snapshot = database.state()
+  cores.compute(() => work(snapshot)) else fail Refusal.interrupted
 }

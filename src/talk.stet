@@ -23,6 +23,11 @@ pub fn handle_connection(edit connection: listener.Connection) {
     line = connection.read_line(max_line_size)
     if line.trim().is_empty() { continue }
 
+    if protocol.verb_of(line) is some(verb) {
+      has_sent_command = true
+      session.begin(verb)
+    }
+
     request = protocol.parse(line) catch refusal {
       connection.send(reply.refused(refusal.message()).encode())
 
@@ -31,7 +36,6 @@ pub fn handle_connection(edit connection: listener.Connection) {
       if has_sent_command { continue } else { return }
     }
 
-    has_sent_command = true
     connection.send(respond(edit session, request).encode())
   }
 }

@@ -5,6 +5,7 @@ pub const max_id_size = 32
 pub const max_name_size = 120
 pub const max_length = 1_000_000
 pub const max_height = 100_000
+pub const max_added_names = 20_000
 
 // The short code of a junction, a path or a place. Each of the three has its own set of ids.
 pub type Id = Text where is_id(it)
@@ -13,11 +14,12 @@ fn is_id(text: Str) -> Bool {
   1 <= text.size <= max_id_size and text.bytes.all(c => c is 'a'..='z' | '0'..='9' | '-')
 }
 
-// A place's name, as it's written on a plate.
+// A place's name, as it's written on a plate. Listings put a | between a plate's lines.
 pub type Name = Text where is_name(it)
 
 fn is_name(text: Str) -> Bool {
-  1 <= text.size <= max_name_size and not text.char_list().any(c => c.is_unsafe_to_print())
+  1 <= text.size <= max_name_size
+    and not text.char_list().any(c => c.is_unsafe_to_print() or c == '|')
 }
 
 // Both are in metres.

@@ -1,0 +1,61 @@
+// The editing mode, in which the cartographer stands at one post.
+import ./describe
+import ./network { Network }
+import ./plates { Line }
+import ./protocol { PostEdit }
+import ./refusal { Refusal }
+import ./reply { Reply }
+import ./values { Id }
+
+pub fn run(edit network: Network, post: Id, command: PostEdit) -> Reply {
+  network.check_junction(post)  // Another client may have deleted it during the visit.
+  match command {
+    :add(place) => add(edit network, post, place)
+    :remove(place) => remove(edit network, post, place)
+  }
+}
+
+fn add(edit network: Network, post: Id, place: Id) -> Reply {
+  walk = network.add_name(post, place)
+  summary = describe.walk(network.place(place), walk[0])
+  reply.ok("{summary}, signed at {walk.size.with_noun("post")}")
+}
+
+// Only an addition can be removed. Taking a carried name off one post would break its route.
+fn remove(edit network: Network, post: Id, place: Id) -> Reply {
+  name = network.place(place).name
+  sources = network.posts_carrying(place, through: post).join(", ")
+  was_added_here = network.remove_name(post, place)
+  match (was_added_here, sources.is_empty()) {
+    (true, true) => reply.ok("removed {name}")
+    (true, false) => reply.ok("{name} is no longer added here, but is still carried from {sources}")
+    (false, true) => fail Refusal.not_shown(place)
+    (false, false) => fail Refusal.carried(place, sources)
+  }
+}
+
+// Lists each arm of a post, and says where each of its names comes from.
+pub fn show(network: Network, post: Id) -> Reply {
+  network.check_junction(post)
+  schedule = network.schedule()
+  places_here = network.places.all().values().filter(place => place.junction == post)
+  var lines = places_here.map(place => "here: {place.name}")
+  for arm in network.arms_at(post) {
+    lines.push(describe.arm(arm))
+    plate = schedule.plates.get(arm) else continue
+    for line in plate {
+      lines.push("  {describe.line(line)} ({origin(network, post, line)})")
+    }
+  }
+
+  for lost in schedule.cut_off {
+    if lost.post == post { lines.push(describe.cut_off(lost)) }
+  }
+
+  reply.ok("at post {post}", lines)
+}
+
+fn origin(network: Network, post: Id, line: Line) -> Text {
+  place = network.place_named(line.name) else panic("a plate only names places")
+  if network.is_added(post, place) { "{place}, added here" } else { "{place}, carried" }
+}
