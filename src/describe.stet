@@ -1,9 +1,9 @@
 // The lines that replies are made of.
-import ./network { Place, TrailPath }
+import ./network { Overfull, Place, TrailPath }
 import ./plates { Arm, Line, Plates }
 import ./routes { Step }
 import ./schedule { CutOff }
-import ./values { Id }
+import ./values { Id, Room }
 import ./walking { Seconds }
 
 // A path's own times are given to the minute. Only a plate rounds them further.
@@ -27,7 +27,11 @@ pub fn step(taken: Step) -> Text {
   "{taken.leg.from} by {taken.leg.path} to {taken.leg.to}, {signed_time(taken)} to go"
 }
 
-pub fn arm(which: Arm) -> Text { "{which.post}/{which.path} to {which.toward}" }
+fn arm(which: Arm) -> Text { "{which.post}/{which.path} to {which.toward}" }
+
+pub fn arm_in_use(which: Arm, count: Size, room: Room) -> Text {
+  "{arm(which)}, {count} of {room}{if count > room { ", overfull" } else { "" }}"
+}
 
 pub fn line(shown: Line) -> Text { "{shown.name} {walking.wording(shown.minutes)}" }
 
@@ -35,6 +39,10 @@ fn wording(lines: [Line]) -> Text { lines.map(shown => line(shown)).join(" | ") 
 
 pub fn all_plates(all: Plates) -> List<Text> {
   all.keys().sorted().map(which => "{arm(which)}: {wording(all[which])}")
+}
+
+pub fn overfull(found: Overfull) -> Text {
+  "{arm_in_use(found.arm, found.lines.size, found.room)}: {wording(found.lines)}"
 }
 
 pub fn cut_off(lost: CutOff) -> Text { "cut off: no open route from {lost.post} to {lost.name}" }

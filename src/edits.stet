@@ -31,6 +31,10 @@ pub fn run(edit network: Network, command: Edit) -> Reply {
       network.rename_place(id, name)
       place_reply(network, id)
     }
+    :set_standard_room(room) => {
+      network.set_standard_room(room)
+      reply.ok("a standard arm has room for {room}")
+    }
     :delete(kind, id) => {
       match kind {
         :junction => network.delete_junction(id)

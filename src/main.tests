@@ -182,10 +182,10 @@ test "a post shows all its arms, and where each name comes from" {
     say_all(["visit shore", "add bus", "visit fork", "add hut", "place well fork Old Well"])
     expect say("show") == """
         here: Old Well
-        fork/lane to village
+        fork/lane to village, 1 of 4
           Bus Stop 30 min (bus, carried)
-        fork/meadow to shore
-        fork/ridge to saddle
+        fork/meadow to shore, 0 of 4
+        fork/ridge to saddle, 1 of 4
           Eagle Hut 1 h 55 min (hut, added here)
       OK at post fork
       """
@@ -251,6 +251,65 @@ test "clients that edit at once each stay at their own post" {
         saddle/scree to shore: Blue Lake 55 min
       OK 2 plates
       """
+  })
+}
+
+// ## Approval
+
+test "an arm holds four names, and a fifth is reported and stops the approval" {
+  with_valley(() => {
+    say_all(["visit village"])
+    for id in ["a", "b", "c", "d"] { say_all(["place {id} fork {id}", "add {id}"]) }
+    expect say("check") == "OK 1 plate ready to approve"
+    expect say("approved") == "OK 0 approved plates"
+    expect say("approve") == "OK 1 plate approved"
+    approved = say("approved")
+
+    say_all(["place e fork e", "add e"])
+    expect say(each("check", "approve")) == """
+        village/lane to fork, 5 of 4, overfull: a 30 min | b 30 min | c 30 min | d 30 min | e 30 min
+      ERR can't be approved with 1 overfull arm
+      """
+    expect say("approved") == approved
+  })
+}
+
+test "carried names count against an arm's own room" {
+  with_valley(() => {
+    say_all(["place pass saddle Pass", "visit village", "add hut", "add pass"])
+    expect say("room ridge 1") == "ERR path ridge doesn't end at this post"
+    say_all(["visit saddle", "room ridge 1", "check", "visit fork", "room ridge 1"])
+    expect say("check").starts_with("  fork/ridge to saddle, 2 of 1, overfull: Pass")
+    say_all(["room ridge standard", "check", "standard 1"])
+    expect say("approve").ends_with("ERR can't be approved with 2 overfull arms")
+    expect say("standard 0") == "ERR an arm's room is a whole number from 1 to 20"
+  })
+}
+
+test "a path that's entered again has standard arms" {
+  with_valley(() => {
+    say_all(["visit top", "room steps 9", "delete path steps", "path steps saddle top 5"])
+    expect say("show").contains("top/steps to saddle, 0 of 4")
+  })
+}
+
+test "the approved wording stays until the next approval replaces all of it" {
+  with_valley(() => {
+    say_all(["visit saddle", "add hut", "approve", "rename hut Ruin", "remove hut", "add lake"])
+    expect say("approved") == "  saddle/steps to top: Eagle Hut 40 min\nOK 1 approved plate"
+    say_all(["approve"])
+    expect say("approved") == "  saddle/scree to shore: Blue Lake 55 min\nOK 1 approved plate"
+  })
+}
+
+test "an approval that races an addition never takes in an overfull arm" {
+  with_valley(() => {
+    say_all(["standard 1", "visit village", "add hut"])
+    (verdict, _) =
+      simulate(only: [], () => tasks.all(() => send("boss", "approve"), () => say("add lake")))
+    approved = say("approved")
+    expect not approved.contains("Blue Lake")
+    expect approved.contains("Eagle Hut") == (verdict == "OK 3 plates approved")
   })
 }
 

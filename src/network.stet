@@ -1,11 +1,11 @@
 // The trail network as the cartographer entered it. Only this module edits it.
 import unicode
 import server/store
-import ./plates { Arm }
+import ./plates { Arm, Line, Plates }
 import ./refusal { Refusal }
 import ./routes { Leg, Step, Trails }
 import ./schedule { Destination, Schedule }
-import ./values { Height, Id, Kind, Length, Name }
+import ./values { Height, Id, Kind, Length, Name, Room }
 import ./walking { Seconds }
 
 // Every junction has one signpost.
@@ -38,6 +38,8 @@ pub type Network {
   pub readonly paths: store.Table<Id, TrailPath> = store.Table(),
   pub readonly places: store.Table<Id, Place, store.InMemory, PlaceIndexes> = store.Table(),
   additions: store.Table<(Id, Id), Addition> = store.Table(),  // By place, and then by post.
+  standard_room: Room = 4,
+  rooms: store.Table<(Id, Id), Room> = store.Table(),  // By path, and then by post.
 }
 
 pub Network is store.Tables
@@ -98,6 +100,7 @@ pub fn Network.set_climb(edit self, id: Id, climb: Climb) {
 
 pub fn Network.delete_path(edit self, id: Id) {
   _ = @path(id)
+  for key in @rooms.all().under(id).keys() { @rooms.remove(key) }
   @paths.remove(id)
 }
 
@@ -208,4 +211,39 @@ pub fn Network.schedule(self) -> Schedule {
     ((id, place)) => (place.name, Destination { junction: place.junction, starts: @starts(id) }),
   )
   Schedule.new(@trails(), destinations)
+}
+
+// ## Room on the arms
+
+pub fn Network.room(self, arm: Arm) -> Room { @rooms.get((arm.path, arm.post)) else @standard_room }
+
+pub fn Network.set_standard_room(edit self, room: Room) { @standard_room = room }
+
+// With none, the arm goes back to the standard room.
+pub fn Network.set_room(edit self, post: Id, path: Id, room: Room?) {
+  if not @path(path).touches(post) { fail Refusal.no_arm(path) }
+  if room is some(own) { @rooms.put((path, post), own) } else { @rooms.remove((path, post)) }
+}
+
+pub data Overfull { arm: Arm, room: Room, lines: List<Line> }
+
+pub fn Network.overfull_arms(self, all: Plates) -> List<Overfull> {
+  claim every arm, lines in all {
+    lines.size <= @room(arm) or any found in result { found.arm == arm }
+  }
+
+  claim every found in result {
+    all.get(found.arm) == found.lines
+      and found.room == @room(found.arm)
+      and found.lines.size > found.room
+  }
+
+  var overfull = List<Overfull>()
+  for arm, lines in all {
+    room = @room(arm)
+    if lines.size > room { overfull.push(Overfull { arm, room, lines }) }
+  }
+
+  overfull.sort_by(found => found.arm)
+  overfull
 }

@@ -12,6 +12,16 @@ pub fn run(edit network: Network, post: Id, command: PostEdit) -> Reply {
   match command {
     :add(place) => add(edit network, post, place)
     :remove(place) => remove(edit network, post, place)
+    :set_room(path, room) => {
+      network.set_room(post, path, room)
+      reply.ok(
+        if room is some(own) {
+          "{post}/{path} has room for {own}"
+        } else {
+          "{post}/{path} has the standard room"
+        }
+      )
+    }
   }
 }
 
@@ -41,8 +51,8 @@ pub fn show(network: Network, post: Id) -> Reply {
   places_here = network.places.all().values().filter(place => place.junction == post)
   var lines = places_here.map(place => "here: {place.name}")
   for arm in network.arms_at(post) {
-    lines.push(describe.arm(arm))
-    plate = schedule.plates.get(arm) else continue
+    plate: List<Line> = schedule.plates.get(arm) else []
+    lines.push(describe.arm_in_use(arm, plate.size, network.room(arm)))
     for line in plate {
       lines.push("  {describe.line(line)} ({origin(network, post, line)})")
     }

@@ -2,7 +2,7 @@
 import unicode
 import ./network { Climb, Place, TrailPath }
 import ./refusal { Refusal }
-import ./values { Height, Id, Kind, Length, Name }
+import ./values { Height, Id, Kind, Length, Name, Room }
 
 pub type Request =
   | change(Edit)
@@ -11,6 +11,7 @@ pub type Request =
   | change_post(PostEdit)
   | show
   | leave
+  | approve
   | help
   | quit
 
@@ -21,11 +22,19 @@ pub type Edit =
   | set_climb(path: Id, climb: Climb)
   | add_place(id: Id, place: Place)
   | rename_place(id: Id, name: Name)
+  | set_standard_room(room: Room)
   | delete(kind: Kind, id: Id)
 
-pub type PostEdit = add(place: Id) | remove(place: Id)
+pub type PostEdit = add(place: Id) | remove(place: Id) | set_room(path: Id, room: Room?)
 
-pub type Query = junctions | paths | places | route(from: Id, place: Id) | schedule
+pub type Query =
+  | junctions
+  | paths
+  | places
+  | route(from: Id, place: Id)
+  | schedule
+  | check
+  | approved
 
 pub table Verb | arguments: Str                | purpose: Str {
   junction     | "ID"                          | "enter a junction, which has one post"
@@ -42,9 +51,14 @@ pub table Verb | arguments: Str                | purpose: Str {
   visit        | "JUNCTION"                    | "go to a post, to edit it"
   add          | "PLACE"                       | "at a post: sign a place from here on"
   remove       | "PLACE"                       | "at a post: take back a name that was added here"
+  room         | "PATH COUNT|standard"         | "at a post: set how many destinations fit on one arm"
   show         | ""                            | "at a post: show its arms"
   leave        | ""                            | "at a post: stop editing it"
+  standard     | "COUNT"                       | "set how many fit on every other arm"
   schedule     | ""                            | "list the wording of every plate"
+  check        | ""                            | "report overfull arms, and names that are cut off"
+  approve      | ""                            | "approve the schedule, unless an arm is overfull"
+  approved     | ""                            | "list the plates as they were last approved"
   help         | ""                            | "list the commands"
   quit         | ""                            | "close the connection"
 }
@@ -83,9 +97,15 @@ pub fn parse(line: [u8]) -> Request {
     (:visit, [post]) => :visit(parse_id(post))
     (:add, [place]) => :change_post(:add(parse_id(place)))
     (:remove, [place]) => :change_post(:remove(parse_id(place)))
+    (:room, [path, "standard"]) => :change_post(:set_room(parse_id(path), none))
+    (:room, [path, count]) => :change_post(:set_room(parse_id(path), parse_room(count)))
     (:show, []) => :show
     (:leave, []) => :leave
+    (:standard, [count]) => :change(:set_standard_room(parse_room(count)))
     (:schedule, []) => :query(:schedule)
+    (:check, []) => :query(:check)
+    (:approve, []) => :approve
+    (:approved, []) => :query(:approved)
     (:help, []) => :help
     (:quit, []) => :quit
     else => fail Refusal.usage(verb.form())
@@ -119,6 +139,8 @@ fn parse_length(word: Str) -> Length {
 fn parse_height(word: Str) -> Height {
   parse_number(word, "a climb in metres", 0, values.max_height)
 }
+
+fn parse_room(word: Str) -> Room { parse_number(word, "an arm's room", 1, values.max_room) }
 
 fn parse_number(word: Str, what: Str, low: Int, high: Int) -> Int {
   claim if succeeds { low <= result <= high }

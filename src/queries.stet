@@ -1,4 +1,5 @@
 // The commands that only read.
+import ./approval
 import ./describe
 import ./protocol { Query }
 import ./reply { Reply }
@@ -19,6 +20,8 @@ pub fn run(state: State, query: Query) -> Reply {
       reply.ok(describe.walk(network.place(place), walk[0]), walk.map(step => describe.step(step)))
     }
     :schedule => listing("plate", describe.all_plates(network.schedule().plates))
+    :check => approval.check(network)
+    :approved => listing("approved plate", describe.all_plates(state.approved_plates()))
   }
 }
 

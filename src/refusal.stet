@@ -18,6 +18,7 @@ pub type Refusal =
   | too_many_names
   | not_shown(place: Id)
   | carried(place: Id, sources: Text)
+  | no_arm(path: Id)
   | interrupted
 
 pub fn Refusal.message(self) -> Text {
@@ -38,6 +39,7 @@ pub fn Refusal.message(self) -> Text {
     :too_many_names => "a network holds at most {values.max_added_names.with_noun("added name")}"
     :not_shown(place) => "{place} isn't on this post"
     :carried(place, sources) => "{place} is carried through this post; remove it at {sources}"
+    :no_arm(path) => "path {path} doesn't end at this post"
     :interrupted => "interrupted; try again later"
   }
 }

@@ -1,6 +1,7 @@
 // Carries out one client's requests. An edit is answered only once it's on disk.
 import cores
 import server/rules
+import ./approval
 import ./edits
 import ./posts
 import ./protocol { Request, Verb }
@@ -41,6 +42,7 @@ pub fn Session.run(edit self, request: Request) -> Reply {
       post = @visiting.take() else fail Refusal.not_visiting
       reply.ok("left post {post}")
     }
+    :approve => change(state => approval.approve(edit state))
     :help => reply.ok("help", protocol.help())
     :quit => {
       @has_quit = true

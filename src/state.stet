@@ -1,9 +1,15 @@
 // All that the server saves.
 import server/saved_state
 import server/store
-import ./network { Network }
+import ./network { Network, Overfull }
+import ./plates { Arm, Line, Plates }
+import ./schedule { Schedule }
 
-pub type State { pub network: Network = Network.new() }
+pub type State {
+  pub network: Network = Network.new(),
+  // The wording as it was last approved. Later edits to the network leave it alone.
+  approved: store.Table<Arm, List<Line>> = store.Table(),
+}
 
 pub State is store.Tables
 
@@ -12,3 +18,22 @@ pub State is saved_state.Stored {
 }
 
 pub const database = saved_state.Database<State>.new()
+
+pub fn State.approved_plates(self) -> Plates { @approved.all().to_map() }
+
+// Approves the schedule, unless it has overfull arms. Returns those.
+pub fn State.approve(edit self, working: Schedule) -> List<Overfull> {
+  claim result.is_empty() == every arm, lines in working.plates { lines.size <= @network.room(arm) }
+  claim if result.is_empty() {
+    every arm: Arm { @approved.row(arm) == working.plates.get(arm) }
+  } else {
+    identical(self, old self)
+  }
+
+  overfull = @network.overfull_arms(working.plates)
+  if not overfull.is_empty() { return overfull }
+
+  @approved.clear()
+  for arm, lines in working.plates { @approved.put(arm, lines) }
+  []
+}

@@ -5,6 +5,7 @@ pub const max_id_size = 32
 pub const max_name_size = 120
 pub const max_length = 1_000_000
 pub const max_height = 100_000
+pub const max_room = 20
 pub const max_added_names = 20_000
 
 // The short code of a junction, a path or a place. Each of the three has its own set of ids.
@@ -25,6 +26,9 @@ fn is_name(text: Str) -> Bool {
 // Both are in metres.
 pub type Length = Int where 1 <= it <= max_length
 pub type Height = Int where 0 <= it <= max_height
+
+// How many destinations fit on an arm.
+pub type Room = Int where 1 <= it <= max_room
 
 // The quotas keep the largest schedule to a size that's worked out in seconds.
 pub table Kind | quota: Int {
