@@ -1,6 +1,7 @@
 // The commands that check the working schedule and approve it.
 import ./describe
 import ./network { Network, Overfull }
+import ./plates
 import ./reply { Reply }
 import ./schedule { Schedule }
 import ./state { State }
@@ -14,6 +15,13 @@ pub fn approve(edit state: State) -> Reply {
   working = state.network.schedule()
   overfull = state.approve(working)
   report(working, overfull, "approved")
+}
+
+// Lists the work that would bring the approved plates up to date.
+pub fn changes(state: State) -> Reply {
+  changed = plates.replacements(state.approved_plates(), state.network.schedule().plates)
+  lines = changed.flat_map(replacement => describe.replacement(replacement))
+  reply.ok("{changed.size.with_noun("plate")} changed since the last approval", lines)
 }
 
 fn report(working: Schedule, overfull: [Overfull], verdict: Str) -> Reply {

@@ -1,6 +1,6 @@
 // The lines that replies are made of.
 import ./network { Overfull, Place, TrailPath }
-import ./plates { Arm, Line, Plates }
+import ./plates { Arm, Line, Plates, Replacement }
 import ./routes { Step }
 import ./schedule { CutOff }
 import ./values { Id, Room }
@@ -39,6 +39,14 @@ fn wording(lines: [Line]) -> Text { lines.map(shown => line(shown)).join(" | ") 
 
 pub fn all_plates(all: Plates) -> List<Text> {
   all.keys().sorted().map(which => "{arm(which)}: {wording(all[which])}")
+}
+
+pub fn replacement(changed: Replacement) -> List<Text> {
+  was = "  was: {wording(changed.before)}"
+  now = "  now: {wording(changed.after)}"
+  if changed.before.is_empty() { return ["put up {arm(changed.arm)}", now] }
+  if changed.after.is_empty() { return ["take down {arm(changed.arm)}", was] }
+  ["replace {arm(changed.arm)}", was, now]
 }
 
 pub fn overfull(found: Overfull) -> Text {

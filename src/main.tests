@@ -302,6 +302,25 @@ test "the approved wording stays until the next approval replaces all of it" {
   })
 }
 
+test "the changes are the plates whose wording differs from the approved one" {
+  with_valley(() => {
+    say_all(["visit saddle", "add hut", "add lake", "approve", "length steps 990"])
+    expect say("changes") == "OK 0 plates changed since the last approval"
+
+    say_all(["length steps 2000", "remove lake", "visit fork", "add bus"])
+    expect say("changes") == """
+        put up fork/lane to village
+          now: Bus Stop 30 min
+        take down saddle/scree to shore
+          was: Blue Lake 55 min
+        replace saddle/steps to top
+          was: Eagle Hut 40 min
+          now: Eagle Hut 45 min
+      OK 3 plates changed since the last approval
+      """
+  })
+}
+
 test "an approval that races an addition never takes in an overfull arm" {
   with_valley(() => {
     say_all(["standard 1", "visit village", "add hut"])

@@ -16,3 +16,34 @@ pub type Plates = Map<Arm, List<Line>>
 pub spec fn shows(plates: Plates, arm: Arm, line: Line) -> Bool {
   plates.get(arm) is some(lines) and lines.has(line)
 }
+
+pub fn lines_on(plates: Plates, arm: Arm) -> List<Line> { plates.get(arm) else [] }
+
+// A new plate has nothing before, and one that's taken down has nothing after.
+pub data Replacement { arm: Arm, before: List<Line>, after: List<Line> }
+
+pub fn replacements(before: Plates, after: Plates) -> List<Replacement> {
+  // No plate with the wrong wording is left standing.
+  claim every arm: Arm {
+    lines_on(before, arm) == lines_on(after, arm) or any listed in result { listed.arm == arm }
+  }
+
+  // No plate is made needlessly, or with the wrong wording.
+  claim every listed in result {
+    listed.before == lines_on(before, listed.arm)
+      and listed.after == lines_on(after, listed.arm)
+      and listed.before != listed.after
+  }
+
+  arms = before.keys() + after.keys().filter(arm => not before.has(arm))
+  changed = arms.filter(arm => lines_on(before, arm) != lines_on(after, arm)).sorted()
+  prove every arm: Arm {
+    lines_on(before, arm) == lines_on(after, arm) or changed.has(arm)
+  }
+
+  changed.map(arm => Replacement {
+    arm,
+    before: lines_on(before, arm),
+    after: lines_on(after, arm),
+  })
+}

@@ -51,7 +51,7 @@ pub fn show(network: Network, post: Id) -> Reply {
   places_here = network.places.all().values().filter(place => place.junction == post)
   var lines = places_here.map(place => "here: {place.name}")
   for arm in network.arms_at(post) {
-    plate: List<Line> = schedule.plates.get(arm) else []
+    plate = plates.lines_on(schedule.plates, arm)
     lines.push(describe.arm_in_use(arm, plate.size, network.room(arm)))
     for line in plate {
       lines.push("  {describe.line(line)} ({origin(network, post, line)})")

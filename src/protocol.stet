@@ -35,6 +35,7 @@ pub type Query =
   | schedule
   | check
   | approved
+  | changes
 
 pub table Verb | arguments: Str                | purpose: Str {
   junction     | "ID"                          | "enter a junction, which has one post"
@@ -57,6 +58,7 @@ pub table Verb | arguments: Str                | purpose: Str {
   standard     | "COUNT"                       | "set how many fit on every other arm"
   schedule     | ""                            | "list the wording of every plate"
   check        | ""                            | "report overfull arms, and names that are cut off"
+  changes      | ""                            | "list the plates that differ from the approved ones"
   approve      | ""                            | "approve the schedule, unless an arm is overfull"
   approved     | ""                            | "list the plates as they were last approved"
   help         | ""                            | "list the commands"
@@ -104,6 +106,7 @@ pub fn parse(line: [u8]) -> Request {
     (:standard, [count]) => :change(:set_standard_room(parse_room(count)))
     (:schedule, []) => :query(:schedule)
     (:check, []) => :query(:check)
+    (:changes, []) => :query(:changes)
     (:approve, []) => :approve
     (:approved, []) => :query(:approved)
     (:help, []) => :help
