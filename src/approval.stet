@@ -25,8 +25,7 @@ pub fn changes(state: State) -> Reply {
 }
 
 fn report(working: Schedule, overfull: [Overfull], verdict: Str) -> Reply {
-  lines = overfull.map(arm => describe.overfull(arm))
-    + working.cut_off.map(lost => describe.cut_off(lost))
+  lines = describe.problems(overfull, working.cut_off)
   if overfull.is_empty() {
     reply.ok("{working.plates.size.with_noun("plate")} {verdict}", lines)
   } else {

@@ -1,5 +1,5 @@
 // The lines that replies are made of.
-import ./network { Overfull, Place, TrailPath }
+import ./network { Closure, Overfull, Place, TrailPath }
 import ./plates { Arm, Line, Plates, Replacement }
 import ./routes { Step }
 import ./schedule { CutOff }
@@ -12,7 +12,8 @@ fn to_the_minute(seconds: Seconds) -> Text { walking.wording(Int(seconds).ceil_d
 pub fn path(id: Id, entered: TrailPath) -> Text {
   measures = "{entered.length} m, up {entered.climb.up}, down {entered.climb.down}"
   times = "{to_the_minute(entered.seconds_out())} out, {to_the_minute(entered.seconds_back())} back"
-  "{id}: {entered.from} to {entered.to}, {measures}; {times}"
+  closed = if entered.status is :closed { "; closed" } else { "" }
+  "{id}: {entered.from} to {entered.to}, {measures}; {times}{closed}"
 }
 
 pub fn place(id: Id, entered: Place) -> Text { "{id}: {entered.name}, at {entered.junction}" }
@@ -49,8 +50,21 @@ pub fn replacement(changed: Replacement) -> List<Text> {
   ["replace {arm(changed.arm)}", was, now]
 }
 
-pub fn overfull(found: Overfull) -> Text {
+fn overfull(found: Overfull) -> Text {
   "{arm_in_use(found.arm, found.lines.size, found.room)}: {wording(found.lines)}"
 }
 
 pub fn cut_off(lost: CutOff) -> Text { "cut off: no open route from {lost.post} to {lost.name}" }
+
+pub fn problems(arms: [Overfull], names: [CutOff]) -> List<Text> {
+  arms.map(found => overfull(found)) + names.map(lost => cut_off(lost))
+}
+
+pub fn closure(planned: Closure) -> Text {
+  action = match planned.status {
+    :closed => "closing"
+    :open => "reopening"
+  }
+
+  "{action} {planned.paths.join(", ")}"
+}

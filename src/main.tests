@@ -332,6 +332,94 @@ test "an approval that races an addition never takes in an overfull arm" {
   })
 }
 
+// ## Closures
+
+test "a trial lists the plates to change, and only its confirmation changes them" {
+  with_valley(() => {
+    say_all(["visit village", "add hut", "add lake", "approve"])
+    listed = """
+        replace fork/meadow to shore
+          was: Blue Lake 30 min
+          now: Blue Lake 30 min | Eagle Hut 2 h 25 min
+        take down fork/ridge to saddle
+          was: Eagle Hut 1 h 55 min
+        put up shore/scree to saddle
+          now: Eagle Hut 1 h 55 min
+        replace village/lane to fork
+          was: Blue Lake 1 h | Eagle Hut 2 h 25 min
+          now: Blue Lake 1 h | Eagle Hut 2 h 55 min
+      OK
+      """
+    expect say("close ridge") == "{listed} closing ridge would change 4 plates; confirm or cancel"
+    expect say("changes") == "OK 0 plates changed since the last approval"
+    expect send("other", "confirm") == "ERR there is no trial; use close or reopen first"
+
+    expect say("confirm") == "OK confirmed closing ridge"
+    expect say("changes") == "{listed} 4 plates changed since the last approval"
+    expect say("paths").contains("51 min back; closed\n  scree:")
+    expect say("reopen ridge").contains("  note: this compares with wording that isn't approved")
+  })
+}
+
+test "a closure that overfills an arm can be confirmed, but not approved" {
+  with_valley(() => {
+    say_all(["standard 1", "visit fork", "add hut", "add lake"])
+    expect say("close ridge").contains("  fork/meadow to shore, 2 of 1, overfull: Blue Lake")
+    say_all(["confirm"])
+    expect say("approve").ends_with("ERR can't be approved with 1 overfull arm")
+  })
+}
+
+test "a name that's cut off is reported, and returns when the paths reopen" {
+  with_valley(() => {
+    say_all(["visit village", "add hut"])
+    signed = say("schedule")
+    warning = "  cut off: no open route from village to Eagle Hut"
+    expect say("close ridge scree ridge")
+      .contains("{warning}\nOK closing ridge, scree would change 3")
+    say_all(["confirm"])
+    expect say("approve") == "{warning}\nOK 0 plates approved"
+    say_all(["reopen scree ridge", "confirm"])
+    expect say("schedule") == signed
+  })
+}
+
+test "a trial can't be confirmed once anyone has edited the network" {
+  with_valley(() => {
+    _ = send("other", "visit village")
+    for line in ["add hut", "climb scree 900 0", "room lane 1", "delete path ridge"] {
+      say_all(["close ridge"])
+      _ = send("other", line)
+      expect say("confirm") == "ERR the network has changed since the trial; try it again"
+      expect not say("paths").contains("closed")
+    }
+  })
+}
+
+test "a trial ends when it's canceled or confirmed, or another is attempted" {
+  with_valley(() => {
+    expect say("reopen lane") == "ERR path lane is already open"
+    for line in ["cancel", "close lane nowhere", "close Lane", "reopen lane", "confirm"] {
+      say_all(["close ridge"])
+      _ = say(line)
+      expect say("confirm") == "ERR there is no trial; use close or reopen first"
+    }
+
+    expect say("paths").count("closed") == 1
+  })
+}
+
+test "when two clients confirm different closures at once, one has to try again" {
+  with_valley(() => {
+    paths = ["ridge", "scree"]
+    for path in paths { _ = send(path, "close {path}") }
+    replies = simulate(only: [], () => tasks.map(paths, path => send(path, "confirm")))
+    expect replies.count(reply => reply.starts_with("OK confirmed")) == 1
+    expect replies.count(reply => reply.starts_with("ERR the network has changed")) == 1
+    expect say("paths").count("closed") == 1
+  })
+}
+
 // ## Saving
 
 test "a junction survives a power failure" {
@@ -355,5 +443,27 @@ test "when two clients enter the same junction at once, only one succeeds" {
   with_server(() => {
     replies = simulate(only: [], () => tasks.map_index(2, i => send("client-{i}", "junction a")))
     expect replies.sorted() == ["ERR there is already a junction a", "OK junction a"]
+  })
+}
+
+// These run many times, with a crash, a power loss or a bad disk at each write and sync in turn.
+test "whatever fails, a closure is saved whole or not at all, and a confirmed one is kept" {
+  with_valley(() => {
+    say_all(["close ridge scree"])
+    reply = simulate(() => say("confirm"))
+    listing = send("later", "paths")
+    expect listing.ends_with("OK 5 paths")
+    expect listing.count("closed") == 2
+      or (listing.count("closed") == 0 and not reply.starts_with("OK"))
+  })
+}
+
+test "whatever fails, an approval is saved whole or not at all, and a confirmed one is kept" {
+  with_valley(() => {
+    say_all(["visit saddle", "add hut", "approve", "visit village", "add hut"])
+    reply = simulate(() => say("approve"))
+    listing = send("later", "approved")
+    expect listing.ends_with("OK 3 approved plates")
+      or (listing.ends_with("OK 1 approved plate") and not reply.starts_with("OK"))
   })
 }

@@ -14,7 +14,10 @@ pub data Junction {}
 // The total ascent and descent on the way from a path's first junction to its second.
 pub data Climb { up: Height, down: Height }
 
-pub data TrailPath { from: Id, to: Id, length: Length, climb: Climb } where from != to
+pub type Status = open | closed
+
+pub data TrailPath { from: Id, to: Id, length: Length, climb: Climb, status: Status = :open }
+  where from != to
 
 pub fn TrailPath.seconds_out(self) -> Seconds { walking.seconds(@length, @climb.up, @climb.down) }
 pub fn TrailPath.seconds_back(self) -> Seconds { walking.seconds(@length, @climb.down, @climb.up) }
@@ -98,6 +101,18 @@ pub fn Network.set_climb(edit self, id: Id, climb: Climb) {
   @paths.put(id, TrailPath { ..@path(id), climb })
 }
 
+// Some paths that close, or reopen, together.
+pub data Closure { paths: List<Id>, status: Status }
+
+// If this fails, discard the network, since some of the paths may have changed.
+pub fn Network.apply_closure(edit self, closure: Closure) {
+  for id in closure.paths {
+    path = @path(id)
+    if path.status == closure.status { fail Refusal.same_status(id, path.status.name) }
+    @paths.put(id, TrailPath { ..path, status: closure.status })
+  }
+}
+
 pub fn Network.delete_path(edit self, id: Id) {
   _ = @path(id)
   for key in @rooms.all().under(id).keys() { @rooms.remove(key) }
@@ -145,6 +160,7 @@ pub fn Network.delete_place(edit self, id: Id) {
 pub fn Network.trails(self) -> Trails {
   var legs = List<Leg>()
   for (id, path) in @paths.all().to_list() {
+    if path.status is :closed { continue }
     legs.push(Leg { path: id, from: path.from, to: path.to, seconds: path.seconds_out() })
     legs.push(Leg { path: id, from: path.to, to: path.from, seconds: path.seconds_back() })
   }

@@ -1,6 +1,6 @@
 // Parses a line into a request.
 import unicode
-import ./network { Climb, Place, TrailPath }
+import ./network { Climb, Closure, Place, Status, TrailPath }
 import ./refusal { Refusal }
 import ./values { Height, Id, Kind, Length, Name, Room }
 
@@ -12,6 +12,9 @@ pub type Request =
   | show
   | leave
   | approve
+  | try_out(Closure)
+  | confirm
+  | cancel
   | help
   | quit
 
@@ -61,6 +64,10 @@ pub table Verb | arguments: Str                | purpose: Str {
   changes      | ""                            | "list the plates that differ from the approved ones"
   approve      | ""                            | "approve the schedule, unless an arm is overfull"
   approved     | ""                            | "list the plates as they were last approved"
+  close        | "PATH..."                     | "try a closure, and list the plates that it would change"
+  reopen       | "PATH..."                     | "try a reopening in the same way"
+  confirm      | ""                            | "carry out the trial"
+  cancel       | ""                            | "drop the trial"
   help         | ""                            | "list the commands"
   quit         | ""                            | "close the connection"
 }
@@ -109,6 +116,10 @@ pub fn parse(line: [u8]) -> Request {
     (:changes, []) => :query(:changes)
     (:approve, []) => :approve
     (:approved, []) => :query(:approved)
+    (:close, [_, ..]) => :try_out(parse_closure(words[1..], :closed))
+    (:reopen, [_, ..]) => :try_out(parse_closure(words[1..], :open))
+    (:confirm, []) => :confirm
+    (:cancel, []) => :cancel
     (:help, []) => :help
     (:quit, []) => :quit
     else => fail Refusal.usage(verb.form())
@@ -129,6 +140,12 @@ fn parse_name(words: [Str]) -> Name {
 fn parse_path(from: Str, to: Str, length: Str, climb: Climb) -> TrailPath {
   if from == to { fail Refusal.same_ends }
   TrailPath { from: parse_id(from), to: parse_id(to), length: parse_length(length), climb }
+}
+
+fn parse_closure(words: [Str], status: Status) -> Closure {
+  var paths = List<Id>()
+  for word in words { paths.push_unique(parse_id(word)) }
+  Closure { paths, status }
 }
 
 fn parse_climb(up: Str, down: Str) -> Climb {

@@ -19,6 +19,9 @@ pub type Refusal =
   | not_shown(place: Id)
   | carried(place: Id, sources: Text)
   | no_arm(path: Id)
+  | same_status(path: Id, status: Text)
+  | no_trial
+  | stale_trial
   | interrupted
 
 pub fn Refusal.message(self) -> Text {
@@ -40,6 +43,9 @@ pub fn Refusal.message(self) -> Text {
     :not_shown(place) => "{place} isn't on this post"
     :carried(place, sources) => "{place} is carried through this post; remove it at {sources}"
     :no_arm(path) => "path {path} doesn't end at this post"
+    :same_status(path, status) => "path {path} is already {status}"
+    :no_trial => "there is no trial; use close or reopen first"
+    :stale_trial => "the network has changed since the trial; try it again"
     :interrupted => "interrupted; try again later"
   }
 }

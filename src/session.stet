@@ -2,6 +2,7 @@
 import cores
 import server/rules
 import ./approval
+import ./closures { Trial }
 import ./edits
 import ./posts
 import ./protocol { Request, Verb }
@@ -11,19 +12,22 @@ import ./reply { Reply }
 import ./state { State, database }
 import ./values { Id }
 
-pub type Session { visiting: Id? = none, pub readonly has_quit: Bool = false }
+pub type Session { visiting: Id? = none, trial: Trial? = none, pub readonly has_quit: Bool = false }
 
 pub fn Session.new() -> Session { Session {} }
 
 // This comes before a command's arguments are even parsed. If a visit is refused, the edits that
-// were meant for it mustn't land on the post before.
+// were meant for it mustn't land on the post before. Nor may a refused trial leave an earlier one
+// to be confirmed in its place.
 pub fn Session.begin(edit self, verb: Verb) {
   if verb is :visit { @visiting = none }
+  if verb is :close | :reopen { @trial = none }
 }
 
 pub fn Session.run(edit self, request: Request) -> Reply {
   match request {
-    :change(command) => change(state => edits.run(edit state.network, command))
+    :change(command) =>
+      change(state => state.edit_network(network => edits.run(edit network, command)))
     :query(query) => look(state => queries.run(state, query))
     :visit(post) => {
       view = look(state => posts.show(state.network, post))
@@ -32,7 +36,7 @@ pub fn Session.run(edit self, request: Request) -> Reply {
     }
     :change_post(command) => {
       post = @post()
-      change(state => posts.run(edit state.network, post, command))
+      change(state => state.edit_network(network => posts.run(edit network, post, command)))
     }
     :show => {
       post = @post()
@@ -43,6 +47,21 @@ pub fn Session.run(edit self, request: Request) -> Reply {
       reply.ok("left post {post}")
     }
     :approve => change(state => approval.approve(edit state))
+    :try_out(closure) => {
+      (trial, effects) = look(state => closures.try_out(state, closure))
+      @trial = trial
+      effects
+    }
+    :confirm => {
+      trial = @trial else fail Refusal.no_trial
+      confirmation = change(state => closures.confirm(edit state, trial))
+      @trial = none
+      confirmation
+    }
+    :cancel => {
+      _ = @trial.take() else fail Refusal.no_trial
+      reply.ok("canceled the trial")
+    }
     :help => reply.ok("help", protocol.help())
     :quit => {
       @has_quit = true

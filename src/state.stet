@@ -6,7 +6,8 @@ import ./plates { Arm, Line, Plates }
 import ./schedule { Schedule }
 
 pub type State {
-  pub network: Network = Network.new(),
+  pub readonly network: Network = Network.new(),
+  pub readonly revision: Int = 0,
   // The wording as it was last approved. Later edits to the network leave it alone.
   approved: store.Table<Arm, List<Line>> = store.Table(),
 }
@@ -18,6 +19,14 @@ pub State is saved_state.Stored {
 }
 
 pub const database = saved_state.Database<State>.new()
+
+// This is the only way to edit the network, so the same revision always means the same network.
+pub fn State.edit_network<R: Owned, E>(edit self, make_edit: fn(edit Network) -> R fails E) -> R {
+  claim @revision > old @revision
+
+  @revision += 1
+  make_edit(edit @network)
+}
 
 pub fn State.approved_plates(self) -> Plates { @approved.all().to_map() }
 
