@@ -156,10 +156,25 @@ pub fn Network.delete_place(edit self, id: Id) {
 
 // ## Routes
 
+// Whether a leg is an open path, with the time for the direction in which it's walked.
+pub spec fn Network.can_walk(self, leg: Leg) -> Bool {
+  path = @paths.row(leg.path) else return false
+  is_out = leg.from == path.from and leg.to == path.to and leg.seconds == path.seconds_out()
+  is_back = leg.from == path.to and leg.to == path.from and leg.seconds == path.seconds_back()
+  path.status is :open and (is_out or is_back)
+}
+
 // The legs are in the order of their paths' ids, which settles ties between routes.
 pub fn Network.trails(self) -> Trails {
+  claim every leg: Leg { result.legs.has(leg) == @can_walk(leg) }
+
   var legs = List<Leg>()
-  for (id, path) in @paths.all().to_list() {
+  all_paths = @paths.all().to_map()
+  for id, path in all_paths {
+    invariant every leg: Leg {
+      legs.has(leg) == (@can_walk(leg) and not _rest.has(leg.path))
+    }
+
     if path.status is :closed { continue }
     legs.push(Leg { path: id, from: path.from, to: path.to, seconds: path.seconds_out() })
     legs.push(Leg { path: id, from: path.to, to: path.from, seconds: path.seconds_back() })
@@ -222,6 +237,13 @@ pub fn Network.arms_at(self, post: Id) -> List<Arm> {
 
 // The schedule is worked out afresh each time, so no edit can leave it out of date.
 pub fn Network.schedule(self) -> Schedule {
+  // No plate sends a hiker onto a closed path.
+  claim every arm: Arm {
+    every line: Line {
+      if plates.shows(result.plates, arm, line) { @paths.row(arm.path)?.status == :open }
+    }
+  }
+
   destinations = Map.of(
     @places.all().to_list(),
     ((id, place)) => (place.name, Destination { junction: place.junction, starts: @starts(id) }),
