@@ -1,6 +1,8 @@
 // These tests run the real main on a simulated network, disk and clock.
+import random
 import tasks
 import server/scenarios { checkpoint, power_loss, send_sigterm, set_disk_fault, start, write_bytes }
+import ./model { Model, Trail, junction_count }
 
 with scenarios
 
@@ -465,5 +467,74 @@ test "whatever fails, an approval is saved whole or not at all, and a confirmed 
     listing = send("later", "approved")
     expect listing.ends_with("OK 3 approved plates")
       or (listing.ends_with("OK 1 approved plate") and not reply.starts_with("OK"))
+  })
+}
+
+// ## Against a plain model
+
+// With so few different measures, many routes tie.
+fn enter_random_path(edit expected: Model, edit rng: random.Rng) {
+  id = "t{rng.below(10)}-{expected.trails.size}"
+  from = rng.below(junction_count)
+  to = (from + 1 + rng.below(junction_count - 1)) % junction_count
+  metres = 400 * (1 + rng.below(2))
+  (up, down) = ([0, 0, 0, 50][rng.below(4)], [0, 0, 0, 250][rng.below(4)])
+  say_all(["path {id} j{from} j{to} {metres} {up} {down}"])
+  expected.trails.push(Trail { id, from, to, metres, up, down, is_open: true })
+}
+
+fn toggle_random_name(edit expected: Model, edit rng: random.Rng) {
+  (post, place) = (rng.below(junction_count), rng.below(junction_count))
+  say_all(["visit j{post}"])
+  can_add = expected.can_add(post, place)
+  expect say("add p{place}").starts_with("OK") == can_add
+  if can_add {
+    expected.added.add((post, place))
+  } else {
+    expect say("remove p{place}").starts_with("OK") == expected.added.has((post, place))
+    expected.added.swap_remove((post, place))
+  }
+}
+
+fn toggle_random_closure(edit expected: Model, edit rng: random.Rng) {
+  before = expected.plates()
+  edit trail = expected.trails[rng.below(expected.trails.size)]
+  trial = say("{if trail.is_open { "close" } else { "reopen" }} {trail.id}")
+  trail.is_open = not trail.is_open
+  after = expected.plates()
+
+  changed =
+    Set.of(before.keys() + after.keys()).keys().filter(arm => before.get(arm) != after.get(arm))
+  expect trial.contains("would change {changed.size} plate")
+  for arm in changed {
+    was = before.get(arm).map(wording => "    was: {wording}\n") else ""
+    now = after.get(arm).map(wording => "    now: {wording}\n") else ""
+    expect trial.contains(" {arm}\n{was}{now}")
+  }
+
+  say_all(["confirm"])
+}
+
+test "schedules, trials and approvals agree with the model" {
+  var rng = random.new(each(0..25)), expected = Model {}
+  with_server(() => {
+    say_all(["standard 3"])
+    for n in 0..junction_count { say_all(["junction j{n}", "place p{n} j{n} p{n}"]) }
+    for _ in 0..5 { enter_random_path(edit expected, edit rng) }
+
+    for _ in 0..40 {
+      match rng.below(8) {
+        0 => enter_random_path(edit expected, edit rng)
+        1 | 2 => toggle_random_closure(edit expected, edit rng)
+        else => toggle_random_name(edit expected, edit rng)
+      }
+
+      plates = expected.plates()
+      listing = plates.map((arm, wording) => "  {arm}: {wording}\n").sorted().join("")
+      expect say("schedule") == "{listing}OK {plates.size.with_noun("plate")}"
+      fits = plates.all((_, wording) => wording.count("|") < 3)
+      expect say("approve").ends_with(" approved") == fits
+      if fits { expect say("approved").starts_with("{listing}OK") }
+    }
   })
 }
