@@ -115,6 +115,8 @@ pub fn Trails.routes_to(self, goal: Id, starts: [Id]) -> Routes {
 
   proof walks_end_at_nodes(self, goal)
   goal_node = @nodes.get(goal) else return Routes { goal, steps: Map() }
+
+  // allow(slow-guard): the loop is over a list of one node.
   times = @backwards.shortest_paths([goal_node], @costs)
   var steps = Map<Id, Step>()
   for done, start in starts {

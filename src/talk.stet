@@ -29,14 +29,14 @@ pub fn handle_connection(edit connection: listener.Connection) {
     }
 
     request = protocol.parse(line) catch refusal {
-      connection.send(reply.refused(refusal.message()).encode())
+      reply.refused(refusal.message()).send(edit connection)
 
       // A client that opens with something else may be speaking another protocol, so its later
       // lines mustn't run. After a real command, a bad line is just a typing mistake.
       if has_sent_command { continue } else { return }
     }
 
-    connection.send(respond(edit session, request).encode())
+    respond(edit session, request).send(edit connection)
   }
 }
 
@@ -67,5 +67,5 @@ pub fn send_goodbye(socket: net.Conn, reason: listener.EndReason) {
     :stopped(_) | :closed | :aborted => return
   }
 
-  _ = Net.write(socket, reply.refused(why).encode())
+  _ = Net.write(socket, reply.refused(why).last_line())
 }

@@ -1,0 +1,108 @@
+#!/usr/bin/env python3
+"""Runs each command of the built server on the largest schedule that its quotas allow.
+
+The junctions form one chain with all the places at its far end, so every name is carried through
+every post, for a million lines. With --all-names it also fills the quota of added names, which
+takes over a minute and leaves the schedule the same. The test runner sets PROGRAM and PORT.
+"""
+import os
+import socket
+import subprocess
+import sys
+import time
+from concurrent.futures import ThreadPoolExecutor
+
+JUNCTIONS, PATHS, PLACES, ADDED_NAMES = 2_000, 5_000, 500, 20_000
+
+
+class Console:
+    def __init__(self):
+        address = ("127.0.0.1", int(os.environ["PORT"]))
+        self.stream = socket.create_connection(address, timeout=120).makefile("rwb")
+
+    def say(self, command, expected="OK"):
+        self.stream.write(command.encode() + b"\n")
+        self.stream.flush()
+        while (line := self.stream.readline()).startswith(b" "):
+            pass
+        assert line.decode().startswith(expected), f"{command[:80]} gave {line[:200]}"
+
+    def timed(self, command, expected="OK"):
+        start = time.monotonic()
+        self.say(command, expected)
+        print(f"{time.monotonic() - start:6.2f} s  {command.split()[0]}", flush=True)
+
+
+def code(number):
+    return f"{number:032}"
+
+
+def enter(batches):
+    """Sends each batch on its own connection, so that edits share their syncs to disk."""
+    def send(batch):
+        console = Console()
+        for command in batch:
+            console.say(command)
+
+    with ThreadPoolExecutor(20) as pool:
+        list(pool.map(send, batches))
+
+
+def enter_all(commands):
+    enter([commands[first::20] for first in range(20)])
+
+
+def add_every_name(posts):
+    additions = [f"add {code(n)}" for n in range(PLACES)]
+    enter([[f"visit {code(post)}"] + additions for post in posts])
+
+
+def fill_quotas(console):
+    enter_all([f"junction {code(n)}" for n in range(JUNCTIONS)])
+    links = [n % (JUNCTIONS - 1) for n in range(PATHS)]
+    enter_all([
+        f"path {code(n)} {code(link)} {code(link + 1)} 1000000 100000 {90_000 + n}"
+        for n, link in enumerate(links)
+    ])
+    enter_all([f"place {code(n)} {code(JUNCTIONS - 1)} {n:0120}" for n in range(PLACES)])
+    add_every_name(posts=[0])
+
+    console.say("junction more", "ERR a network holds at most 2,000 junctions")
+    console.say(f"path more {code(0)} {code(1)} 1", "ERR a network holds at most 5,000 paths")
+    console.say(f"place more {code(0)} More", "ERR a network holds at most 500 places")
+    console.timed(f"visit {code(JUNCTIONS - 2)}")
+    if "--all-names" in sys.argv:
+        add_every_name(posts=range(1, ADDED_NAMES // PLACES))
+        console.timed(f"add {code(0)}", "ERR a network holds at most 20,000 added names")
+
+
+def run_commands(console):
+    for listing in ["junctions", "paths", "places", f"route {code(0)} {code(0)}", "show"]:
+        console.timed(listing)
+    console.timed(f"remove {code(0)}", f"ERR {code(0)} is carried")
+    console.timed("schedule", "OK 1,999 plates")
+    console.timed("changes", "OK 1,999 plates")
+    for command in ["check", "approve"]:
+        console.timed(command, "ERR can't be approved with 1,999 overfull arms")
+
+    last_link = code(JUNCTIONS - 2)
+    console.timed(f"close {last_link}", f"OK closing {last_link} would change 2,000 plates")
+    console.timed("confirm")
+
+    enter_all([f"delete place {code(n)}" for n in range(20, PLACES)])
+    console.say("standard 20")
+    console.timed("approve", "OK 1,999 plates approved")
+    console.timed("approved", "OK 1,999 approved plates")
+
+
+server = subprocess.Popen(
+    [os.environ["PROGRAM"], "--port", os.environ["PORT"]], stdout=subprocess.PIPE
+)
+try:
+    assert server.stdout.readline().startswith(b"listening")
+    cartographer = Console()
+    fill_quotas(cartographer)
+    run_commands(cartographer)
+finally:
+    server.terminate()
+assert server.wait(30) == 0
