@@ -18,3 +18,17 @@ SPEC.md is a brief, so these are decided as follows until the owner says otherwi
 4. An overfull arm is reported, and a schedule that has one is never approved.
 5. Trying a closure changes nothing, and confirming it changes exactly the plates that were listed.
 6. An edit that was answered with OK is never lost.
+
+## Other rules
+- An id is 1 to 32 of a-z, 0-9 and -. Commands are in lower case.
+- A name is up to 120 bytes of printable text, without `|`. No two places share one, whatever its case.
+- A path is 1 m to 1,000 km long, climbs up to 100 km each way, and can be walked in both directions. It joins two different junctions, which other paths may join too.
+- An arm has room for 1 to 20 names. Adding a name or confirming a closure may overfill it, since only approval is refused.
+- A plate lists the nearest place first, and equal times by name. A place isn't on any arm of its own post.
+- Between equally quick ways on from a junction, the path whose id sorts first is signed.
+- A name can't be added at a post that has no open route to it.
+- A name can be removed only where it was added. That takes it off the later posts too, unless another addition carries it there.
+- A junction can't be deleted while a path or a place is at it. Deleting a junction or a place forgets the names added for it.
+- Corrections and deletions change the working schedule at once, with no trial. Only `approve` changes the approved one, and a confirmed closure doesn't.
+- The visit and the trial belong to one connection. Any `visit` ends the last visit, and any `close` or `reopen` the last trial, even if it's refused.
+- A connection is closed if its first line doesn't begin with a command, if a line is over 4,096 bytes or takes five minutes to arrive, or after two idle hours. Blank lines are ignored.

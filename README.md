@@ -1,8 +1,81 @@
 # Trail Signpost Schedule
 
-A TCP console that works out the wording of every signpost in a trail network.
+A TCP console that works out the wording of every signpost in a trail network. You add a place's name at one post, and the server signs it at every later junction on the quickest open route, with the walking time from each.
 
     stet build
     tmp/main --port 7000 --data data
 
-Connect with `nc 127.0.0.1 7000`, and type `help`.
+Connect with any line-based client, such as `nc 127.0.0.1 7000`. The server listens on this machine only, has no sign-in, and saves each edit before it answers.
+
+## A session
+Type the lines marked `>`, without the mark. A reply is any number of indented lines, and then one that begins with `OK` or `ERR`.
+
+    > junction village
+    OK junction village
+    > junction fork
+    OK junction fork
+    > junction top
+    OK junction top
+    > path lane village fork 2000
+    OK path lane: village to fork, 2000 m, up 0, down 0; 30 min out, 30 min back
+    > path ridge fork top 2000 300 0
+    OK path ridge: fork to top, 2000 m, up 300, down 0; 1 h 15 min out, 51 min back
+    > path forest fork top 4000 300 0
+    OK path forest: fork to top, 4000 m, up 300, down 0; 1 h 30 min out, 1 h 18 min back
+    > place hut top Eagle Hut
+    OK place hut: Eagle Hut, at top
+    > visit village
+      village/lane to fork, 0 of 4
+    OK at post village
+    > add hut
+    OK Eagle Hut is 1 h 45 min from village, signed at 2 posts
+    > schedule
+      fork/ridge to top: Eagle Hut 1 h 15 min
+      village/lane to fork: Eagle Hut 1 h 45 min
+    OK 2 plates
+    > approve
+    OK 2 plates approved
+    > close ridge
+      put up fork/forest to top
+        now: Eagle Hut 1 h 30 min
+      take down fork/ridge to top
+        was: Eagle Hut 1 h 15 min
+      replace village/lane to fork
+        was: Eagle Hut 1 h 45 min
+        now: Eagle Hut 2 h
+    OK closing ridge would change 3 plates; confirm or cancel
+    > confirm
+    OK confirmed closing ridge
+
+## Commands
+| To | Type |
+|-|-|
+| Enter the network, in metres | `junction ID`, `path ID FROM TO METRES [UP DOWN]`, `climb PATH UP DOWN`, `place ID JUNCTION NAME` |
+| Correct it | `length PATH METRES`, `rename PLACE NAME`, `delete junction\|path\|place ID` |
+| Look at it | `junctions`, `paths`, `places`, `route JUNCTION PLACE` |
+| Edit a post | `visit JUNCTION`, and then `add PLACE`, `remove PLACE`, `show`, `leave` |
+| Say how many names fit on an arm | `standard COUNT` for the network, or at a post `room PATH COUNT\|standard` |
+| Review the working schedule | `schedule`, `check` for overfull arms and cut-off names, `changes` since the last approval |
+| Approve it | `approve`, and `approved` to list what was last approved |
+| Try a closure or a reopening | `close PATH...` or `reopen PATH...`, and then `confirm` or `cancel` |
+| Get help, or finish | `help`, `quit` |
+
+Times follow DIN 33466: 4 km an hour on the level, 300 m up and 500 m down. On each path the longer of the level and the vertical time counts in full, and the shorter by half. A plate shows the route's total, rounded up to five minutes.
+
+A network holds up to 2,000 junctions, 5,000 paths, 500 places and 20,000 added names. At worst, with every name on every post, a trial takes about 3 seconds and 1.5 GB.
+
+## What's proved
+These hold for every schedule, taking the store library's word for its tables.
+- Where an arm shows a name, the next junction is that name's destination, or shows it too. A post gives a name one direction and one time.
+- Following a name never leads in a circle, or onto a closed path.
+- Signed times never increase along a route. Each is the sum of the remaining paths' times in the direction walked, rounded up by less than five minutes.
+- A name is signed from each of its starting posts that has an open route, and no walk from there is quicker.
+- The search for overfull arms finds all of them and no others. A schedule is approved exactly when it has none, and what's saved is that schedule.
+- Comparing two schedules lists every plate whose wording differs, and no other.
+- A trial can't be confirmed after the network has been edited.
+
+## What's checked at run time
+Each step of a route is checked against the search's times as it's taken, and a mismatch would end that connection rather than give a wrong plate. The store refuses any change that gives two places the same name.
+
+## What's only tested
+The walking-time formula, handing the right paths, places and added names to the schedule, looking up an arm's room, the report of cut-off names, parsing, and the text of replies. So is the wiring of the commands: that `approve` is given the current schedule, and that confirming changes just the plates that its trial listed. Besides examples, the schedules, trials and approvals of random sessions are compared with a slow model. Clients that act at once, and edits surviving crashes, power cuts and disk faults, are tested in simulation.
