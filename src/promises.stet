@@ -73,8 +73,6 @@ proof fn gets_nearer(schedule: Schedule, name: Name, walk: [Arm], at: Int) {
   require 0 <= at < walk.size, schedule.leads_along(name, walk)
   claim schedule.seconds_left(name, walk[at].toward) < schedule.seconds_left(name, walk[0].post)
 
-  prove schedule.points_to(name, walk[at])
-
   each_arm_gets_nearer(schedule, name, walk[at])
   if at > 0 { gets_nearer(schedule, name, walk, at - 1) }
 }
@@ -82,9 +80,4 @@ proof fn gets_nearer(schedule: Schedule, name: Name, walk: [Arm], at: Int) {
 proof fn each_arm_gets_nearer(schedule: Schedule, name: Name, arm: Arm) {
   require schedule.points_to(name, arm)
   claim schedule.seconds_left(name, arm.toward) < schedule.seconds_left(name, arm.post)
-
-  if schedule.plates.get(arm) is some(lines)
-      and lines.first_where(line => line.name == name) is some(line) {
-    prove shows(schedule.plates, arm, line)
-  }
 }

@@ -7,22 +7,6 @@ spec fn Trails.is_search_from(self, goal: Id, times: graph.ShortestPaths) -> Boo
   }
 }
 
-proof fn no_leg_is_a_shortcut(
-  trails: Trails,
-  goal: Id,
-  times: graph.ShortestPaths,
-  leg: Leg,
-  rest: Int,
-) {
-  require trails.is_search_from(goal, times), trails.legs.has(leg)
-  require trails.time_from(leg.to, times) == rest, leg.seconds + rest <= longest_walk
-  claim trails.time_from(leg.from, times) is some(time) and time <= leg.seconds + rest
-
-  if trails.legs.find(leg) is some(edge) {
-    prove is_edge_for(trails.backwards, trails.nodes, edge, leg)
-  }
-}
-
 proof fn no_walk_is_a_shortcut(
   trails: Trails,
   goal: Id,
@@ -36,9 +20,6 @@ proof fn no_walk_is_a_shortcut(
 
   if walk.size > 0 {
     no_walk_is_a_shortcut(trails, goal, times, walk[0].to, walk[1..])
-    if trails.time_from(walk[0].to, times) is some(rest) {
-      no_leg_is_a_shortcut(trails, goal, times, walk[0], rest)
-    }
   }
 }
 
