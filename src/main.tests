@@ -1,8 +1,8 @@
 // These tests run the real main on a simulated network, disk and clock.
-import random
 import tasks
 import server/scenarios { checkpoint, power_loss, send_sigterm, set_disk_fault, start, write_bytes }
-import ./model { Model, Trail, junction_count }
+import ./model { Model }
+import ./random_commands { Commands }
 
 with scenarios
 
@@ -472,69 +472,42 @@ test "whatever fails, an approval is saved whole or not at all, and a confirmed 
 
 // ## Against a plain model
 
-// With so few different measures, many routes tie.
-fn enter_random_path(edit expected: Model, edit rng: random.Rng) {
-  id = "t{rng.below(10)}-{expected.trails.size}"
-  from = rng.below(junction_count)
-  to = (from + 1 + rng.below(junction_count - 1)) % junction_count
-  metres = 400 * (1 + rng.below(2))
-  (up, down) = ([0, 0, 0, 50][rng.below(4)], [0, 0, 0, 250][rng.below(4)])
-  say_all(["path {id} j{from} j{to} {metres} {up} {down}"])
-  expected.trails.push(Trail { id, from, to, metres, up, down, is_open: true })
+fn indented_lines(reply: Str) -> List<Text> {
+  reply.lines().filter_map(line => line.strip_prefix("  ").map(rest => "{rest}"))
 }
 
-fn toggle_random_name(edit expected: Model, edit rng: random.Rng) {
-  (post, place) = (rng.below(junction_count), rng.below(junction_count))
-  say_all(["visit j{post}"])
-  can_add = expected.can_add(post, place)
-  expect say("add p{place}").starts_with("OK") == can_add
-  if can_add {
-    expected.added.add((post, place))
-  } else {
-    expect say("remove p{place}").starts_with("OK") == expected.added.has((post, place))
-    expected.added.swap_remove((post, place))
+fn say_to_both(edit expected: Model, line: Str) {
+  before = copy expected
+  is_accepted = expected.run(line)
+  reply = say(line)
+  expect reply.lines().last()?.starts_with(if is_accepted { "OK " } else { "ERR " }) == true
+  if is_accepted and line.cut(' ').0 is "close" | "reopen" {
+    (lines, count) = before.trial(expected)
+    expect indented_lines(reply) == lines
+    expect reply.contains("would change {count.with_noun("plate")};")
+    expect_listings(before)
+    say_all(["confirm"])
   }
 }
 
-fn toggle_random_closure(edit expected: Model, edit rng: random.Rng) {
-  before = expected.plates()
-  edit trail = expected.trails[rng.below(expected.trails.size)]
-  trial = say("{if trail.is_open { "close" } else { "reopen" }} {trail.id}")
-  trail.is_open = not trail.is_open
-  after = expected.plates()
-
-  changed =
-    Set.of(before.keys() + after.keys()).keys().filter(arm => before.get(arm) != after.get(arm))
-  expect trial.contains("would change {changed.size} plate")
-  for arm in changed {
-    was = before.get(arm).map(wording => "    was: {wording}\n") else ""
-    now = after.get(arm).map(wording => "    now: {wording}\n") else ""
-    expect trial.contains(" {arm}\n{was}{now}")
+fn expect_listings(expected: Model) {
+  for query in ["junctions", "paths", "places", "schedule", "check", "changes", "approved"] {
+    expect indented_lines(say(query)) == expected.listing(query)
   }
 
-  say_all(["confirm"])
+  plates = expected.listing("schedule").size.with_noun("plate")
+  expect say("schedule").ends_with("OK {plates}")
 }
 
 test "schedules, trials and approvals agree with the model" {
-  var rng = random.new(each(0..25)), expected = Model {}
+  var commands = Commands.new(seed: each(0..25), has_ties: each(true, false)), expected = Model {}
   with_server(() => {
-    say_all(["standard 3"])
-    for n in 0..junction_count { say_all(["junction j{n}", "place p{n} j{n} p{n}"]) }
-    for _ in 0..5 { enter_random_path(edit expected, edit rng) }
-
+    for line in commands.opening() { say_to_both(edit expected, line) }
     for _ in 0..40 {
-      match rng.below(8) {
-        0 => enter_random_path(edit expected, edit rng)
-        1 | 2 => toggle_random_closure(edit expected, edit rng)
-        else => toggle_random_name(edit expected, edit rng)
-      }
-
-      plates = expected.plates()
-      listing = plates.map((arm, wording) => "  {arm}: {wording}\n").sorted().join("")
-      expect say("schedule") == "{listing}OK {plates.size.with_noun("plate")}"
-      fits = plates.all((_, wording) => wording.count("|") < 3)
-      expect say("approve").ends_with(" approved") == fits
-      if fits { expect say("approved").starts_with("{listing}OK") }
+      for line in commands.next(expected) { say_to_both(edit expected, line) }
+      expect_listings(expected)
+      say_to_both(edit expected, "approve")
+      expect indented_lines(say("approved")) == expected.listing("approved")
     }
   })
 }
