@@ -495,15 +495,19 @@ fn expect_listings(expected: Model) {
     expect indented_lines(say(query)) == expected.listing(query)
   }
 
+  for post in expected.junctions {
+    expect indented_lines(send("inspector", "visit {post}")) == expected.view(post)
+  }
+
   plates = expected.listing("schedule").size.with_noun("plate")
   expect say("schedule").ends_with("OK {plates}")
 }
 
-test "schedules, trials and approvals agree with the model" {
+test "random sessions agree with the model" {
   var commands = Commands.new(seed: each(0..25), has_ties: each(true, false)), expected = Model {}
   with_server(() => {
     for line in commands.opening() { say_to_both(edit expected, line) }
-    for _ in 0..40 {
+    for _ in 0..60 {
       for line in commands.next(expected) { say_to_both(edit expected, line) }
       expect_listings(expected)
       say_to_both(edit expected, "approve")

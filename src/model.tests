@@ -16,6 +16,7 @@ pub data Model {
   places: Map<Text, Site> = Map(),
   added: Set<(Text, Text)> = Set(),  // Each is a place and a post.
   standard: Int = 4,
+  rooms: Map<(Text, Text), Int> = Map(),  // By post and trail.
   approved: Plates = Map(),
   visiting: Text = "",
 }
@@ -72,8 +73,10 @@ fn Model.plates(self) -> Plates {
   plates
 }
 
+fn Model.room(self, arm: Arm) -> Int { @rooms.get((arm.0, arm.1)) else @standard }
+
 fn Model.overfull(self, plates: Plates) -> List<Arm> {
-  plates.keys().sorted().filter(arm => plates[arm].size > @standard)
+  plates.keys().sorted().filter(arm => plates[arm].size > @room(arm))
 }
 
 // ## Commands
@@ -92,10 +95,36 @@ pub fn Model.run(edit self, line: Str) -> Bool {
 
       @trails[id] = Trail { from, to, metres: number(metres), up: number(up), down: number(down) }
     }
+    ["length", id, metres] => {
+      edit trail = @trails.get(id) else return false
+      trail.metres = number(metres)
+    }
+    ["climb", id, up, down] => {
+      edit trail = @trails.get(id) else return false
+      (trail.up, trail.down) = (number(up), number(down))
+    }
     ["place", id, junction, ..] => {
       name = words[3..].join(" ")
-      if @places.has(id) or not @junctions.has(junction) or @is_taken(name) { return false }
+      if @places.has(id) or not @junctions.has(junction) or @is_taken(name, id) { return false }
       @places[id] = Site { name, junction }
+    }
+    ["rename", id, ..] => {
+      name = words[2..].join(" ")
+      if not @places.has(id) or @is_taken(name, id) { return false }
+      @places[id].name = name
+    }
+    ["delete", "junction", id] => {
+      if not @contents_of(id).is_empty() { return false }
+      @added.retain(((_, post)) => post != id)
+      return @junctions.swap_remove(id)
+    }
+    ["delete", "path", id] => {
+      @rooms.retain((arm, _) => arm.1 != id)
+      return @trails.swap_remove(id) is not none
+    }
+    ["delete", "place", id] => {
+      @added.retain(((place, _)) => place != id)
+      return @places.swap_remove(id) is not none
     }
     ["standard", count] => @standard = number(count)
     ["visit", post] => {
@@ -107,15 +136,20 @@ pub fn Model.run(edit self, line: Str) -> Bool {
       return @best_way(@visiting, site.junction) is not none and @added.add((place, @visiting))
     }
     ["remove", place] => return @added.swap_remove((place, @visiting))
+    ["room", id, count] => {
+      if @trails.get(id)?.other_end(@visiting) is none { return false }
+      _ = @rooms.swap_remove((@visiting, id))
+      if count != "standard" { @rooms[(@visiting, id)] = number(count) }
+    }
     ["approve"] => {
       plates = @plates()
       if not @overfull(plates).is_empty() { return false }
       @approved = plates
     }
-    ["close" | "reopen", id] => {
-      edit trail = @trails.get(id) else return false
-      if trail.is_open != (words[0] == "close") { return false }
-      trail.is_open = not trail.is_open
+    ["close" | "reopen", ..] => {
+      is_opening = words[0] == "reopen"
+      if not words[1..].all(id => @trails.get(id)?.is_open == not is_opening) { return false }
+      for id in words[1..] { @trails[id].is_open = is_opening }
     }
     else => panic("the model has no such command")
   }
@@ -123,8 +157,15 @@ pub fn Model.run(edit self, line: Str) -> Bool {
   true
 }
 
-fn Model.is_taken(self, name: Str) -> Bool {
-  @places.any((_, site) => site.name.equals_no_case_ascii(name))
+fn Model.is_taken(self, name: Str, wanted_for: Str) -> Bool {
+  @places.any((id, site) => id != wanted_for and site.name.equals_no_case_ascii(name))
+}
+
+// What's at a junction, each as "path ID" or "place ID".
+pub fn Model.contents_of(self, junction: Str) -> List<Text> {
+  trails = @trails.keys().filter(id => @trails[id].other_end(junction) is not none)
+  places = @places.keys().filter(id => @places[id].junction == junction)
+  trails.map(id => "path {id}") + places.map(id => "place {id}")
 }
 
 // ## Listings
@@ -144,6 +185,27 @@ pub fn Model.listing(self, query: Str) -> List<Text> {
   }
 }
 
+// The indented lines of the reply to a visit.
+pub fn Model.view(self, post: Text) -> List<Text> {
+  plates = @plates()
+  places = @places.keys().sorted()
+  here = places.filter(id => @places[id].junction == post)
+  var lines = here.map(id => "here: {@places[id].name}")
+  for id in @trails.keys().sorted() {
+    arm: Arm = (post, id, @trails[id].other_end(post) else continue)
+    plate = plates.get(arm) else []
+    warning = if plate.size > @room(arm) { ", overfull" } else { "" }
+    lines.push("{arm_text(arm)}, {plate.size} of {@room(arm)}{warning}")
+    for (minutes, name) in plate {
+      place = places.first_where(it => @places[it].name == name) else panic("it's a place's name")
+      origin = if @added.has((place, post)) { "added here" } else { "carried" }
+      lines.push("  {name} {time_text(minutes)} ({place}, {origin})")
+    }
+  }
+
+  lines + @cut_off_lines().filter(line => line.contains(" from {post} to "))
+}
+
 // What a trial lists, if it would turn this model into `after`, and how many plates it changes.
 pub fn Model.trial(self, after: Model) -> (List<Text>, Int) {
   (was, now) = (@plates(), after.plates())
@@ -157,10 +219,15 @@ pub fn Model.trial(self, after: Model) -> (List<Text>, Int) {
 
 fn Model.problem_lines(self) -> List<Text> {
   plates = @plates()
-  var lines = @overfull(plates).map(arm => {
-    "{arm_text(arm)}, {plates[arm].size} of {@standard}, overfull: {wording(plates[arm])}"
+  overfull = @overfull(plates).map(arm => {
+    "{arm_text(arm)}, {plates[arm].size} of {@room(arm)}, overfull: {wording(plates[arm])}"
   })
 
+  overfull + @cut_off_lines()
+}
+
+fn Model.cut_off_lines(self) -> List<Text> {
+  var lines = List<Text>()
   for (place, post) in @added.keys().sorted() {
     site = @places[place]
     if @best_way(post, site.junction) is none {

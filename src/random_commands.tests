@@ -26,15 +26,39 @@ pub fn Commands.opening(edit self) -> List<Text> {
 
 // The lines of one step. Most are accepted by a network like `current`.
 pub fn Commands.next(edit self, current: Model) -> List<Text> {
-  match @rng.below(8) {
-    0 => [@path()]
-    1 | 2 => [@closure(current)]
-    else => {
-      (post, place) = (@pick(ids), @pick(ids))
-      verbs = if @rng.below(4) == 0 { ["add", "remove"] } else { ["remove", "add"] }
-      ["visit {post}", "{verbs[0]} {place}", "{verbs[1]} {place}"]
+  (post, place) = (@pick(ids), @pick(ids))
+  match @rng.below(24) {
+    0..=2 => [@path()]
+    3..=6 => [@closure(current)]
+    7 => ["length {@known_path(current)} {@length()}"]
+    8 => ["climb {@known_path(current)} {@climb()}"]
+    9 => ["rename {place} {@pick(names)}"]
+    10 => ["delete path {@known_path(current)}", @path()]
+    11 => ["delete place {place}", "place {place} {post} {@pick(names)}"]
+    12 => @replace_junction(current, post)
+    13 => ["standard {@pick([1, 2, 3, 4])}"]
+    14 | 15 => {
+      path = @known_path(current)
+      end = if current.trails.get(path) is some(it) { @pick([it.from, it.to, post]) } else { post }
+      ["visit {end}", "room {path} {@pick(["1", "1", "2", "5", "standard"])}"]
     }
+    16 | 17 => ["visit {post}", "add {place}", "remove {place}"]
+    else => ["visit {post}", "remove {place}", "add {place}"]
   }
+}
+
+// Deletes a junction and all that's at it, and enters it again with some of the same ids.
+fn Commands.replace_junction(edit self, current: Model, id: Text) -> List<Text> {
+  contents = current.contents_of(id)
+  var lines = contents.flat_map(thing => ["delete junction {id}", "delete {thing}"])
+  lines += ["delete junction {id}", "junction {id}"]
+  for thing in contents {
+    is_path = thing.starts_with("path")
+    rest = if is_path { "{@pick(ids)} {@length()} {@climb()}" } else { @pick(names) }
+    lines.push("{thing} {id} {rest}")
+  }
+
+  lines
 }
 
 fn Commands.pick<T: Copy>(edit self, choices: [T]) -> T { choices[@rng.below(choices.size)] }
@@ -61,7 +85,12 @@ fn Commands.known_path(edit self, current: Model) -> Text {
   @pick(current.trails.keys() + [@pick(path_ids)])
 }
 
+// Names up to three paths, and sometimes one twice, or one that can't change that way.
 fn Commands.closure(edit self, current: Model) -> Text {
-  id = @known_path(current)
-  if current.trails.get(id)?.is_open == false { "reopen {id}" } else { "close {id}" }
+  first = @known_path(current)
+  is_closed = current.trails.get(first)?.is_open == false
+  alike = current.trails.keys().filter(id => current.trails[id].is_open != is_closed)
+  var line = if is_closed { "reopen {first}" } else { "close {first}" }
+  for _ in 0..@rng.below(3) { line.add(" {@pick(alike + [@pick(path_ids)])}") }
+  line
 }
