@@ -1,6 +1,8 @@
 // These tests run the real main on a simulated network, disk and clock.
 import tasks
-import server/scenarios { checkpoint, power_loss, send_sigterm, set_disk_fault, start, write_bytes }
+import server/scenarios {
+  checkpoint, close, kill, power_loss, send_sigterm, set_disk_fault, start, write_bytes,
+}
 import ./model { Model }
 import ./random_commands { Commands }
 
@@ -476,12 +478,14 @@ fn indented_lines(reply: Str) -> List<Text> {
   reply.lines().filter_map(line => line.strip_prefix("  ").map(rest => "{rest}"))
 }
 
+fn is_trial(line: Str) -> Bool { line.cut(' ').0 is "close" | "reopen" }
+
 fn say_to_both(edit expected: Model, line: Str) {
   before = copy expected
   is_accepted = expected.run(line)
   reply = say(line)
   expect reply.lines().last()?.starts_with(if is_accepted { "OK " } else { "ERR " }) == true
-  if is_accepted and line.cut(' ').0 is "close" | "reopen" {
+  if is_accepted and is_trial(line) {
     (lines, count) = before.trial(expected)
     expect indented_lines(reply) == lines
     expect reply.contains("would change {count.with_noun("plate")};")
@@ -490,28 +494,156 @@ fn say_to_both(edit expected: Model, line: Str) {
   }
 }
 
-fn expect_listings(expected: Model) {
-  for query in ["junctions", "paths", "places", "schedule", "check", "changes", "approved"] {
-    expect indented_lines(say(query)) == expected.listing(query)
-  }
+// Reads all that the server holds, from a new connection.
+fn read_back() -> List<Text> {
+  visits = indented_lines(send("reader", "junctions")).map(post => "visit {post}")
+  lines = (model.queries + visits).flat_map(query => {
+    reply = send("reader", query)
+    expect reply.lines().last()?.starts_with("OK ") == true or query == "check"
+    [query] + indented_lines(reply)
+  })
 
-  for post in expected.junctions {
-    expect indented_lines(send("inspector", "visit {post}")) == expected.view(post)
-  }
-
-  plates = expected.listing("schedule").size.with_noun("plate")
-  expect say("schedule").ends_with("OK {plates}")
+  close("reader")
+  lines
 }
 
-test "random sessions agree with the model" {
+fn expect_listings(expected: Model) {
+  expect read_back() == expected.everything()
+  expect say("schedule").ends_with("OK {expected.listing("schedule").size.with_noun("plate")}")
+}
+
+type Stop = kill | power_loss | sigterm
+
+fn restart(stop: Stop) {
+  match stop {
+    :kill => kill()
+    :power_loss => power_loss()
+    :sigterm => send_sigterm()
+  }
+
+  close("cartographer")
+  start([])
+}
+
+test "random sessions agree with the model, across restarts" {
   var commands = Commands.new(seed: each(0..25), has_ties: each(true, false)), expected = Model {}
   with_server(() => {
     for line in commands.opening() { say_to_both(edit expected, line) }
-    for _ in 0..60 {
+    for step in 1..=60 {
       for line in commands.next(expected) { say_to_both(edit expected, line) }
+      if step % 7 == 0 { restart(Stop.all[step % 3]) }
       expect_listings(expected)
       say_to_both(edit expected, "approve")
       expect indented_lines(say("approved")) == expected.listing("approved")
     }
+  })
+}
+
+// ## Every kind of edit, when something fails
+
+// The junction "spare" has no paths left, and still has a name that was added there.
+const saved_network: List<Text> = [
+  "junction village",
+  "junction fork",
+  "junction top",
+  "junction spare",
+  "path lane village fork 2000 0 0",
+  "path ridge fork top 2000 300 0",
+  "path forest fork top 4000 300 0",
+  "path spur spare top 100 0 0",
+  "path gully fork top 500 0 0",
+  "place hut top Eagle Hut",
+  "place bus village Bus Stop",
+  "close gully",
+  "visit spare",
+  "add hut",
+  "delete path spur",
+  "visit fork",
+  "add hut",
+  "approve",
+  "visit village",
+  "add hut",
+  "visit fork",
+  "room ridge 2",
+]
+
+const saved_edits: List<Text> = [
+  "junction shore",
+  "path track village top 900 0 0",
+  "length lane 3000",
+  "climb ridge 900 20",
+  "place well fork Old Well",
+  "rename hut Ruin",
+  "delete junction spare",
+  "delete path ridge",
+  "delete place hut",
+  "add bus",
+  "remove hut",
+  "room lane 1",
+  "room ridge 7",
+  "room ridge standard",
+  "standard 9",
+  "close ridge lane",
+  "reopen gully",
+  "approve",
+]
+
+// These show what no listing does: which names are taken, and what a deletion has forgotten.
+const probes: List<Text> = [
+  "place first top eagle hut",
+  "place second top OLD WELL",
+  "rename bus ruin",
+  "junction spare",
+  "path ridge fork top 10 0 0",
+  "place hut top Tarn",
+]
+
+// Hands `scenario` the line that makes the edit, and the model before and after it. That returns
+// the model that the server should then agree with.
+fn with_edit(line: Str, scenario: fn(Str, Model, Model) -> Model) {
+  with_server(() => {
+    var before = Model {}
+    for earlier in saved_network {
+      expect before.run(earlier)
+      say_all(if is_trial(earlier) { [earlier, "confirm"] } else { [earlier] })
+    }
+
+    var after = copy before
+    expect after.run(line) and after.everything() != before.everything()
+    if is_trial(line) { say_all([line]) }
+    var expected = scenario(if is_trial(line) { "confirm" } else { line }, before, after)
+    expect_listings(expected)
+    for probe in probes { say_to_both(edit expected, probe) }
+    expect_listings(expected)
+  })
+}
+
+test "each kind of edit is read back after the server stops" {
+  stop = each(Stop.all)
+  with_edit(each(saved_edits), (line, _, after) => {
+    say_all([line])
+    restart(stop)
+    after
+  })
+}
+
+test "each kind of edit leaves no trace if it can't be saved" {
+  with_edit(each(saved_edits), (line, before, _) => {
+    set_disk_fault(:full)
+    expect say(line) == "ERR not saved; try again later"
+    expect read_back() == before.everything()
+    set_disk_fault(:ok)
+    restart(:kill)
+    before
+  })
+}
+
+test "whatever fails, each kind of edit is saved whole or not at all, as its reply said" {
+  with_edit(each(saved_edits), (line, before, after) => {
+    reply = simulate(() => say(line))
+    restart(:power_loss)
+    if reply.lines().last()?.starts_with("OK ") == true { return after }
+    if reply == "ERR not saved; try again later" { return before }
+    if read_back() == after.everything() { after } else { before }
   })
 }

@@ -170,6 +170,16 @@ pub fn Model.contents_of(self, junction: Str) -> List<Text> {
 
 // ## Listings
 
+pub const queries: List<Text> = [
+  "junctions", "paths", "places", "schedule", "check", "changes", "approved",
+]
+
+// Each query and each visit, followed by what it lists.
+pub fn Model.everything(self) -> List<Text> {
+  queries.flat_map(query => [query] + @listing(query))
+    + @junctions.keys().sorted().flat_map(post => ["visit {post}"] + @view(post))
+}
+
 // The indented lines of the reply to a command that only reads.
 pub fn Model.listing(self, query: Str) -> List<Text> {
   match query {
@@ -186,7 +196,7 @@ pub fn Model.listing(self, query: Str) -> List<Text> {
 }
 
 // The indented lines of the reply to a visit.
-pub fn Model.view(self, post: Text) -> List<Text> {
+fn Model.view(self, post: Text) -> List<Text> {
   plates = @plates()
   places = @places.keys().sorted()
   here = places.filter(id => @places[id].junction == post)
