@@ -17,6 +17,17 @@ pub spec fn shows(plates: Plates, arm: Arm, line: Line) -> Bool {
   plates.get(arm) is some(lines) and lines.has(line)
 }
 
+// No plate is blank, and each lists the nearest place first, with no line twice.
+pub spec fn are_tidy(plates: Plates) -> Bool {
+  every _, lines in plates { lines.size > 0 and is_ascending(lines) }
+}
+
+pub spec fn is_ascending(lines: [Line]) -> Bool {
+  every later in 0..lines.size {
+    every earlier in 0..later { lines[earlier] < lines[later] }
+  }
+}
+
 pub fn lines_on(plates: Plates, arm: Arm) -> List<Line> { plates.get(arm) else [] }
 
 // A new plate has nothing before, and one that's taken down has nothing after.

@@ -44,6 +44,17 @@ pub proof fn never_contradicts(
   claim other_arm == arm and other_line == line
 }
 
+// A name takes up only one line of an arm's room.
+pub proof fn names_a_place_once(schedule: Schedule, arm: Arm, first: Size, second: Size) {
+  claim if schedule.plates.get(arm) is some(lines) and first < second < lines.size {
+    lines[first].name != lines[second].name
+  }
+
+  if schedule.plates.get(arm) is some(lines) and first < second < lines.size {
+    prove shows(schedule.plates, arm, lines[first]) and shows(schedule.plates, arm, lines[second])
+  }
+}
+
 pub proof fn times_never_increase(
   schedule: Schedule,
   arm: Arm,

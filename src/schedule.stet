@@ -24,6 +24,7 @@ pub type Schedule {
         == (@carried.get(line.name) is some(routes) and calls_for(routes.steps, arm, line))
     }
   }
+  claim plates.are_tidy(@plates)
 
 pub spec fn calls_for(steps: Map<Id, Step>, arm: Arm, line: Line) -> Bool {
   steps.get(arm.post) is some(step)
@@ -69,6 +70,7 @@ fn Schedule.carry(edit self, name: Name, routes: Routes) {
   claim identical(@carried, (old @carried).with_entry(name, routes))
 
   for post, step in routes.steps {
+    invariant plates.are_tidy(@plates)
     invariant every arm: Arm {
       every line: Line {
         shows(@plates, arm, line)
@@ -91,6 +93,8 @@ fn Schedule.carry(edit self, name: Name, routes: Routes) {
 }
 
 fn add_line(edit all: Plates, on: Arm, take added: Line) {
+  proved require plates.are_tidy(all), not shows(all, on, added)
+  claim plates.are_tidy(all)
   claim every arm: Arm {
     every line: Line {
       shows(all, arm, line) == (shows(old all, arm, line) or (arm == on and line == old added))
