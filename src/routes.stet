@@ -85,6 +85,11 @@ pub spec fn Routes.is_quickest_from(self, start: Id, trails: Trails) -> Bool {
   }
 }
 
+// Whether a junction is a start, or some step leads to it.
+pub spec fn is_on_the_way(junction: Id, starts: [Id], steps: Map<Id, Step>) -> Bool {
+  starts.has(junction) or any _, earlier in steps { earlier.leg.to == junction }
+}
+
 // Where two ways on from a junction are equally quick, the one that's earlier in `legs` is taken.
 pub fn Trails.new(take legs: List<Leg>) -> Trails {
   claim result.legs == old legs
@@ -112,6 +117,8 @@ pub fn Trails.routes_to(self, goal: Id, starts: [Id]) -> Routes {
   claim result.goal == goal
   claim every _, step in result.steps { @legs.has(step.leg) }
   claim every start in starts { result.is_quickest_from(start, self) }
+  claim every junction, _ in result.steps { result.is_quickest_from(junction, self) }
+  claim every junction, _ in result.steps { is_on_the_way(junction, starts, result.steps) }
 
   proof walks_end_at_nodes(self, goal)
   goal_node = @nodes.get(goal) else return Routes { goal, steps: Map() }
@@ -126,6 +133,7 @@ pub fn Trails.routes_to(self, goal: Id, starts: [Id]) -> Routes {
 
     invariant every at, step in steps { @time_from(at, times) == step.seconds_left }
     invariant every _, step in steps { is_continued(step, steps, goal) }
+    invariant every at, _ in steps { is_on_the_way(at, starts, steps) }
 
     var junction = start, seconds_left = @time_from(start, times) else continue
     while junction != goal and not steps.has(junction) {
@@ -134,6 +142,8 @@ pub fn Trails.routes_to(self, goal: Id, starts: [Id]) -> Routes {
         earlier == goal or steps.has(earlier) or @time_from(earlier, times) is none
       }
 
+      invariant is_on_the_way(junction, starts, steps)
+      invariant every at, _ in steps { is_on_the_way(at, starts, steps) }
       invariant @time_from(junction, times) == seconds_left
       invariant every at, step in steps { @time_from(at, times) == step.seconds_left }
       invariant every _, step in steps {
@@ -151,6 +161,10 @@ pub fn Trails.routes_to(self, goal: Id, starts: [Id]) -> Routes {
   found = Routes { goal, steps }
   prove every start in starts { found.is_quickest_from(start, self) } by {
     search_time_is_quickest(self, times, found, start)
+  }
+
+  prove every junction, _ in found.steps { found.is_quickest_from(junction, self) } by {
+    search_time_is_quickest(self, times, found, junction)
   }
 
   found

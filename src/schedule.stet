@@ -2,7 +2,7 @@
 part promises
 
 import ./plates { Arm, Line, Plates, shows }
-import ./routes { Routes, Step, Trails }
+import ./routes { Routes, Step, Trails, is_on_the_way }
 import ./values { Id, Name }
 import ./walking
 
@@ -37,12 +37,29 @@ pub spec fn serves(routes: Routes, destination: Destination, trails: Trails) -> 
   routes.goal == destination.junction
     and every _, step in routes.steps { trails.legs.has(step.leg) }
     and every start in destination.starts { routes.is_quickest_from(start, trails) }
+    and every post, _ in routes.steps { routes.is_quickest_from(post, trails) }
+    and every post, _ in routes.steps { is_on_the_way(post, destination.starts, routes.steps) }
+}
+
+// Whether a post has an arm that shows a name.
+pub spec fn Schedule.is_signed(self, name: Name, post: Id) -> Bool {
+  @carried.get(name) is some(routes) and routes.steps.has(post)
+}
+
+spec fn is_start(destinations: Map<Name, Destination>, name: Name, post: Id) -> Bool {
+  destinations.get(name) is some(destination) and destination.starts.has(post)
 }
 
 pub fn Schedule.new(trails: Trails, destinations: Map<Name, Destination>) -> Schedule {
   claim every name: Name { result.carried.has(name) == destinations.has(name) }
   claim every name, destination in destinations {
     result.carried.get(name) is some(routes) and serves(routes, destination, trails)
+  }
+
+  claim every lost: CutOff {
+    result.cut_off.has(lost)
+      == (is_start(destinations, lost.name, lost.post)
+        and not result.is_signed(lost.name, lost.post))
   }
 
   var schedule = Schedule {}
@@ -55,14 +72,28 @@ pub fn Schedule.new(trails: Trails, destinations: Map<Name, Destination>) -> Sch
       if schedule.carried.get(other) is some(found) { serves(found, wanted, trails) }
     }
 
+    invariant every lost: CutOff {
+      schedule.cut_off.has(lost)
+        == (is_start(destinations, lost.name, lost.post)
+          and schedule.carried.has(lost.name)
+          and not schedule.is_signed(lost.name, lost.post))
+    }
+
     routes = trails.routes_to(destination.junction, destination.starts)
     schedule.carry(name, routes)
-    for post in destination.starts {
-      if not routes.steps.has(post) { schedule.cut_off.push(CutOff { post, name }) }
-    }
+    schedule.cut_off += cut_off_from(name, destination.starts, routes)
   }
 
   schedule
+}
+
+fn cut_off_from(name: Name, starts: [Id], routes: Routes) -> List<CutOff> {
+  claim every lost: CutOff {
+    result.has(lost)
+      == (lost.name == name and starts.has(lost.post) and not routes.steps.has(lost.post))
+  }
+
+  starts.filter(post => not routes.steps.has(post)).map(post => CutOff { post, name })
 }
 
 fn Schedule.carry(edit self, name: Name, routes: Routes) {
