@@ -1,10 +1,12 @@
 // The trail network as the cartographer entered it. Only this module edits it.
+part signing
+
 import unicode
 import server/store
 import ./plates { Arm, Line, Plates }
 import ./refusal { Refusal }
-import ./routes { Leg, Step, Trails }
-import ./schedule { Destination, Schedule }
+import ./routes { Leg, Routes, Step, Trails }
+import ./schedule { CutOff, Destination, Schedule }
 import ./values { Height, Id, Kind, Length, Name, Room }
 import ./walking { Seconds }
 
@@ -196,6 +198,10 @@ pub fn Network.walk(self, from: Id, place: Id) -> List<Step> {
 
 // ## Names on posts
 
+pub spec fn Network.has_addition(self, post: Id, place: Id) -> Bool {
+  @additions.row((place, post)) is not none
+}
+
 pub fn Network.is_added(self, post: Id, place: Id) -> Bool { @additions.has((place, post)) }
 
 // Returns the walk along which the name is now signed.
@@ -215,6 +221,8 @@ pub fn Network.remove_name(edit self, post: Id, place: Id) -> Bool {
 }
 
 fn Network.starts(self, place: Id) -> List<Id> {
+  claim every post: Id { result.has(post) == @has_addition(post, place) }
+
   @additions.all().under(place).keys().map(((_, post)) => post)
 }
 
@@ -244,11 +252,40 @@ pub fn Network.schedule(self) -> Schedule {
     }
   }
 
-  destinations = Map.of(
-    @places.all().to_list(),
-    ((id, place)) => (place.name, Destination { junction: place.junction, starts: @starts(id) }),
-  )
-  Schedule.new(@trails(), destinations)
+  claim if @has_distinct_names() { @is_signed_by(result) }
+
+  (trails, destinations) = (@trails(), @destinations())
+  made = Schedule.new(trails, destinations)
+  prove every name: Name {
+    if made.carried.get(name) is some(found) {
+      every _, step in found.steps { @can_walk(step.leg) }
+    }
+  }
+
+  prove if @has_distinct_names() { @is_signed_by(made) } by {
+    serving_is_signing(self, trails, destinations, made)
+  }
+
+  made
+}
+
+fn Network.destinations(self) -> Map<Name, Destination> {
+  claim if @has_distinct_names() { @has_destinations(result) }
+
+  var destinations = Map<Name, Destination>()
+  all_places = @places.all().to_map()
+  for id, place in all_places {
+    invariant every name, _ in destinations { @has_place_named(name) }
+    invariant every done, entered in all_places {
+      if @has_distinct_names() and not _rest.has(done) {
+        destinations.get(entered.name) is some(wanted) and @is_destination(done, entered, wanted)
+      }
+    }
+
+    destinations[place.name] = Destination { junction: place.junction, starts: @starts(id) }
+  }
+
+  destinations
 }
 
 // ## Room on the arms

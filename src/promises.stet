@@ -1,7 +1,7 @@
 // What a hiker can rely on, going only by what the plates show. Each holds for every Schedule.
 part of schedule
 
-spec fn Schedule.points_to(self, name: Name, arm: Arm) -> Bool {
+pub spec fn Schedule.points_to(self, name: Name, arm: Arm) -> Bool {
   @plates.get(arm) is some(lines) and any line in lines { line.name == name }
 }
 

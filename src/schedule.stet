@@ -42,7 +42,7 @@ pub spec fn serves(routes: Routes, destination: Destination, trails: Trails) -> 
 }
 
 // Whether a post has an arm that shows a name.
-pub spec fn Schedule.is_signed(self, name: Name, post: Id) -> Bool {
+spec fn Schedule.is_signed(self, name: Name, post: Id) -> Bool {
   @carried.get(name) is some(routes) and routes.steps.has(post)
 }
 
@@ -50,17 +50,20 @@ spec fn is_start(destinations: Map<Name, Destination>, name: Name, post: Id) -> 
   destinations.get(name) is some(destination) and destination.starts.has(post)
 }
 
-pub fn Schedule.new(trails: Trails, destinations: Map<Name, Destination>) -> Schedule {
-  claim every name: Name { result.carried.has(name) == destinations.has(name) }
-  claim every name, destination in destinations {
-    result.carried.get(name) is some(routes) and serves(routes, destination, trails)
-  }
+// Whether it carries just these destinations, and reports just the starts that aren't signed.
+pub spec fn Schedule.is_for(self, destinations: Map<Name, Destination>, trails: Trails) -> Bool {
+  (every name: Name { @carried.has(name) == destinations.has(name) })
+    and (every name, destination in destinations {
+      @carried.get(name) is some(routes) and serves(routes, destination, trails)
+    })
+    and every lost: CutOff {
+      @cut_off.has(lost)
+        == (is_start(destinations, lost.name, lost.post) and not @is_signed(lost.name, lost.post))
+    }
+}
 
-  claim every lost: CutOff {
-    result.cut_off.has(lost)
-      == (is_start(destinations, lost.name, lost.post)
-        and not result.is_signed(lost.name, lost.post))
-  }
+pub fn Schedule.new(trails: Trails, destinations: Map<Name, Destination>) -> Schedule {
+  claim result.is_for(destinations, trails)
 
   var schedule = Schedule {}
   for name, destination in destinations {

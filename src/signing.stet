@@ -1,0 +1,189 @@
+// What a schedule has to do with the places and the added names that were entered.
+part of network
+
+pub spec fn Network.has_distinct_names(self) -> Bool {
+  every id: Id {
+    every other: Id {
+      if @places.row(id) is some(place) and @places.row(other)?.name == place.name { id == other }
+    }
+  }
+}
+
+spec fn Network.has_place_named(self, name: Name) -> Bool {
+  any id: Id { @places.row(id)?.name == name }
+}
+
+// Whether these open paths lead from one junction to the other.
+pub spec fn Network.has_walk(self, walk: [Leg], start: Id, goal: Id) -> Bool {
+  if walk.size == 0 { return start == goal }
+  @can_walk(walk[0]) and walk[0].from == start and @has_walk(walk[1..], walk[0].to, goal)
+}
+
+// Whether the schedule carries the name of each place as it should, and no other names.
+pub spec fn Network.is_signed_by(self, made: Schedule) -> Bool {
+  (every name: Name { made.carried.has(name) == @has_place_named(name) })
+    and (every lost in made.cut_off { @has_place_named(lost.name) })
+    and every id: Id {
+      if @places.row(id) is some(place) {
+        made.carried.get(place.name) is some(found)
+          and @is_routed_by(id, place, found)
+          and every post: Id {
+            made.cut_off.has(CutOff { post, name: place.name })
+              == (@has_addition(post, id) and not found.steps.has(post))
+          }
+      }
+    }
+}
+
+// Whether the routes lead to a place by the quickest open paths, from just the posts where its name
+// was added.
+spec fn Network.is_routed_by(self, id: Id, place: Place, found: Routes) -> Bool {
+  found.goal == place.junction
+    and (every _, step in found.steps { @can_walk(step.leg) })
+    and (every post, _ in found.steps {
+      @has_addition(post, id) or any _, earlier in found.steps { earlier.leg.to == post }
+    })
+    and every post: Id {
+      if @has_addition(post, id) or found.steps.has(post) { @has_no_quicker_walk(post, found) }
+    }
+}
+
+spec fn Network.has_no_quicker_walk(self, post: Id, found: Routes) -> Bool {
+  every walk: [Leg] {
+    if post != found.goal
+        and @has_walk(walk, post, found.goal)
+        and routes.duration(walk) <= routes.longest_walk {
+      found.steps.get(post) is some(step) and step.seconds_left <= routes.duration(walk)
+    }
+  }
+}
+
+// ## What that means on the plates
+
+// A name is on the post where it was added whenever an open walk leads from there to its place, and
+// its time is no longer than that walk's.
+pub proof fn added_name_is_shown(
+  network: Network,
+  made: Schedule,
+  id: Id,
+  place: Place,
+  post: Id,
+  walk: [Leg],
+) {
+  require network.is_signed_by(made), network.places.row(id) == place
+  require network.has_addition(post, id), post != place.junction
+  require network.has_walk(walk, post, place.junction), routes.duration(walk) <= routes.longest_walk
+  claim any arm, lines in made.plates {
+    arm.post == post and any line in lines {
+      line.name == place.name and line.minutes * 60 < routes.duration(walk) + 300
+    }
+  }
+
+  if made.carried.get(place.name) is some(found) and found.steps.get(post) is some(step) {
+    arm = Arm { post, path: step.leg.path, toward: step.leg.to }
+    line = Line { minutes: walking.signed_minutes(step.seconds_left), name: place.name }
+    prove plates.shows(made.plates, arm, line)
+  }
+}
+
+// A name is only on a post where it was added, or one that an arm with that name points to.
+pub proof fn shown_name_was_added(network: Network, made: Schedule, id: Id, arm: Arm, line: Line) {
+  require network.is_signed_by(made), network.places.row(id)?.name == line.name
+  require plates.shows(made.plates, arm, line)
+  claim network.has_addition(arm.post, id) or any earlier: Arm {
+    earlier.toward == arm.post and made.points_to(line.name, earlier)
+  }
+
+  if made.carried.get(line.name) is some(found) {
+    prove every post, step in found.steps {
+      made.points_to(line.name, Arm { post, path: step.leg.path, toward: step.leg.to })
+    } by {
+      prove plates.shows(
+        made.plates,
+        Arm { post, path: step.leg.path, toward: step.leg.to },
+        Line { minutes: walking.signed_minutes(step.seconds_left), name: line.name },
+      )
+    }
+  }
+}
+
+// ## Why `Network.schedule` gives such a schedule
+
+spec fn Network.has_destinations(self, destinations: Map<Name, Destination>) -> Bool {
+  (every name: Name { destinations.has(name) == @has_place_named(name) }) and every id: Id {
+    if @places.row(id) is some(place) {
+      destinations.get(place.name) is some(wanted) and @is_destination(id, place, wanted)
+    }
+  }
+}
+
+spec fn Network.is_destination(self, id: Id, place: Place, wanted: Destination) -> Bool {
+  wanted.junction == place.junction
+    and every post: Id { wanted.starts.has(post) == @has_addition(post, id) }
+}
+
+spec fn Network.has_trails(self, trails: Trails) -> Bool {
+  every leg: Leg { trails.legs.has(leg) == @can_walk(leg) }
+}
+
+proof fn walk_is_on_trails(network: Network, trails: Trails, walk: [Leg], start: Id, goal: Id) {
+  require network.has_trails(trails), network.has_walk(walk, start, goal)
+  claim trails.has_walk(walk, start, goal)
+
+  if walk.size > 0 {
+    walk_is_on_trails(network, trails, walk[1..], walk[0].to, goal)
+  }
+}
+
+proof fn quickest_on_trails(network: Network, trails: Trails, found: Routes, post: Id) {
+  require network.has_trails(trails), found.is_quickest_from(post, trails)
+  claim network.has_no_quicker_walk(post, found)
+
+  prove every walk: [Leg] {
+    if network.has_walk(walk, post, found.goal) { trails.has_walk(walk, post, found.goal) }
+  } by {
+    walk_is_on_trails(network, trails, walk, post, found.goal)
+  }
+}
+
+proof fn serving_is_routing(
+  network: Network,
+  trails: Trails,
+  id: Id,
+  place: Place,
+  wanted: Destination,
+  found: Routes,
+) {
+  require network.has_trails(trails), schedule.serves(found, wanted, trails)
+  require network.is_destination(id, place, wanted)
+  claim network.is_routed_by(id, place, found)
+
+  prove every post: Id {
+    if found.is_quickest_from(post, trails) { network.has_no_quicker_walk(post, found) }
+  } by {
+    quickest_on_trails(network, trails, found, post)
+  }
+}
+
+proof fn serving_is_signing(
+  network: Network,
+  trails: Trails,
+  destinations: Map<Name, Destination>,
+  made: Schedule,
+) {
+  require network.has_trails(trails), network.has_destinations(destinations)
+  require made.is_for(destinations, trails)
+  claim network.is_signed_by(made)
+
+  prove every id: Id {
+    if network.places.row(id) is some(place) {
+      made.carried.get(place.name) is some(found) and network.is_routed_by(id, place, found)
+    }
+  } by {
+    if network.places.row(id) is some(place)
+        and destinations.get(place.name) is some(wanted)
+        and made.carried.get(place.name) is some(found) {
+      serving_is_routing(network, trails, id, place, wanted, found)
+    }
+  }
+}
