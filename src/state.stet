@@ -15,8 +15,14 @@ pub type State {
 pub State is store.Tables
 
 pub State is saved_state.Stored {
-  fn rules(_before: State, _after: State, edit _tx: saved_state.Tx) {}
+  // These are proved of every change that's saved, whichever command makes it.
+  fn rules(before: State, after: State, edit _tx: saved_state.Tx) {
+    // The schedule's claims rely on this.
+    proved require if before.network.has_distinct_names() { after.network.has_distinct_names() }
+  }
 }
+
+pub proof fn new_state_has_distinct_names() { claim State {}.network.has_distinct_names() }
 
 pub const database = saved_state.Database<State>.new()
 
