@@ -7,13 +7,16 @@ import ./schedule { Schedule }
 import ./state { State }
 
 pub fn check(network: Network) -> Reply {
+  claim result.is_ok == network.has_room_for(network.schedule().plates)
+
   working = network.schedule()
   report(working, network.overfull_arms(working.plates), "ready to approve")
 }
 
 pub fn approve(edit state: State) -> Reply {
-  working = state.network.schedule()
-  overfull = state.approve(working)
+  claim result.is_ok == (old state.network).has_room_for((old state.network).schedule().plates)
+
+  (working, overfull) = state.approve()
   report(working, overfull, "approved")
 }
 

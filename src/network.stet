@@ -300,6 +300,10 @@ pub fn Network.set_room(edit self, post: Id, path: Id, room: Room?) {
   if room is some(own) { @rooms.put((path, post), own) } else { @rooms.remove((path, post)) }
 }
 
+pub spec fn Network.has_room_for(self, all: Plates) -> Bool {
+  every arm, lines in all { lines.size <= @room(arm) }
+}
+
 pub data Overfull { arm: Arm, room: Room, lines: List<Line> }
 
 pub fn Network.overfull_arms(self, all: Plates) -> List<Overfull> {

@@ -19,6 +19,12 @@ pub State is saved_state.Stored {
   fn rules(before: State, after: State, edit _tx: saved_state.Tx) {
     // The schedule's claims rely on this.
     proved require if before.network.has_distinct_names() { after.network.has_distinct_names() }
+
+    // The approved wording only ever changes to the network's own schedule, and only if that fits.
+    proved require identical(after.approved, before.approved)
+      or if after.network.schedule() returns made {
+        after.has_approved(made) and after.network.has_room_for(made.plates)
+      }
   }
 }
 
@@ -36,19 +42,24 @@ pub fn State.edit_network<R: Owned, E>(edit self, make_edit: fn(edit Network) ->
 
 pub fn State.approved_plates(self) -> Plates { @approved.all().to_map() }
 
-// Approves the schedule, unless it has overfull arms. Returns those.
-pub fn State.approve(edit self, working: Schedule) -> List<Overfull> {
-  claim result.is_empty() == every arm, lines in working.plates { lines.size <= @network.room(arm) }
-  claim if result.is_empty() {
-    every arm: Arm { @approved.row(arm) == working.plates.get(arm) }
-  } else {
-    identical(self, old self)
+// Whether the approved wording is just that of this schedule.
+spec fn State.has_approved(self, made: Schedule) -> Bool {
+  every arm: Arm { @approved.row(arm) == made.plates.get(arm) }
+}
+
+// Approves the working schedule, unless it has overfull arms. Returns the schedule, and those arms.
+pub fn State.approve(edit self) -> (Schedule, List<Overfull>) {
+  claim identical(result.0, (old @network).schedule())
+  claim result.1.is_empty() == @network.has_room_for(result.0.plates)
+  claim if result.1.is_empty() { @has_approved(result.0) } else { identical(self, old self) }
+  claim identical(self, State { ..old self, approved: @approved })
+
+  working = @network.schedule()
+  overfull = @network.overfull_arms(working.plates)
+  if overfull.is_empty() {
+    @approved.clear()
+    for arm, lines in working.plates { @approved.put(arm, lines) }
   }
 
-  overfull = @network.overfull_arms(working.plates)
-  if not overfull.is_empty() { return overfull }
-
-  @approved.clear()
-  for arm, lines in working.plates { @approved.put(arm, lines) }
-  []
+  (working, overfull)
 }
