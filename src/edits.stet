@@ -1,11 +1,20 @@
 // The commands that edit the network. Each runs on a draft, which is discarded if it's refused.
 import ./describe
 import ./network { Network }
+import ./plates { Arm }
 import ./protocol { Edit }
 import ./reply { Reply }
 import ./values { Id }
 
 pub fn run(edit network: Network, command: Edit) -> Reply {
+  // An arm keeps its own room until its path is deleted, and only `standard` changes the others'.
+  claim every arm: Arm {
+    command == :delete(:path, arm.path) or network.own_room(arm) == (old network).own_room(arm)
+  }
+
+  claim network.standard_room
+    == if command is :set_standard_room(room) { room } else { old network.standard_room }
+
   match command {
     :add_junction(id) => {
       network.add_junction(id)

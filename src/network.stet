@@ -43,7 +43,7 @@ pub type Network {
   pub readonly paths: store.Table<Id, TrailPath> = store.Table(),
   pub readonly places: store.Table<Id, Place, store.InMemory, PlaceIndexes> = store.Table(),
   additions: store.Table<(Id, Id), Addition> = store.Table(),  // By place, and then by post.
-  standard_room: Room = 4,
+  pub readonly standard_room: Room = 4,
   rooms: store.Table<(Id, Id), Room> = store.Table(),  // By path, and then by post.
 }
 
@@ -116,8 +116,25 @@ pub fn Network.apply_closure(edit self, closure: Closure) {
 }
 
 pub fn Network.delete_path(edit self, id: Id) {
+  claim identical(self, Network { ..old self, paths: @paths, rooms: @rooms })
+  claim if succeeds {
+    @paths.row(id) is none and @paths.differs_only_at(old @paths, id)
+  }
+
+  claim every arm: Arm {
+    @own_room(arm) == if succeeds and arm.path == id { none } else { (old self).own_room(arm) }
+  }
+
   _ = @path(id)
-  for key in @rooms.all().under(id).keys() { @rooms.remove(key) }
+  arms = @rooms.all().under(id).keys()
+  for done, arm in arms {
+    invariant every key: (Id, Id) {
+      @rooms.row(key) == if arms[..done].has(key) { none } else { (old @rooms).row(key) }
+    }
+
+    @rooms.remove(arm)
+  }
+
   @paths.remove(id)
 }
 
@@ -290,12 +307,29 @@ fn Network.destinations(self) -> Map<Name, Destination> {
 
 // ## Room on the arms
 
-pub fn Network.room(self, arm: Arm) -> Room { @rooms.get((arm.path, arm.post)) else @standard_room }
+pub spec fn Network.own_room(self, arm: Arm) -> Room? { @rooms.row((arm.path, arm.post)) }
 
-pub fn Network.set_standard_room(edit self, room: Room) { @standard_room = room }
+pub fn Network.room(self, arm: Arm) -> Room {
+  claim result == (@own_room(arm) else @standard_room)
+
+  @rooms.get((arm.path, arm.post)) else @standard_room
+}
+
+pub fn Network.set_standard_room(edit self, room: Room) {
+  claim identical(self, Network { ..old self, standard_room: room })
+
+  @standard_room = room
+}
 
 // With none, the arm goes back to the standard room.
 pub fn Network.set_room(edit self, post: Id, path: Id, room: Room?) {
+  claim succeeds == (@paths.row(path) is some(it) and (it.from == post or it.to == post))
+  claim identical(self, Network { ..old self, rooms: @rooms })
+  claim every arm: Arm {
+    is_set = succeeds and arm.post == post and arm.path == path
+    @own_room(arm) == if is_set { room } else { (old self).own_room(arm) }
+  }
+
   if not @path(path).touches(post) { fail Refusal.no_arm(path) }
   if room is some(own) { @rooms.put((path, post), own) } else { @rooms.remove((path, post)) }
 }

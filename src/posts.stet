@@ -1,13 +1,23 @@
 // The editing mode, in which the cartographer stands at one post.
 import ./describe
 import ./network { Network }
-import ./plates { Line }
+import ./plates { Arm, Line }
 import ./protocol { PostEdit }
 import ./refusal { Refusal }
 import ./reply { Reply }
 import ./values { Id }
 
 pub fn run(edit network: Network, post: Id, command: PostEdit) -> Reply {
+  // Only the arm that's named, at this post, gets another room.
+  claim every arm: Arm {
+    network.own_room(arm) == match command {
+      :set_room(path, room) if succeeds and arm.post == post and arm.path == path => room
+      else => (old network).own_room(arm)
+    }
+  }
+
+  claim network.standard_room == old network.standard_room
+
   network.check_junction(post)  // Another client may have deleted it during the visit.
   match command {
     :add(place) => add(edit network, post, place)
