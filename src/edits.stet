@@ -15,6 +15,15 @@ pub fn run(edit network: Network, command: Edit) -> Reply {
   claim network.standard_room
     == if command is :set_standard_room(room) { room } else { old network.standard_room }
 
+  // An added name stays until its place or its post is deleted.
+  claim every post: Id {
+    every place: Id {
+      command == :delete(:place, place)
+        or command == :delete(:junction, post)
+        or network.has_addition(post, place) == (old network).has_addition(post, place)
+    }
+  }
+
   match command {
     :add_junction(id) => {
       network.add_junction(id)

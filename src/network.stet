@@ -68,6 +68,14 @@ pub fn Network.add_junction(edit self, id: Id) {
 }
 
 pub fn Network.delete_junction(edit self, id: Id) {
+  claim identical(self, Network { ..old self, junctions: @junctions, additions: @additions })
+  claim every post: Id {
+    every place: Id {
+      is_forgotten = succeeds and post == id and @places.row(place) is not none
+      @has_addition(post, place) == ((old self).has_addition(post, place) and not is_forgotten)
+    }
+  }
+
   @check_junction(id)
   for row in @paths.all() {
     if row.value().touches(id) { fail Refusal.in_use(:path, row.key()) }
@@ -77,7 +85,16 @@ pub fn Network.delete_junction(edit self, id: Id) {
     if row.value().junction == id { fail Refusal.in_use(:place, row.key()) }
   }
 
-  for place in @places.all().keys() { @additions.remove((place, id)) }
+  places = @places.all().keys()
+  for done, place in places {
+    invariant every key: (Id, Id) {
+      is_removed = key.1 == id and places[..done].has(key.0)
+      @additions.row(key) == if is_removed { none } else { (old @additions).row(key) }
+    }
+
+    @additions.remove((place, id))
+  }
+
   @junctions.remove(id)
 }
 
@@ -168,8 +185,30 @@ pub fn Network.rename_place(edit self, id: Id, name: Name) {
 }
 
 pub fn Network.delete_place(edit self, id: Id) {
+  claim identical(self, Network { ..old self, places: @places, additions: @additions })
+  claim if succeeds {
+    @places.row(id) is none and @places.differs_only_at(old @places, id)
+  } else {
+    identical(self, old self)
+  }
+
+  claim every post: Id {
+    every place: Id {
+      is_forgotten = succeeds and place == id
+      @has_addition(post, place) == ((old self).has_addition(post, place) and not is_forgotten)
+    }
+  }
+
   _ = @place(id)
-  for key in @additions.all().under(id).keys() { @additions.remove(key) }
+  added = @additions.all().under(id).keys()
+  for done, addition in added {
+    invariant every key: (Id, Id) {
+      @additions.row(key) == if added[..done].has(key) { none } else { (old @additions).row(key) }
+    }
+
+    @additions.remove(addition)
+  }
+
   @places.remove(id)
 }
 

@@ -18,6 +18,19 @@ pub fn run(edit network: Network, post: Id, command: PostEdit) -> Reply {
 
   claim network.standard_room == old network.standard_room
 
+  // Only the name that's given is added or removed, and only at this post.
+  claim if succeeds {
+    every at: Id {
+      every place: Id {
+        network.has_addition(at, place) == match command {
+          :add(added) if at == post and place == added => true
+          :remove(removed) if at == post and place == removed => false
+          else => (old network).has_addition(at, place)
+        }
+      }
+    }
+  }
+
   network.check_junction(post)  // Another client may have deleted it during the visit.
   match command {
     :add(place) => add(edit network, post, place)
