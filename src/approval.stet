@@ -23,7 +23,7 @@ pub fn approve(edit state: State) -> Reply {
 // Lists the work that would bring the approved plates up to date.
 pub fn changes(state: State) -> Reply {
   changed = plates.replacements(state.approved_plates(), state.network.schedule().plates)
-  lines = changed.flat_map(replacement => describe.replacement(replacement))
+  lines = describe.replacements(changed)
   reply.ok("{changed.size.with_noun("plate")} changed since the last approval", lines)
 }
 

@@ -42,7 +42,11 @@ pub fn all_plates(all: Plates) -> List<Text> {
   all.keys().sorted().map(which => "{arm(which)}: {wording(all[which])}")
 }
 
-pub fn replacement(changed: Replacement) -> List<Text> {
+pub fn replacements(all: [Replacement]) -> List<Text> {
+  all.flat_map(changed => replacement(changed))
+}
+
+fn replacement(changed: Replacement) -> List<Text> {
   was = "  was: {wording(changed.before)}"
   now = "  now: {wording(changed.after)}"
   if changed.before.is_empty() { return ["put up {arm(changed.arm)}", now] }

@@ -1,7 +1,7 @@
 // These tests run the real main on a simulated network, disk and clock.
 import tasks
 import server/scenarios {
-  checkpoint, close, kill, power_loss, send_sigterm, set_disk_fault, start, write_bytes,
+  checkpoint, close, kill, power_loss, send_sigterm, set_disk_fault, start, wait, write_bytes,
 }
 import ./model { Model }
 import ./random_commands { Commands }
@@ -400,6 +400,21 @@ test "a trial can't be confirmed once anyone has edited the network" {
   })
 }
 
+test "a trial can still be confirmed after an approval, a refused edit or a failed save" {
+  with_valley(() => {
+    say_all(["visit village", "add hut", "close ridge"])
+    expect send("other", "approve") == "OK 3 plates approved"
+    expect send("other", "junction top") == "ERR there is already a junction top"
+    expect send("other", "close scree").ends_with("confirm or cancel")
+    set_disk_fault(:full)
+    expect say("confirm") == "ERR not saved; try again later"
+    set_disk_fault(:ok)
+    wait(1m)
+    expect say("confirm") == "OK confirmed closing ridge"
+    expect say("paths").count("closed") == 1
+  })
+}
+
 test "a trial ends when it's canceled or confirmed, or another is attempted" {
   with_valley(() => {
     expect say("reopen lane") == "ERR path lane is already open"
@@ -407,6 +422,7 @@ test "a trial ends when it's canceled or confirmed, or another is attempted" {
       say_all(["close ridge"])
       _ = say(line)
       expect say("confirm") == "ERR there is no trial; use close or reopen first"
+      expect say("cancel") == "ERR there is no trial; use close or reopen first"
     }
 
     expect say("paths").count("closed") == 1

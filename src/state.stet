@@ -20,8 +20,12 @@ pub State is saved_state.Stored {
     // The schedule's claims rely on this.
     proved require if before.network.has_distinct_names() { after.network.has_distinct_names() }
 
+    // The same revision always means the same network, which is how a trial is known to be fresh.
+    proved require after.revision > before.revision
+      or (after.revision == before.revision and identical(after.network, before.network))
+
     // The approved wording only ever changes to the network's own schedule, and only if that fits.
-    proved require identical(after.approved, before.approved)
+    proved require after.has_same_approval(before)
       or if after.network.schedule() returns made {
         after.has_approved(made) and after.network.has_room_for(made.plates)
       }
@@ -41,6 +45,10 @@ pub fn State.edit_network<R: Owned, E>(edit self, make_edit: fn(edit Network) ->
 }
 
 pub fn State.approved_plates(self) -> Plates { @approved.all().to_map() }
+
+pub spec fn State.has_same_approval(self, other: State) -> Bool {
+  identical(@approved, other.approved)
+}
 
 // Whether the approved wording is just that of this schedule.
 spec fn State.has_approved(self, made: Schedule) -> Bool {
