@@ -1,6 +1,7 @@
 // Carries out one client's requests. An edit is answered only once it's on disk.
 import cores
 import server/rules
+import server/saved_state
 import ./approval
 import ./closures { Trial }
 import ./edits
@@ -24,7 +25,24 @@ pub fn Session.begin(edit self, verb: Verb) {
   if verb is :close | :reopen { @trial = none }
 }
 
+spec fn is_edit(request: Request) -> Bool {
+  request is :change(_) | :change_post(_) | :approve | :confirm
+}
+
 pub fn Session.run(edit self, request: Request) -> Reply {
+  // An edit gets the reply of a change that the store has saved. Nothing else, such as a trial,
+  // writes to the store.
+  claim if is_edit(request) and succeeds {
+    any saved_state.Database<State>.change<Reply>(_, _) returned saved { saved == result }
+  }
+
+  claim if not is_edit(request) { saved_state.Database.change never called }
+  claim saved_state.Database.change.calls.size <= 1
+  claim never uses saved_state.Store except [
+    saved_state.Database.change,
+    saved_state.Database.state,
+  ]
+
   match request {
     :change(command) =>
       change(state => state.edit_network(network => edits.run(edit network, command)))
