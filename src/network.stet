@@ -254,8 +254,10 @@ pub fn Network.delete_place(edit self, id: Id) {
 // Whether a leg is an open path, with the time for the direction in which it's walked.
 pub spec fn Network.can_walk(self, leg: Leg) -> Bool {
   path = @paths.row(leg.path) else return false
-  is_out = leg.from == path.from and leg.to == path.to and leg.seconds == path.seconds_out()
-  is_back = leg.from == path.to and leg.to == path.from and leg.seconds == path.seconds_back()
+  out = walking.seconds(path.length, up: path.climb.up, down: path.climb.down)
+  back = walking.seconds(path.length, up: path.climb.down, down: path.climb.up)
+  is_out = leg.from == path.from and leg.to == path.to and leg.seconds == out
+  is_back = leg.from == path.to and leg.to == path.from and leg.seconds == back
   path.status is :open and (is_out or is_back)
 }
 

@@ -4,11 +4,25 @@ import ./values { Height, Length }
 // Every walk takes some time, which is what keeps a quickest route from going in a circle.
 pub type Seconds = u32 where it >= 1
 
+// Any number of metres takes an even number of ticks, at each of the three speeds.
+const ticks_per_hour = 24_000
+
+spec fn exact_ticks(length: Int, up: Int, down: Int) -> Int {
+  level = length * (ticks_per_hour / 4_000)
+  vertical = up * (ticks_per_hour / 300) + down * (ticks_per_hour / 500)
+  if level >= vertical { level + vertical / 2 } else { vertical + level / 2 }
+}
+
 // The time by DIN 33466: 4 km an hour on the level, and 300 m up or 500 m down an hour. The longer
 // of the level and the vertical time counts in full, and the shorter by half.
 pub fn seconds(length: Length, up: Height, down: Height) -> Seconds {
   // A climb never makes a walk quicker than it would be on the level.
   claim result * 4_000 >= length * 3_600
+
+  // It's the exact time, rounded up to a second.
+  claim (result - 1) * ticks_per_hour
+    < exact_ticks(length, up, down) * 3_600
+    <= result * ticks_per_hour
 
   // These are in tenths of a second, so that they're exact.
   level = length * 36_000 / 4_000
