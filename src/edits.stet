@@ -24,6 +24,13 @@ pub fn run(edit network: Network, command: Edit) -> Reply {
     }
   }
 
+  // A correction never closes or reopens a path, which takes a trial.
+  claim every id: Id {
+    if (old network).paths.row(id) is some(was) and network.paths.row(id) is some(now) {
+      now.status == was.status
+    }
+  }
+
   match command {
     :add_junction(id) => {
       network.add_junction(id)

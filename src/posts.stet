@@ -17,6 +17,7 @@ pub fn run(edit network: Network, post: Id, command: PostEdit) -> Reply {
   }
 
   claim network.standard_room == old network.standard_room
+  claim identical(network.paths, old network.paths)
 
   // Only the name that's given is added or removed, and only at this post.
   claim if succeeds {
