@@ -6,8 +6,15 @@ import ./reply { Reply }
 import ./schedule { Schedule }
 import ./state { State }
 
+// The lines that report each overfull arm of the network's schedule, and each name that's cut off.
+fn problems_of(network: Network) -> List<Text> {
+  working = network.schedule()
+  describe.problems(network.overfull_arms(working.plates), working.cut_off)
+}
+
 pub fn check(network: Network) -> Reply {
   claim result.is_ok == network.has_room_for(network.schedule().plates)
+  claim result.lines == problems_of(network)
 
   working = network.schedule()
   report(working, network.overfull_arms(working.plates), "ready to approve")
@@ -15,6 +22,7 @@ pub fn check(network: Network) -> Reply {
 
 pub fn approve(edit state: State) -> Reply {
   claim result.is_ok == (old state.network).has_room_for((old state.network).schedule().plates)
+  claim result.lines == problems_of(old state.network)
 
   (working, overfull) = state.approve()
   report(working, overfull, "approved")

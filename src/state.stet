@@ -58,6 +58,7 @@ spec fn State.has_approved(self, made: Schedule) -> Bool {
 // Approves the working schedule, unless it has overfull arms. Returns the schedule, and those arms.
 pub fn State.approve(edit self) -> (Schedule, List<Overfull>) {
   claim identical(result.0, (old @network).schedule())
+  claim result.1 == (old @network).overfull_arms(result.0.plates)
   claim result.1.is_empty() == @network.has_room_for(result.0.plates)
   claim if result.1.is_empty() { @has_approved(result.0) } else { identical(self, old self) }
   claim identical(self, State { ..old self, approved: @approved })
