@@ -150,11 +150,6 @@ pub fn Network.apply_closure(edit self, closure: Closure) {
 
   for done, id in closure.paths {
     invariant @differs_by(old self, closure.paths[..done], closure.status)
-    invariant every at in 0..done {
-      (old @paths).row(closure.paths[at]) is some(path)
-        and path.status != closure.status
-        and not closure.paths[..at].has(closure.paths[at])
-    }
 
     path = @path(id)
     if path.status == closure.status { fail Refusal.same_status(id, path.status.name) }

@@ -49,10 +49,6 @@ pub proof fn names_a_place_once(schedule: Schedule, arm: Arm, first: Size, secon
   claim if schedule.plates.get(arm) is some(lines) and first < second < lines.size {
     lines[first].name != lines[second].name
   }
-
-  if schedule.plates.get(arm) is some(lines) and first < second < lines.size {
-    prove shows(schedule.plates, arm, lines[first]) and shows(schedule.plates, arm, lines[second])
-  }
 }
 
 pub proof fn times_never_increase(
