@@ -23,7 +23,7 @@ pub fn plates_changed(was: Network, now: Network) -> List<Replacement> {
 pub fn try_out(state: State, closure: Closure) -> (Trial, Reply) {
   claim succeeds == state.network.allows(closure)
   claim if succeeds {
-    result.0.revision == state.revision and result.0.closure == closure
+    result.0.revision == state.revision and result.0.closure == closure and result.1.is_ok
   }
 
   claim if succeeds { identical(result.0.tried_on, state.network) }

@@ -41,6 +41,11 @@ pub fn handle_connection(edit connection: listener.Connection) {
 }
 
 fn respond(edit session: Session, request: Request) -> Reply {
+  // A refusal, or a failure to save, is never answered with OK.
+  claim if result.is_ok {
+    any Session.run(_, _) returned answer { answer == result }
+  }
+
   session.run(request) catch e {
     match e {
       Refusal(refusal) => reply.refused(refusal.message())
