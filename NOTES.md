@@ -31,4 +31,5 @@ SPEC.md is a brief, so these are decided as follows until the owner says otherwi
 - A junction can't be deleted while a path or a place is at it. Deleting a junction or a place forgets the names added for it.
 - Corrections and deletions change the working schedule at once, with no trial. Only `approve` changes the approved one, and a confirmed closure doesn't.
 - The visit and the trial belong to one connection. Any `visit` ends the last visit, and any `close` or `reopen` the last trial, even if it's refused.
+- Any saved edit to the network, by anyone, makes a trial stale. An approval, a refused edit or another trial doesn't.
 - A connection is closed if its first line doesn't begin with a command, if a line is over 4,096 bytes or takes five minutes to arrive, or after two idle hours. Blank lines are ignored.

@@ -65,17 +65,41 @@ Times follow DIN 33466: 4 km an hour on the level, 300 m up and 500 m down. On e
 A network holds up to 2,000 junctions, 5,000 paths, 500 places and 20,000 added names. At worst, with every name on every post, a trial takes about 3 seconds and 1.5 GB.
 
 ## What's proved
-These hold for every schedule, taking the store library's word for its tables.
+The proofs take the store library's word for its tables, and are about calls that don't panic. They start from a parsed command, and stop at the values that a reply is written from.
+
+**The plates of the working schedule**
 - Where an arm shows a name, the next junction is that name's destination, or shows it too. A post gives a name one direction and one time.
 - Following a name never leads in a circle, or onto a closed path.
-- Signed times never increase along a route. Each is the sum of the remaining paths' times in the direction walked, rounded up by less than five minutes.
-- A name is signed from each of its starting posts that has an open route, and no walk from there is quicker.
-- The search for overfull arms finds all of them and no others. A schedule is approved exactly when it has none, and what's saved is that schedule.
-- Comparing two schedules lists every plate whose wording differs, and no other.
-- A trial can't be confirmed after the network has been edited.
+- Signed times never increase along a route. Each is the sum of the remaining paths' times in the direction walked, rounded up by less than five minutes. A path's time is that of the formula above, rounded up to a second.
+- Every name on a plate is a place's, and leads to that place's junction. No open walk from that post is quicker than the signed route.
+- A name is on each post where it was added, if an open route leads from there to the place. Otherwise it's counted as cut off. It's on no posts but those and the ones on their routes.
+- No plate is blank. Each names a place only once, and lists the nearest first.
+
+Where those tie a plate to the paths' times, the places or the added names, they suppose that no two places have the very same name. That's proved of a new network, and no saved change can break it.
+
+**Edits**
+- An added name stays until it's removed at that post, or its place or post is deleted.
+- An arm's room is the one last set for it, or else the standard. No other edit changes it, except deleting its path.
+- No correction, and no edit at a post, closes or reopens a path.
+- An edit is only answered with OK once the store says that it's saved. No other command, such as a trial, writes to the store.
+
+**Approval**
+- The search for overfull arms finds all of them and no others. `check` and `approve` report what it finds in the working schedule, and succeed exactly when that's nothing.
+- An approval saves the working schedule and changes nothing else. No saved change, whichever command makes it, can set the approved wording to anything but the network's own schedule, or to one that's overfull at the time.
+
+**Closures**
+- A trial is accepted exactly when each of its paths exists and has the other status, once parsing has dropped any repeats. It lists every plate whose wording would differ, and no other.
+- Every saved change to the network raises its revision, and a trial from another revision is refused.
+- A trial of the network as it still stands is confirmed. That changes the plates just as listed, and in the network only the status of the paths that were named. The approved wording stays as it was.
 
 ## What's checked at run time
-Each step of a route is checked against the search's times as it's taken, and a mismatch would end that connection rather than give a wrong plate. The store refuses any change that gives two places the same name.
+Each step of a route is checked against the search's times as it's taken, and a mismatch would end that connection rather than give a wrong plate. The store refuses any change that gives two places the same name, whatever its case.
 
 ## What's only tested
-The walking-time formula, handing the right paths, places and added names to the schedule, looking up an arm's room, the report of cut-off names, parsing, and the text of replies. So is the wiring of the commands: that `approve` is given the current schedule, and that confirming changes just the plates that its trial listed. Besides examples, the schedules, trials and approvals of random sessions are compared with a slow model. Clients that act at once, and edits surviving crashes, power cuts and disk faults, are tested in simulation.
+- Parsing, and the text of replies, including how a time is worded.
+- That the session passes each command to the code that's proved for it, with that connection's own post and trial.
+- That junctions, paths, places and corrections are stored as they were typed, and when an edit is refused.
+- Which of two equally quick routes is signed. Also what `route`, `show` and `changes` list, and the warnings under a trial.
+- That what the store has saved survives. In simulation, each kind of edit is read back after a kill, a power cut and a shutdown, and is tried with a crash or a disk fault at each write. Clients that act at once are simulated too.
+
+Besides examples, random sessions with every kind of edit, and with restarts, are compared with a slow model in src/model.tests.
