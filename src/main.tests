@@ -148,6 +148,22 @@ test "two places can't have names that a hiker would take for the same" {
   })
 }
 
+test "a pasted or capitalized copy of a name is refused, though its characters differ" {
+  (first, second) = each(
+    ("Adlerhütte", "Adler\u{ad}hütte"),
+    ("Devil's Peak", "Devil\u{2019}s Peak"),
+    ("Karl-Ludwig-Haus", "Karl\u{2011}Ludwig\u{2011}Haus"),
+    ("Işık", "IŞIK"),
+  )
+
+  with_server(() => {
+    say_all(["junction a", "junction b", "place hut a {first}", "place lake b Lake"])
+    expect say("place other b {second}") == "ERR place hut already has that name"
+    expect say("rename lake {second}") == "ERR place hut already has that name"
+    expect say("rename hut {second}") == "OK place hut: {second}, at a"
+  })
+}
+
 test "a route lists each junction, with the time that's left" {
   with_valley(() => {
     expect say("route village hut") == """
