@@ -93,12 +93,13 @@ Where those tie a plate to the paths' times, the places or the added names, they
 - A trial of the network as it still stands is confirmed. That changes the plates just as listed, and in the network only the status of the paths that were named. The approved wording stays as it was.
 
 ## What's checked at run time
-Each step of a route is checked against the search's times as it's taken, and a mismatch would end that connection rather than give a wrong plate. The store refuses any change that gives two places the same name, whatever its case.
+Each step of a route is checked against the search's times as it's taken, and a mismatch would end that connection rather than give a wrong plate.
 
 ## What's only tested
 - Parsing, and the text of replies, including how a time is worded.
 - That the session passes each command to the code that's proved for it, with that connection's own post and trial.
 - That junctions, paths, places and corrections are stored as they were typed, and when an edit is refused.
+- That a name is refused if it only reads the same as another place's, as in capitals or with an invisible character.
 - Which of two equally quick routes is signed. Also what `route`, `show` and `changes` list, and the warnings under a trial.
 - That what the store has saved survives. In simulation, each kind of edit is read back after a kill, a power cut and a shutdown, and is tried with a crash or a disk fault at each write. Clients that act at once are simulated too.
 

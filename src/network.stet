@@ -3,6 +3,7 @@ part signing
 
 import unicode
 import server/store
+import ./names
 import ./plates { Arm, Line, Plates }
 import ./refusal { Refusal }
 import ./routes { Leg, Routes, Step, Trails }
@@ -28,7 +29,8 @@ pub fn TrailPath.touches(self, junction: Id) -> Bool { @from == junction or @to 
 
 pub data Place { name: Name, junction: Id }
 
-// Hikers go by the name, so two places that shared one could send them back and forth.
+// The key isn't `names.reading`, since a saved network may hold two names that read the same, and
+// the store wouldn't open it.
 pub data PlaceIndexes { name: store.Index<Text> }
 
 pub PlaceIndexes is store.Indexes<Id, Place> {
@@ -198,8 +200,12 @@ pub fn Network.place_named(self, name: Name) -> Id? {
   id
 }
 
+// Hikers go by the name, so two places whose names read the same could send them back and forth.
 fn Network.check_name_is_free(self, id: Id, name: Name) {
-  if @place_named(name) is some(owner) and owner != id { fail Refusal.name_taken(owner) }
+  wanted = names.reading(name)
+  for other, place in @places.all().to_map() {
+    if other != id and names.reading(place.name) == wanted { fail Refusal.name_taken(other) }
+  }
 }
 
 pub fn Network.add_place(edit self, id: Id, place: Place) {

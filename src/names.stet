@@ -1,0 +1,39 @@
+// How a name reads on a plate. Pasted text often differs from typed text in ways that nobody sees.
+import unicode
+
+const dashes: List<Char> = chars_with("Dash")
+
+// The extra ones are often typed for an apostrophe.
+const quotation_marks: List<Char> = chars_with("Quotation_Mark") + "`ʻʼ′".char_list()
+
+const braille_blank = '\u{2800}'
+
+// Two names have the same reading if they differ only in case, in invisible characters, in the form
+// of a letter, or in the kind of space, dash or quotation mark.
+pub fn reading(name: Str) -> Text {
+  // NFKC makes a lone ´ into a space with an accent.
+  letters = unicode.nfkc(unicode.name_key(name)).replace(" \u{301}", "'")
+  var visible = ""
+  for c in letters.chars {
+    if not unicode.is_default_ignorable(c) { visible.push_char(plain_form(c)) }
+  }
+
+  // Turkish pairs I with ı and İ with i, so to ignore case is to ignore the dot.
+  unicode.name_key(unicode.words(visible).join(" ")).replace("ı", "i").replace("i\u{307}", "i")
+}
+
+fn plain_form(c: Char) -> Char {
+  if dashes.has(c) { return '-' }
+  if quotation_marks.has(c) { return '"' }
+  if c == braille_blank { ' ' } else { c }
+}
+
+fn chars_with(property: Str) -> List<Char> {
+  ranges = unicode.property_ranges(property) else panic("Unicode has that property")
+  var found = List<Char>()
+  for range in ranges.chunks(2) {
+    for code in range[0]..=range[1] { found.push(Char(u32(code))) }
+  }
+
+  found
+}
