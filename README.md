@@ -78,6 +78,7 @@ The proofs take the store library's word for its tables, and are about calls tha
 Where those tie a plate to the paths' times, the places or the added names, they suppose that no two places have the very same name. That's proved of a new network, and no saved change can break it.
 
 **Edits**
+- No edit gives a place a name that reads the same as another's.
 - An added name stays until it's removed at that post, or its place or post is deleted.
 - An arm's room is the one last set for it, or else the standard. No other edit changes it, except deleting its path.
 - No correction, and no edit at a post, closes or reopens a path.
@@ -99,7 +100,7 @@ Each step of a route is checked against the search's times as it's taken, and a 
 - Parsing, and the text of replies, including how a time is worded.
 - That the session passes each command to the code that's proved for it, with that connection's own post and trial.
 - That junctions, paths, places and corrections are stored as they were typed, and when an edit is refused.
-- That a name is refused if it only reads the same as another place's, as in capitals or with an invisible character.
+- Which names count as reading the same, such as in capitals or with an invisible character.
 - Which of two equally quick routes is signed. Also what `route`, `show` and `changes` list, and the warnings under a trial.
 - That what the store has saved survives. In simulation, each kind of edit is read back after a kill, a power cut and a shutdown, and is tried with a crash or a disk fault at each write. Clients that act at once are simulated too.
 

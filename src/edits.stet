@@ -31,6 +31,9 @@ pub fn run(edit network: Network, command: Edit) -> Reply {
     }
   }
 
+  // No place is given a name that a hiker would take for another's.
+  claim if succeeds { network.has_no_new_namesakes(old network) }
+
   match command {
     :add_junction(id) => {
       network.add_junction(id)

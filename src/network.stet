@@ -201,7 +201,26 @@ pub fn Network.place_named(self, name: Name) -> Id? {
 }
 
 // Hikers go by the name, so two places whose names read the same could send them back and forth.
+spec fn Network.is_name_free(self, id: Id, name: Name) -> Bool {
+  every other: Id {
+    if other != id and @places.row(other) is some(place) {
+      names.reading(place.name) != names.reading(name)
+    }
+  }
+}
+
+// Whether each place that's been entered or renamed since `was` has a name of its own.
+pub spec fn Network.has_no_new_namesakes(self, was: Network) -> Bool {
+  every id: Id {
+    if @places.row(id) is some(place) and was.places.row(id)?.name != place.name {
+      @is_name_free(id, place.name)
+    }
+  }
+}
+
 fn Network.check_name_is_free(self, id: Id, name: Name) {
+  claim succeeds == @is_name_free(id, name)
+
   wanted = names.reading(name)
   for other, place in @places.all().to_map() {
     if other != id and names.reading(place.name) == wanted { fail Refusal.name_taken(other) }

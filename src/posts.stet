@@ -18,6 +18,7 @@ pub fn run(edit network: Network, post: Id, command: PostEdit) -> Reply {
 
   claim network.standard_room == old network.standard_room
   claim identical(network.paths, old network.paths)
+  claim identical(network.places, old network.places)
 
   // Only the name that's given is added or removed, and only at this post.
   claim if succeeds {
