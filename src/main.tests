@@ -139,6 +139,14 @@ test "a place is at a junction, and can be renamed or deleted" {
   })
 }
 
+test "a name that shows nothing is refused" {
+  with_server(() => {
+    say_all(["junction a", "place hut a Hut"])
+    expect say(each("place lake a \u{200b}", "rename hut \u{feff}"))
+      == "ERR a name is 1 to 120 bytes of printable text, without |"
+  })
+}
+
 test "two places can't have names that a hiker would take for the same" {
   with_server(() => {
     say_all(["junction a", "place hut a Hütte", "place lake a Lake"])
