@@ -43,6 +43,16 @@ fn chars_that_are(property: Str) -> List<Char> {
   found
 }
 
+test "a name needs more than invisible characters and spaces" {
+  blanks = chars_that_are("Default_Ignorable_Code_Point") + chars_that_are("White_Space")
+  var network = two_places()
+  for c in blanks + ['\u{2800}'] {
+    for line in ["place third j {c}\u{a0}{c}", "rename second {c}\u{a0}{c}"] {
+      expect refusal_of(edit network, line) is some(:bad_value(_))
+    }
+  }
+}
+
 test "no invisible character makes a name another name" {
   for c in chars_that_are("Default_Ignorable_Code_Point") {
     expect_same_name("Alte Hütte", "{c}Alte {c} Hu{c}\u{308}t{c}te {c}")
