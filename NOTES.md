@@ -21,7 +21,7 @@ SPEC.md is a brief, so these are decided as follows until the owner says otherwi
 
 ## Other rules
 - An id is 1 to 32 of a-z, 0-9 and -. Commands are in lower case.
-- A name is up to 120 bytes of printable text, without `|`.
+- A name is up to 120 bytes of printable text, without `|`. Something in it has to be visible.
 - A place can't be given a name that reads the same as another's. Case, invisible characters, the dot on an i, forms such as full-width letters, and the kind of space, dash or quotation mark make no difference. Accents do.
 - A path is 1 m to 1,000 km long, climbs up to 100 km each way, and can be walked in both directions. It joins two different junctions, which other paths may join too.
 - An arm has room for 1 to 20 names. Adding a name or confirming a closure may overfill it, since only approval is refused.

@@ -1,5 +1,6 @@
 // Parses a line into a request.
 import unicode
+import ./names
 import ./network { Climb, Closure, Place, Status, TrailPath }
 import ./refusal { Refusal }
 import ./values { Height, Id, Kind, Length, Name, Room }
@@ -132,9 +133,9 @@ fn parse_id(word: Str) -> Id {
 
 fn parse_name(words: [Str]) -> Name {
   // The line was only split at ASCII spaces, and a pasted name may have other kinds.
-  Name.of(unicode.words(words.join(" ")).join(" ")) else fail Refusal.bad_value(
-    "a name is 1 to {values.max_name_size} bytes of printable text, without |"
-  )
+  typed = unicode.words(words.join(" ")).join(" ")
+  if Name.of(typed) is some(name) and not names.reading(name).is_empty() { return name }
+  fail Refusal.bad_value("a name is 1 to {values.max_name_size} bytes of printable text, without |")
 }
 
 fn parse_path(from: Str, to: Str, length: Str, climb: Climb) -> TrailPath {
