@@ -412,6 +412,16 @@ test "a name that's cut off is reported, and returns when the paths reopen" {
   })
 }
 
+test "a trial warns of unapproved wording even if the last approval had no plates" {
+  with_valley(() => {
+    say_all(["visit village", "add hut", "approve", "close lane", "confirm"])
+    expect say("approve").ends_with("OK 0 plates approved")
+    say_all(["reopen lane", "confirm"])
+    expect say("changes").ends_with("OK 3 plates changed since the last approval")
+    expect say("close ridge").contains("  note: this compares with wording that isn't approved")
+  })
+}
+
 test "a trial can't be confirmed once anyone has edited the network" {
   with_valley(() => {
     _ = send("other", "visit village")
