@@ -1,10 +1,12 @@
 // Closing or reopening paths takes two steps: a trial, which saves nothing, and its confirmation.
 import ./describe
 import ./network { Closure, Network }
-import ./plates { Replacement }
+import ./plates { Arm, Replacement }
 import ./refusal { Refusal }
 import ./reply { Reply }
 import ./state { State }
+
+const unapproved_note = "note: this compares with wording that isn't approved yet; see changes"
 
 // Only `try_out` makes one, so nothing can be confirmed that wasn't listed first.
 pub type Trial {
@@ -31,6 +33,14 @@ pub fn try_out(state: State, closure: Closure) -> (Trial, Reply) {
     describe.replacements(result.0.listed).is_prefix_of(result.1.lines)
   }
 
+  // Unless it warns her, the plates that it starts from are the approved ones.
+  claim if succeeds and result.1.lines.last() != unapproved_note {
+    every arm: Arm {
+      plates.lines_on(state.network.schedule().plates, arm)
+        == plates.lines_on(state.approved_plates(), arm)
+    }
+  }
+
   tried = state.network.after(closure)
   (before, after) = (state.network.schedule(), tried.schedule())
   changed = plates.replacements(before.plates, after.plates)
@@ -38,9 +48,7 @@ pub fn try_out(state: State, closure: Closure) -> (Trial, Reply) {
   var lines = describe.replacements(changed)
   lines += describe.problems(tried.overfull_arms(after.plates), after.cut_off)
   approved = state.approved_plates()
-  if not approved.is_empty() and approved != before.plates {
-    lines.push("note: this compares with wording that isn't approved yet; see changes")
-  }
+  if not approved.is_empty() and approved != before.plates { lines.push(unapproved_note) }
 
   summary = "{describe.closure(closure)} would change {changed.size.with_noun("plate")}"
   trial = Trial {

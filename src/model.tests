@@ -220,7 +220,7 @@ fn Model.view(self, post: Text) -> List<Text> {
 pub fn Model.trial(self, after: Model) -> (List<Text>, Int) {
   (was, now) = (@plates(), after.plates())
   var lines = change_lines(was, now) + after.problem_lines()
-  if not @approved.is_empty() and @approved != was {
+  if not @listing("changes").is_empty() {
     lines.push("note: this compares with wording that isn't approved yet; see changes")
   }
 
