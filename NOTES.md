@@ -7,7 +7,7 @@ SPEC.md is a brief, so these are decided as follows until the owner says otherwi
 - **Which walking times?** DIN 33466, for each path by itself, rounded up for the plate.
 - **How many is "a few"?** Four destinations to an arm, unless the cartographer sets another number.
 - **What's a plate?** All the wording on one arm, so one changed time replaces the whole plate.
-- **What's a closure compared with?** The working schedule. If that has edits that aren't approved yet, it differs from the plates that stand outside.
+- **What's a closure compared with?** The working schedule. If that has edits that aren't approved yet, it differs from the plates that stand outside, and the trial ends with a note that says so.
 - **May a schedule be approved while a closure cuts a place off?** Yes, with a warning. The name is left off the posts that can't reach it, and returns when the path reopens.
 - **Who may connect?** Anyone on the same machine, with no sign-in. There's one network for each server.
 

@@ -90,6 +90,7 @@ Where those tie a plate to the paths' times, the places or the added names, they
 
 **Closures**
 - A trial is accepted exactly when each of its paths exists and has the other status, once parsing has dropped any repeats. It lists every plate whose wording would differ, and no other.
+- A trial starts from the working schedule. If that isn't the approved one, the trial says so.
 - Every saved change to the network raises its revision, and a trial from another revision is refused.
 - A trial of the network as it still stands is confirmed. That changes the plates just as listed, and in the network only the status of the paths that were named. The approved wording stays as it was.
 
@@ -101,7 +102,7 @@ Each step of a route is checked against the search's times as it's taken, and a 
 - That the session passes each command to the code that's proved for it, with that connection's own post and trial.
 - That junctions, paths, places and corrections are stored as they were typed, and when an edit is refused.
 - Which names count as reading the same, such as in capitals or with an invisible character.
-- Which of two equally quick routes is signed. Also what `route`, `show` and `changes` list, and the warnings under a trial.
+- Which of two equally quick routes is signed. Also what `route`, `show` and `changes` list, and a trial's warnings of overfull arms and cut-off names.
 - That what the store has saved survives. In simulation, each kind of edit is read back after a kill, a power cut and a shutdown, and is tried with a crash or a disk fault at each write. Clients that act at once are simulated too.
 
 Besides examples, random sessions with every kind of edit, and with restarts, are compared with a slow model in src/model.tests.

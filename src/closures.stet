@@ -47,8 +47,7 @@ pub fn try_out(state: State, closure: Closure) -> (Trial, Reply) {
 
   var lines = describe.replacements(changed)
   lines += describe.problems(tried.overfull_arms(after.plates), after.cut_off)
-  approved = state.approved_plates()
-  if not approved.is_empty() and approved != before.plates { lines.push(unapproved_note) }
+  if state.approved_plates() != before.plates { lines.push(unapproved_note) }
 
   summary = "{describe.closure(closure)} would change {changed.size.with_noun("plate")}"
   trial = Trial {

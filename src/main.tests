@@ -403,8 +403,9 @@ test "a name that's cut off is reported, and returns when the paths reopen" {
     say_all(["visit village", "add hut"])
     signed = say("schedule")
     warning = "  cut off: no open route from village to Eagle Hut"
+    note = "  note: this compares with wording that isn't approved yet; see changes"
     expect say("close ridge scree ridge")
-      .contains("{warning}\nOK closing ridge, scree would change 3")
+      .contains("{warning}\n{note}\nOK closing ridge, scree would change 3")
     say_all(["confirm"])
     expect say("approve") == "{warning}\nOK 0 plates approved"
     say_all(["reopen scree ridge", "confirm"])
