@@ -4,11 +4,16 @@
 SPEC.md is a brief, so these are decided as follows until the owner says otherwise.
 
 - **Which route does a destination follow?** The quickest open one. There's no way to sign a slower, scenic route to the same place.
-- **Which walking times?** DIN 33466, for each path by itself, rounded up for the plate.
+- **Which walking times?** DIN 33466, for each path by itself and up to a whole second, and then rounded up for the plate. So a level kilometre is 15 min, but 20 min if it's entered as 333, 333 and 334 m.
 - **How many is "a few"?** Four destinations to an arm, unless the cartographer sets another number.
 - **What's a plate?** All the wording on one arm, so one changed time replaces the whole plate.
 - **What's a closure compared with?** The working schedule. If that has edits that aren't approved yet, it differs from the plates that stand outside, and the trial ends with a note that says so.
-- **May a schedule be approved while a closure cuts a place off?** Yes, with a warning. The name is left off the posts that can't reach it, and returns when the path reopens.
+- **May a schedule be approved while a closure cuts a place off?** Yes, with a warning. The name returns when the path reopens.
+- **Does a name stay on the posts beyond a closure?** Only if it's still carried there from a post where it was added. So closing a route's first path can take down all of its plates, even where the place can still be reached.
+- **Is a closed path still closed if it's deleted and entered again,** as when it's split at a new junction? No. Every new path is open, with no trial or warning.
+- **Does `approve` approve what she last looked at?** It approves the schedule as it is by then, with any edits that another connection has made since.
+- **Does a misspelled command end the visit or the trial?** No. After `vist top`, an `add` goes to the post before, and after `clos ridge`, a `confirm` confirms the trial before.
+- **Are look-alike letters from two alphabets the same,** such as a Latin and a Cyrillic a? No, so two places can have names that differ only by those.
 - **Who may connect?** Anyone on the same machine, with no sign-in. There's one network for each server.
 
 ## What must always hold
@@ -25,7 +30,7 @@ SPEC.md is a brief, so these are decided as follows until the owner says otherwi
 - A place can't be given a name that reads the same as another's. Case, invisible characters, the dot on an i, forms such as full-width letters, and the kind of space, dash or quotation mark make no difference. Accents do.
 - A path is 1 m to 1,000 km long, climbs up to 100 km each way, and can be walked in both directions. It joins two different junctions, which other paths may join too.
 - An arm has room for 1 to 20 names. Adding a name or confirming a closure may overfill it, since only approval is refused.
-- A plate lists the nearest place first, and equal times by name. A place isn't on any arm of its own post.
+- A plate lists the shortest signed time first, and equal times by name in Unicode's order, so Zinne comes before Älpli. A place isn't on any arm of its own post.
 - Between equally quick ways on from a junction, the path whose id sorts first is signed.
 - A name can't be added at a post that has no open route to it.
 - A name can be removed only where it was added. That takes it off the later posts too, unless another addition carries it there.
@@ -33,4 +38,4 @@ SPEC.md is a brief, so these are decided as follows until the owner says otherwi
 - Corrections and deletions change the working schedule at once, with no trial. Only `approve` changes the approved one, and a confirmed closure doesn't.
 - The visit and the trial belong to one connection. Any `visit` ends the last visit, and any `close` or `reopen` the last trial, even if it's refused.
 - Any saved edit to the network, by anyone, makes a trial stale. An approval, a refused edit or another trial doesn't.
-- A connection is closed if its first line doesn't begin with a command, if a line is over 4,096 bytes or takes five minutes to arrive, or after two idle hours. Blank lines are ignored.
+- A connection is closed if its first line doesn't begin with a command, if a line is over 4,096 bytes or takes five minutes to arrive, or after two idle hours. Blank lines are ignored, and so is a last line that has no line ending.

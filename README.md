@@ -73,7 +73,7 @@ The proofs take the store library's word for its tables, and are about calls tha
 - Signed times never increase along a route. Each is the sum of the remaining paths' times in the direction walked, rounded up by less than five minutes. A path's time is that of the formula above, rounded up to a second.
 - Every name on a plate is a place's, and leads to that place's junction. No open walk from that post is quicker than the signed route.
 - A name is on each post where it was added, if an open route leads from there to the place. Otherwise it's counted as cut off. It's on no posts but those and the ones on their routes.
-- No plate is blank. Each names a place only once, and lists the nearest first.
+- No plate is blank. Each names a place only once, and lists the shortest signed time first.
 
 Where those tie a plate to the paths' times, the places or the added names, they suppose that no two places have the very same name. That's proved of a new network, and no saved change can break it.
 
@@ -81,7 +81,7 @@ Where those tie a plate to the paths' times, the places or the added names, they
 - No edit gives a place a name that reads the same as another's.
 - An added name stays until it's removed at that post, or its place or post is deleted.
 - An arm's room is the one last set for it, or else the standard. No other edit changes it, except deleting its path.
-- No correction, and no edit at a post, closes or reopens a path.
+- No correction, and no edit at a post, closes or reopens a path. But a path that's deleted and entered again is a new one, and is open.
 - An edit is only answered with OK once the store says that it's saved. No other command, such as a trial, writes to the store.
 
 **Approval**
@@ -98,11 +98,11 @@ Where those tie a plate to the paths' times, the places or the added names, they
 Each step of a route is checked against the search's times as it's taken, and a mismatch would end that connection rather than give a wrong plate.
 
 ## What's only tested
-- Parsing, and the text of replies, including how a time is worded.
+- Parsing, such as that a name has something visible in it, and the text of replies, including how a time is worded.
 - That the session passes each command to the code that's proved for it, with that connection's own post and trial.
 - That junctions, paths, places and corrections are stored as they were typed, and when an edit is refused.
 - Which names count as reading the same, such as in capitals or with an invisible character.
-- Which of two equally quick routes is signed. Also what `route`, `show` and `changes` list, and a trial's warnings of overfull arms and cut-off names.
+- Which of two equally quick routes is signed. Also what `route`, `show`, `changes` and `approved` list, and a trial's warnings of overfull arms and cut-off names.
 - That what the store has saved survives. In simulation, each kind of edit is read back after a kill, a power cut and a shutdown, and is tried with a crash or a disk fault at each write. Clients that act at once are simulated too.
 
 Besides examples, random sessions with every kind of edit, and with restarts, are compared with a slow model in src/model.tests.
