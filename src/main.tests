@@ -47,6 +47,26 @@ fn with_valley(scenario: fn()) {
   })
 }
 
+// The ridge is the quicker of two paths from the fork to the top. The hut is signed from the
+// village, where the cartographer still stands, and that's approved.
+fn with_signed_hill(scenario: fn()) {
+  with_server(() => {
+    say_all([
+      "junction village",
+      "junction fork",
+      "junction top",
+      "path lane village fork 2000",
+      "path ridge fork top 2000 300 0",
+      "path forest fork top 4000 300 0",
+      "place hut top Eagle Hut",
+      "visit village",
+      "add hut",
+      "approve",
+    ])
+    scenario()
+  })
+}
+
 // ## The connection
 
 test "a bad first line closes the connection, and the lines after it aren't run" {
@@ -472,6 +492,59 @@ test "when two clients confirm different closures at once, one has to try again"
     expect replies.count(reply => reply.starts_with("OK confirmed")) == 1
     expect replies.count(reply => reply.starts_with("ERR the network has changed")) == 1
     expect say("paths").count("closed") == 1
+  })
+}
+
+const ridge_is_closed = "ERR path ridge is closed; reopen it before you delete it"
+
+test "a closed path can be corrected but not deleted, even after a restart" {
+  with_signed_hill(() => {
+    say_all(["close ridge", "confirm"])
+    expect say("delete path ridge") == ridge_is_closed
+    expect say("schedule") == """
+        fork/forest to top: Eagle Hut 1 h 30 min
+        village/lane to fork: Eagle Hut 2 h
+      OK 2 plates
+      """
+
+    restart(each(Stop.all))
+    expect say("delete path ridge") == ridge_is_closed
+    expect say("length ridge 2000")
+      == "OK path ridge: fork to top, 2000 m, up 300, down 0; 1 h 15 min out, 51 min back; closed"
+    expect say("climb ridge 0 0").ends_with("up 0, down 0; 30 min out, 30 min back; closed")
+  })
+}
+
+test "a path can't be deleted until its reopening is confirmed" {
+  with_signed_hill(() => {
+    say_all(["close ridge", "confirm", "reopen ridge"])
+    expect say("delete path ridge") == ridge_is_closed
+    expect say("confirm") == "OK confirmed reopening ridge"
+    expect say("delete path ridge") == "OK deleted path ridge"
+  })
+}
+
+test "a path can be deleted while its closure is only being tried" {
+  with_signed_hill(() => {
+    say_all(["close ridge"])
+    expect say("delete path ridge") == "OK deleted path ridge"
+    expect say("confirm") == "ERR the network has changed since the trial; try it again"
+  })
+}
+
+test "when a deletion races a closure of the same path, only one succeeds" {
+  with_signed_hill(() => {
+    say_all(["close ridge"])
+    replies = simulate(
+      only: [],
+      () => tasks.all(() => say("confirm"), () => send("other", "delete path ridge")),
+    )
+    if say("paths").contains("ridge") {
+      expect replies == ("OK confirmed closing ridge", ridge_is_closed)
+    } else {
+      expect replies
+        == ("ERR the network has changed since the trial; try it again", "OK deleted path ridge")
+    }
   })
 }
 
