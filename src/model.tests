@@ -119,6 +119,7 @@ pub fn Model.run(edit self, line: Str) -> Bool {
       return @junctions.swap_remove(id)
     }
     ["delete", "path", id] => {
+      if @trails.get(id)?.is_open == false { return false }
       @rooms.retain((arm, _) => arm.1 != id)
       return @trails.swap_remove(id) is not none
     }

@@ -106,6 +106,8 @@ pub fn Network.path(self, id: Id) -> TrailPath {
   @paths.get(id) else fail Refusal.missing(:path, id)
 }
 
+pub spec fn Network.is_closed(self, id: Id) -> Bool { @paths.row(id)?.status == :closed }
+
 pub fn Network.add_path(edit self, id: Id, path: TrailPath) {
   if @paths.has(id) { fail Refusal.exists(:path, id) }
   @check_junction(path.from)

@@ -50,7 +50,14 @@ pub fn Commands.next(edit self, current: Model) -> List<Text> {
 // Deletes a junction and all that's at it, and enters it again with some of the same ids.
 fn Commands.replace_junction(edit self, current: Model, id: Text) -> List<Text> {
   contents = current.contents_of(id)
-  var lines = contents.flat_map(thing => ["delete junction {id}", "delete {thing}"])
+  var lines = List<Text>()
+  for thing in contents {
+    lines += ["delete junction {id}", "delete {thing}"]
+    if thing.strip_prefix("path ") is some(path) and not current.trails[path].is_open {
+      lines += ["reopen {path}", "delete {thing}"]
+    }
+  }
+
   lines += ["delete junction {id}", "junction {id}"]
   for thing in contents {
     is_path = thing.starts_with("path")

@@ -5,6 +5,7 @@ import server/saved_state
 import ./approval
 import ./closures { Trial }
 import ./edits
+import ./network { Network }
 import ./posts
 import ./protocol { Request, Verb }
 import ./queries
@@ -42,6 +43,10 @@ pub fn Session.run(edit self, request: Request) -> Reply {
     saved_state.Database.change,
     saved_state.Database.state,
   ]
+
+  // A closure or a reopening is only applied to a trial's copy, or when she confirms it.
+  claim never uses Network.apply_closure except [closures.try_out, closures.confirm]
+  claim if request is not :confirm { closures.confirm never called }
 
   match request {
     :change(command) =>

@@ -4,6 +4,7 @@ import server/store
 import ./network { Network, Overfull }
 import ./plates { Arm, Line, Plates }
 import ./schedule { Schedule }
+import ./values { Id }
 
 pub type State {
   pub readonly network: Network = Network.new(),
@@ -23,6 +24,11 @@ pub State is saved_state.Stored {
     // The same revision always means the same network, which is how a trial is known to be fresh.
     proved require after.revision > before.revision
       or (after.revision == before.revision and identical(after.network, before.network))
+
+    // A closed path never leaves the network, since it would be open if it were entered again.
+    proved require every id: Id {
+      if before.network.is_closed(id) { after.network.paths.row(id) is not none }
+    }
 
     // The approved wording only ever changes to the network's own schedule, and only if that fits.
     proved require after.has_same_approval(before)
