@@ -10,7 +10,6 @@ SPEC.md is a brief, so these are decided as follows until the owner says otherwi
 - **What's a closure compared with?** The working schedule. If that has edits that aren't approved yet, it differs from the plates that stand outside, and the trial ends with a note that says so.
 - **May a schedule be approved while a closure cuts a place off?** Yes, with a warning. The name returns when the path reopens.
 - **Does a name stay on the posts beyond a closure?** Only if it's still carried there from a post where it was added. So closing a route's first path can take down all of its plates, even where the place can still be reached.
-- **Is a closed path still closed if it's deleted and entered again,** as when it's split at a new junction? No. Every new path is open, with no trial or warning.
 - **Does `approve` approve what she last looked at?** It approves the schedule as it is by then, with any edits that another connection has made since.
 - **Does a misspelled command end the visit or the trial?** No. After `vist top`, an `add` goes to the post before, and after `clos ridge`, a `confirm` confirms the trial before.
 - **Are look-alike letters from two alphabets the same,** such as a Latin and a Cyrillic a? No, so two places can have names that differ only by those.
@@ -23,6 +22,7 @@ SPEC.md is a brief, so these are decided as follows until the owner says otherwi
 4. An overfull arm is reported, and a schedule that has one is never approved.
 5. Trying a closure changes nothing, and confirming it changes exactly the plates that were listed.
 6. An edit that was answered with OK is never lost.
+7. A closed path stays in the network, and stays closed, until someone confirms a trial of reopening it.
 
 ## Other rules
 - An id is 1 to 32 of a-z, 0-9 and -. Commands are in lower case.
@@ -35,6 +35,7 @@ SPEC.md is a brief, so these are decided as follows until the owner says otherwi
 - A name can't be added at a post that has no open route to it.
 - A name can be removed only where it was added. That takes it off the later posts too, unless another addition carries it there.
 - A junction can't be deleted while a path or a place is at it. Deleting a junction or a place forgets the names added for it.
+- A closed path can't be deleted, though its length and climb can be corrected. A path whose closure is only being tried is still open, and one whose reopening is only being tried is still closed.
 - Corrections and deletions change the working schedule at once, with no trial. Only `approve` changes the approved one, and a confirmed closure doesn't.
 - The visit and the trial belong to one connection. Any `visit` ends the last visit, and any `close` or `reopen` the last trial, even if it's refused.
 - Any saved edit to the network, by anyone, makes a trial stale. An approval, a refused edit or another trial doesn't.

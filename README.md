@@ -81,7 +81,7 @@ Where those tie a plate to the paths' times, the places or the added names, they
 - No edit gives a place a name that reads the same as another's.
 - An added name stays until it's removed at that post, or its place or post is deleted.
 - An arm's room is the one last set for it, or else the standard. No other edit changes it, except deleting its path.
-- No correction, and no edit at a post, closes or reopens a path. But a path that's deleted and entered again is a new one, and is open.
+- No correction, and no edit at a post, closes or reopens a path. No saved change, whichever command makes it, takes a closed path out of the network. So it stays closed until a trial of reopening it is confirmed.
 - An edit is only answered with OK once the store says that it's saved. No other command, such as a trial, writes to the store.
 
 **Approval**

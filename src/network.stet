@@ -169,6 +169,7 @@ pub fn Network.after(self, closure: Closure) -> Network {
 }
 
 pub fn Network.delete_path(edit self, id: Id) {
+  claim succeeds == ((old @paths).row(id)?.status == :open)
   claim identical(self, Network { ..old self, paths: @paths, rooms: @rooms })
   claim if succeeds {
     @paths.row(id) is none and @paths.differs_only_at(old @paths, id)
@@ -178,7 +179,7 @@ pub fn Network.delete_path(edit self, id: Id) {
     @own_room(arm) == if succeeds and arm.path == id { none } else { (old self).own_room(arm) }
   }
 
-  _ = @path(id)
+  if @path(id).status is :closed { fail Refusal.still_closed(id) }
   arms = @rooms.all().under(id).keys()
   for done, arm in arms {
     invariant every key: (Id, Id) {

@@ -11,6 +11,7 @@ pub type Refusal =
   | same_ends
   | name_taken(place: Id)
   | in_use(kind: Kind, id: Id)
+  | still_closed(path: Id)
   | already_there(place: Id)
   | no_route(from: Id, place: Id)
   | not_visiting
@@ -35,6 +36,7 @@ pub fn Refusal.message(self) -> Text {
     :same_ends => "a path joins two different junctions"
     :name_taken(place) => "place {place} already has that name"
     :in_use(kind, id) => "{kind.name} {id} is still at that junction"
+    :still_closed(path) => "path {path} is closed; reopen it before you delete it"
     :already_there(place) => "place {place} is at this junction"
     :no_route(from, place) => "no open route leads from {from} to {place}"
     :not_visiting => "visit a post first"

@@ -88,6 +88,7 @@ def run_commands(console):
     last_link = code(JUNCTIONS - 2)
     console.timed(f"close {last_link}", f"OK closing {last_link} would change 2,000 plates")
     console.timed("confirm")
+    console.timed(f"delete path {last_link}", f"ERR path {last_link} is closed")
 
     enter_all([f"delete place {code(n)}" for n in range(20, PLACES)])
     console.say("standard 20")
