@@ -548,6 +548,55 @@ test "when a deletion races a closure of the same path, only one succeeds" {
   })
 }
 
+// ## Unknown commands
+
+const unknown_command = "ERR unknown command; try help"
+
+test "after a misspelled visit, no name is added at the post before" {
+  with_signed_hill(() => {
+    say_all(["remove hut"])
+    expect say("vist fork") == "  left post village\n{unknown_command}"
+    expect say("add hut") == "ERR visit a post first"
+    expect say("schedule") == "OK 0 plates"
+    say_all(["visit fork"])
+    expect say("add hut") == "OK Eagle Hut is 1 h 15 min from fork, signed at 1 post"
+  })
+}
+
+test "after a misspelled closure, the trial before can't be confirmed" {
+  with_signed_hill(() => {
+    say_all(["close lane"])
+    expect say("clos ridge") == "  left post village\n  canceled the trial\n{unknown_command}"
+    expect say("clos ridge") == unknown_command
+    expect say("confirm") == "ERR there is no trial; use close or reopen first"
+    expect not say("paths").contains("closed")
+  })
+}
+
+test "a first word that's in capitals, or isn't UTF-8, ends the visit or the trial" {
+  with_signed_hill(() => {
+    say_all(["leave", "close ridge"])
+    expect say("Confirm") == "  canceled the trial\n{unknown_command}"
+    say_all(["visit fork"])
+    expect write_bytes("cartographer", [0xff, 0xfe, '\n'], 1s).bytes()
+      == "  left post fork\nERR a command is UTF-8 text\n"
+  })
+}
+
+test "a blank line, a refused command or another client's typo ends nothing" {
+  with_signed_hill(() => {
+    say_all(["close ridge"])
+    expect say("\n \t\r\nadd nobody") == "ERR there is no place nobody"
+    expect say("path x") == "ERR usage: path ID FROM TO METRES [UP DOWN]"
+    expect write_bytes("cartographer", concat(["add ", [0xff, '\n']]), 1s).bytes()
+      == "ERR a command is UTF-8 text\n"
+    expect send("other", "help").ends_with("OK help")
+    expect send("other", "clos lane") == unknown_command
+    expect say("show").ends_with("OK at post village")
+    expect say("confirm") == "OK confirmed closing ridge"
+  })
+}
+
 // ## Saving
 
 test "a junction survives a power failure" {
