@@ -23,21 +23,19 @@ pub fn handle_connection(edit connection: listener.Connection) {
     line = connection.read_line(max_line_size)
     if line.trim().is_empty() { continue }
 
-    if protocol.verb_of(line) is some(verb) {
-      has_sent_command = true
-      session.begin(verb)
-    }
+    answer_line(edit session, line).send(edit connection)
 
-    request = protocol.parse(line) catch refusal {
-      reply.refused(refusal.message()).send(edit connection)
-
-      // A client that opens with something else may be speaking another protocol, so its later
-      // lines mustn't run. After a real command, a bad line is just a typing mistake.
-      if has_sent_command { continue } else { return }
-    }
-
-    respond(edit session, request).send(edit connection)
+    // A client that opens with something else may be speaking another protocol, so its later
+    // lines mustn't run. After a real command, a bad line is just a typing mistake.
+    if protocol.verb_of(line) is not none { has_sent_command = true }
+    if not has_sent_command { return }
   }
+}
+
+fn answer_line(edit session: Session, line: [u8]) -> Reply {
+  if protocol.verb_of(line) is some(verb) { session.begin(verb) }
+  request = protocol.parse(line) catch refusal { return reply.refused(refusal.message()) }
+  respond(edit session, request)
 }
 
 fn respond(edit session: Session, request: Request) -> Reply {
