@@ -4,6 +4,7 @@ import server/scenarios {
   checkpoint, close, kill, power_loss, send_sigterm, set_disk_fault, start, wait, write_bytes,
 }
 import ./model { Model }
+import ./protocol { Verb }
 import ./random_commands { Commands }
 
 with scenarios
@@ -580,6 +581,53 @@ test "a first word that's in capitals, or isn't UTF-8, ends the visit or the tri
     say_all(["visit fork"])
     expect write_bytes("cartographer", [0xff, 0xfe, '\n'], 1s).bytes()
       == "  left post fork\nERR a command is UTF-8 text\n"
+  })
+}
+
+// Words that come close to a command, as a slip or a paste can leave them.
+fn misspellings(command: Str) -> List<List<u8>> {
+  [
+    concat([command[1..]]),
+    concat([command, "x"]),
+    concat([command.upper_ascii()]),
+    concat([command[..1].upper_ascii(), command[1..]]),
+    concat(["\u{feff}", command]),
+    concat([command, "\u{a0}fork"]),
+    concat([command, [0xff]]),
+  ]
+}
+
+test "any misspelling of any command ends the visit and the trial, and says which there were" {
+  is_visiting = each(true, false)
+  trial = each("", "close ridge", "reopen forest")
+  is_stale = each(true, false)
+  with_signed_hill(() => {
+    say_all(["close forest", "confirm", "leave"])
+    before = read_back()
+    for word in Verb.all.flat_map(verb => misspellings(verb.name)) {
+      var ended = ""
+      if is_visiting {
+        say_all(["visit fork"])
+        ended.add("  left post fork\n")
+      }
+
+      if not trial.is_empty() {
+        say_all([trial])
+        ended.add("  canceled the trial\n")
+      }
+
+      if is_stale { say_all(["standard 4"]) }
+      refusal = if word.utf8() is none { "ERR a command is UTF-8 text" } else { unknown_command }
+      expect write_bytes("cartographer", concat([" ", word, " ridge\n"]), 1s).bytes()
+        == "{ended}{refusal}\n"
+      for line in ["add hut", "remove hut", "room ridge 1"] {
+        expect say(line) == "ERR visit a post first"
+      }
+
+      expect say("confirm") == "ERR there is no trial; use close or reopen first"
+    }
+
+    expect read_back() == before
   })
 }
 

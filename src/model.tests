@@ -152,6 +152,10 @@ pub fn Model.run(edit self, line: Str) -> Bool {
       if not words[1..].all(id => @trails.get(id)?.is_open == not is_opening) { return false }
       for id in words[1..] { @trails[id].is_open = is_opening }
     }
+    ["vist" | "clos", ..] => {
+      @visiting = ""
+      return false
+    }
     else => panic("the model has no such command")
   }
 

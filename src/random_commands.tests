@@ -27,7 +27,7 @@ pub fn Commands.opening(edit self) -> List<Text> {
 // The lines of one step. Most are accepted by a network like `current`.
 pub fn Commands.next(edit self, current: Model) -> List<Text> {
   (post, place) = (@pick(ids), @pick(ids))
-  match @rng.below(24) {
+  match @rng.below(25) {
     0..=2 => [@path()]
     3..=6 => [@closure(current)]
     7 => ["length {@known_path(current)} {@length()}"]
@@ -43,6 +43,7 @@ pub fn Commands.next(edit self, current: Model) -> List<Text> {
       ["visit {end}", "room {path} {@pick(["1", "1", "2", "5", "standard"])}"]
     }
     16 | 17 => ["visit {post}", "add {place}", "remove {place}"]
+    18 => ["visit {post}", "{@pick(["vist", "clos"])} {@pick(ids)}", "add {place}"]
     else => ["visit {post}", "remove {place}", "add {place}"]
   }
 }

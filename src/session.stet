@@ -14,7 +14,11 @@ import ./reply { Reply }
 import ./state { State, database }
 import ./values { Id }
 
-pub type Session { visiting: Id? = none, trial: Trial? = none, pub readonly has_quit: Bool = false }
+pub type Session {
+  pub readonly visiting: Id? = none,
+  pub readonly trial: Trial? = none,
+  pub readonly has_quit: Bool = false,
+}
 
 pub fn Session.new() -> Session { Session {} }
 
@@ -46,7 +50,10 @@ pub fn Session.run(edit self, request: Request) -> Reply {
 
   // A closure or a reopening is only applied to a trial's copy, or when she confirms it.
   claim never uses Network.apply_closure except [closures.try_out, closures.confirm]
-  claim if request is not :confirm { closures.confirm never called }
+  claim if request is not :confirm or old @trial is none { closures.confirm never called }
+
+  // No post is edited without a visit.
+  claim if old @visiting is none { posts.run never called }
 
   match request {
     :change(command) =>

@@ -33,6 +33,20 @@ pub fn handle_connection(edit connection: listener.Connection) {
 }
 
 fn answer_line(edit session: Session, line: [u8]) -> Reply {
+  // A line with no command is refused, and leaves no post or trial for the next line to act on.
+  claim if protocol.verb_of(line) is none {
+    not result.is_ok and session.visiting is none and session.trial is none
+  }
+
+  // Only a new visit or a new trial gives it one again.
+  claim if old session.visiting is none and protocol.verb_of(line) is not some(:visit) {
+    session.visiting is none
+  }
+
+  claim if old session.trial is none and protocol.verb_of(line) is not some(:close | :reopen) {
+    session.trial is none
+  }
+
   if protocol.verb_of(line) is some(verb) { session.begin(verb) }
   request = protocol.parse(line) catch refusal { return reply.refused(refusal.message()) }
   respond(edit session, request)
