@@ -11,7 +11,6 @@ SPEC.md is a brief, so these are decided as follows until the owner says otherwi
 - **May a schedule be approved while a closure cuts a place off?** Yes, with a warning. The name returns when the path reopens.
 - **Does a name stay on the posts beyond a closure?** Only if it's still carried there from a post where it was added. So closing a route's first path can take down all of its plates, even where the place can still be reached.
 - **Does `approve` approve what she last looked at?** It approves the schedule as it is by then, with any edits that another connection has made since.
-- **Does a misspelled command end the visit or the trial?** No. After `vist top`, an `add` goes to the post before, and after `clos ridge`, a `confirm` confirms the trial before.
 - **Are look-alike letters from two alphabets the same,** such as a Latin and a Cyrillic a? No, so two places can have names that differ only by those.
 - **Who may connect?** Anyone on the same machine, with no sign-in. There's one network for each server.
 
@@ -23,6 +22,7 @@ SPEC.md is a brief, so these are decided as follows until the owner says otherwi
 5. Trying a closure changes nothing, and confirming it changes exactly the plates that were listed.
 6. An edit that was answered with OK is never lost.
 7. A closed path stays in the network, and stays closed, until someone confirms a trial of reopening it.
+8. After an unknown command, that connection edits no post until it visits one again, and confirms nothing until it makes a new trial.
 
 ## Other rules
 - An id is 1 to 32 of a-z, 0-9 and -. Commands are in lower case.
@@ -38,5 +38,6 @@ SPEC.md is a brief, so these are decided as follows until the owner says otherwi
 - A closed path can't be deleted, though its length and climb can be corrected. A path whose closure is only being tried is still open, and one whose reopening is only being tried is still closed.
 - Corrections and deletions change the working schedule at once, with no trial. Only `approve` changes the approved one, and a confirmed closure doesn't.
 - The visit and the trial belong to one connection. Any `visit` ends the last visit, and any `close` or `reopen` the last trial, even if it's refused.
+- A line whose first word isn't a command, even one that's in capitals or isn't UTF-8, ends both. Before its ERR line, the reply says `left post ID` if there was a visit, and then `canceled the trial` if there was a trial, stale or not.
 - Any saved edit to the network, by anyone, makes a trial stale. An approval, a refused edit or another trial doesn't.
 - A connection is closed if its first line doesn't begin with a command, if a line is over 4,096 bytes or takes five minutes to arrive, or after two idle hours. Blank lines are ignored, and so is a last line that has no line ending.

@@ -65,7 +65,7 @@ Times follow DIN 33466: 4 km an hour on the level, 300 m up and 500 m down. On e
 A network holds up to 2,000 junctions, 5,000 paths, 500 places and 20,000 added names. At worst, with every name on every post, a trial takes about 3 seconds and 1.5 GB.
 
 ## What's proved
-The proofs take the store library's word for its tables, and are about calls that don't panic. They start from a parsed command, and stop at the values that a reply is written from.
+The proofs take the store library's word for its tables, and are about calls that don't panic. Apart from those about unknown commands, they start from a parsed command. They stop at the values that a reply is written from.
 
 **The plates of the working schedule**
 - Where an arm shows a name, the next junction is that name's destination, or shows it too. A post gives a name one direction and one time.
@@ -94,11 +94,15 @@ Where those tie a plate to the paths' times, the places or the added names, they
 - Every saved change to the network raises its revision, and a trial from another revision is refused.
 - A trial of the network as it still stands is confirmed. That changes the plates just as listed, and in the network only the status of the paths that were named. The approved wording stays as it was.
 
+**Unknown commands**
+- A line in which no command is recognized is refused, and leaves its connection with no visit and no trial.
+- Only `visit` starts a visit, and no post is edited without one. Only `close` or `reopen` starts a trial, and nothing is confirmed without one.
+
 ## What's checked at run time
 Each step of a route is checked against the search's times as it's taken, and a mismatch would end that connection rather than give a wrong plate.
 
 ## What's only tested
-- Parsing, such as that a name has something visible in it, and the text of replies, including how a time is worded.
+- Parsing, such as which words are commands and that a name has something visible in it. Also the text of replies, including how a time is worded and what an unknown command ended.
 - That the session passes each command to the code that's proved for it, with that connection's own post and trial.
 - That junctions, paths, places and corrections are stored as they were typed, and when an edit is refused.
 - Which names count as reading the same, such as in capitals or with an invisible character.

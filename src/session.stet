@@ -30,6 +30,15 @@ pub fn Session.begin(edit self, verb: Verb) {
   if verb is :close | :reopen { @trial = none }
 }
 
+// A line with no command may be a misspelled visit or trial, so it ends both. Returns a line of the
+// reply for each that there was.
+pub fn Session.end_visit_and_trial(edit self) -> List<Text> {
+  var ended = List<Text>()
+  if @visiting.take() is some(post) { ended.push("left post {post}") }
+  if @trial.take() is not none { ended.push("canceled the trial") }
+  ended
+}
+
 spec fn is_edit(request: Request) -> Bool {
   request is :change(_) | :change_post(_) | :approve | :confirm
 }

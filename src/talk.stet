@@ -47,8 +47,13 @@ fn answer_line(edit session: Session, line: [u8]) -> Reply {
     session.trial is none
   }
 
-  if protocol.verb_of(line) is some(verb) { session.begin(verb) }
-  request = protocol.parse(line) catch refusal { return reply.refused(refusal.message()) }
+  var ended = List<Text>()
+  match protocol.verb_of(line) {
+    some(verb) => session.begin(verb)
+    none => ended = session.end_visit_and_trial()
+  }
+
+  request = protocol.parse(line) catch refusal { return reply.refused(refusal.message(), ended) }
   respond(edit session, request)
 }
 

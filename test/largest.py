@@ -87,6 +87,9 @@ def run_commands(console):
 
     last_link = code(JUNCTIONS - 2)
     console.timed(f"close {last_link}", f"OK closing {last_link} would change 2,000 plates")
+    console.say("x" * 4_096, "ERR unknown command")
+    console.timed("confirm", "ERR there is no trial")
+    console.timed(f"close {last_link}")
     console.timed("confirm")
     console.timed(f"delete path {last_link}", f"ERR path {last_link} is closed")
 
