@@ -23,6 +23,7 @@ pub fn check(network: Network) -> Reply {
 pub fn approve(edit state: State) -> Reply {
   claim result.is_ok == (old state.network).has_room_for((old state.network).schedule().plates)
   claim result.lines == problems_of(old state.network)
+  claim identical(state.network, old state.network)
 
   (working, overfull) = state.approve()
   report(working, overfull, "approved")
