@@ -12,6 +12,9 @@ None.
 6. An edit that was answered with OK is never lost.
 7. A closed path stays in the network, and stays closed, until someone confirms a trial of reopening it.
 8. After an unknown command, that connection edits no post until it visits one again, and confirms nothing until it makes a new trial.
+9. A post shows a steered name on no other arm, unless that steer is reported as set aside.
+10. Steers never lose a name: it's on each post where it was added, whenever any open route leads from there to its place.
+11. Rules 1 to 3 hold for a steered name too.
 
 ## Other rules
 - Anyone on the same machine may connect, with no sign-in. There's one network for each server.
@@ -20,16 +23,22 @@ None.
 - A place can't be given a name that reads the same as another's. Case, invisible characters, the dot on an i, forms such as full-width letters, and the kind of space, dash or quotation mark make no difference. Accents do, and so do look-alike letters from two alphabets, such as a Latin and a Cyrillic a.
 - A path is 1 m to 1,000 km long, climbs up to 100 km each way, and can be walked in both directions. It joins two different junctions, which other paths may join too.
 - Walking times follow DIN 33466, for each path by itself and up to a whole second, and are then rounded up for the plate. So a level kilometre is 15 min, but 20 min if it's entered as 333, 333 and 334 m.
-- An arm has room for four names, unless the cartographer sets another number from 1 to 20. Adding a name or confirming a closure may overfill it, since only approval is refused.
+- An arm has room for four names, unless the cartographer sets another number from 1 to 20. Adding a name, steering, unsteering or confirming a closure may overfill it, since only approval is refused.
 - A plate is all the wording on one arm, so one changed time replaces the whole plate.
 - A plate lists the shortest signed time first, and equal times by name in Unicode's order, so Zinne comes before Älpli. A place isn't on any arm of its own post.
-- A destination follows the quickest open route, and a slower, scenic one can't be signed. Between equally quick ways on from a junction, the path whose id sorts first is signed.
+- From every post, a destination follows the quickest open walk that obeys its steers in force. So an earlier post may prefer a route that misses the steered one. Between equally quick ways on from a junction, the path whose id sorts first is signed.
+- A walk obeys a steer if it only ever leaves that post by that path. A steer is in force if some open walk from its post reaches its place and obeys every steer for that place. Otherwise it's set aside: kept, but ignored until that's true again.
+- `steer` is refused whole if a path doesn't go on from the last, if the walk comes to a junction twice (its first post counts) or goes on from the place's junction, or if one of its steers would be set aside at once, even one that's there already. It replaces that place's steers at the posts that it leaves, and no others.
+- A steer adds no name, and needs none. Removing a name leaves its steers, and deleting a place forgets them.
+- `unsteer` needs a visit, even with `all`, and is refused if there's nothing to remove. It removes steers that are set aside too.
+- `check`, `approve` and trials warn of every steer that's set aside, even if its name isn't on that post, and `visit` and `show` of that post's. The warnings come by place id and then post id, after the cut-off names and before any note. They don't prevent approval.
+- A path that a steer names can't be deleted, even if that steer is set aside. The refusal gives the first that `steers` lists, and a closed path's own refusal comes before it.
 - A name can't be added at a post that has no open route to it.
 - A name can be removed only where it was added. That takes it off the later posts too, unless another addition carries it there.
 - A name stays on the posts beyond a closure only if it's still carried there from a post where it was added. So closing a route's first path can take down all of its plates, even where the place can still be reached.
 - A junction can't be deleted while a path or a place is at it. Deleting a junction or a place forgets the names added for it.
 - A closed path can't be deleted, though its length and climb can be corrected. A path whose closure is only being tried is still open, and one whose reopening is only being tried is still closed.
-- Corrections and deletions change the working schedule at once, with no trial. Only `approve` changes the approved one, and a confirmed closure doesn't.
+- Corrections, deletions, steering and unsteering change the working schedule at once, with no trial. Only `approve` changes the approved one, and a confirmed closure doesn't.
 - `approve` approves the schedule as it is by then, with any edits that another connection has made since she last looked.
 - A schedule may be approved while a closure cuts a place off, with a warning. The name returns when the path reopens.
 - A trial compares with the working schedule. If that has edits that aren't approved yet, it differs from the plates that stand outside, and the trial ends with a note that says so.
