@@ -309,7 +309,7 @@ pub fn Network.walk(self, from: Id, place: Id) -> List<Step> {
   @check_junction(from)
   goal = @place(place).junction
   if from == goal { fail Refusal.already_there(place) }
-  steps = @trails().routes_to(goal, [from]).walk_from(from)
+  steps = @trails().routes_to(goal, [from], Map()).walk_from(from)
   if steps.is_empty() { fail Refusal.no_route(from, place) }
   steps
 }
@@ -347,7 +347,7 @@ fn Network.starts(self, place: Id) -> List<Id> {
 // The posts where a name was added whose routes carry it onto the post `through`.
 pub fn Network.posts_carrying(self, place: Id, through: Id) -> List<Id> {
   posts = @starts(place)
-  found = @trails().routes_to(@place(place).junction, posts)
+  found = @trails().routes_to(@place(place).junction, posts, Map())
   if not found.steps.has(through) { return [] }
   posts.filter(post => found.walk_from(post).any(step => step.leg.to == through))
 }

@@ -1,5 +1,5 @@
-// Finds the quickest routes to a junction.
-part quickest
+// Finds the quickest routes to a junction, within the steers for the place that's there.
+part quickest, steering
 
 import graph
 import ./values { Id }
@@ -13,10 +13,15 @@ pub data Step { leg: Leg, seconds_left: Int }
 
 // The routes from some junctions to one goal. A junction has only one step, so routes that meet
 // stay together.
-pub type Routes { pub readonly goal: Id, pub readonly steps: Map<Id, Step> }
+pub type Routes {
+  pub readonly goal: Id,
+  pub readonly obeyed: Steers,
+  pub readonly steps: Map<Id, Step>,
+}
   claim not @steps.has(@goal)
   claim every junction, step in @steps { step.leg.from == junction }
   claim every _, step in @steps { is_continued(step, @steps, @goal) }
+  claim every _, step in @steps { obeys(step.leg, @obeyed) }
 
 // A step either arrives, or leads to another whose time is less by just the leg between them.
 pub spec fn is_continued(step: Step, steps: Map<Id, Step>, goal: Id) -> Bool {
@@ -52,6 +57,7 @@ pub type Trails {
   // This has an edge for each leg, from its end to its start, so that a single search from a goal
   // gives every junction's time to it.
   backwards: graph.Network,
+  edges: List<(Int, Int)>,
   costs: List<u32>,
 }
   claim every junction, leaving in @legs_from {
@@ -76,10 +82,14 @@ pub spec fn duration(walk: [Leg]) -> Int { walk.sum(leg => leg.seconds) }
 // The search takes a large enough time for "no route", so claims stop at 35 million years.
 pub const longest_walk = 1 << 50
 
-// If any walk leads from `start` to the goal, a route leaves from there, and is at least as quick.
+// If any walk from `start` to the goal obeys the same steers, a route leaves from there, and is at
+// least as quick.
 pub spec fn Routes.is_quickest_from(self, start: Id, trails: Trails) -> Bool {
   every walk: [Leg] {
-    if start != @goal and trails.has_walk(walk, start, @goal) and duration(walk) <= longest_walk {
+    if start != @goal
+        and trails.has_walk(walk, start, @goal)
+        and walk_obeys(walk, @obeyed)
+        and duration(walk) <= longest_walk {
       @steps.get(start) is some(step) and step.seconds_left <= duration(walk)
     }
   }
@@ -109,22 +119,21 @@ pub fn Trails.new(take legs: List<Leg>) -> Trails {
   backwards = graph.Network.from_edges(nodes.size, edges) else panic("every end has a node")
   legs_from = legs.group_by(leg => leg.from)
   costs = legs.map(leg => u32(leg.seconds))
-  Trails { legs, legs_from, nodes, backwards, costs }
+  Trails { legs, legs_from, nodes, backwards, edges, costs }
 }
 
-// Follows the quickest route from each start to the goal. A start that can't reach it is left out.
-pub fn Trails.routes_to(self, goal: Id, starts: [Id]) -> Routes {
-  claim result.goal == goal
+// Follows, from each start, the quickest walk to the goal that obeys all these steers. A start that
+// has no such walk is left out.
+fn Trails.routes_obeying(self, goal: Id, starts: [Id], steers: Steers) -> Routes {
+  claim result.goal == goal and identical(result.obeyed, steers)
   claim every _, step in result.steps { @legs.has(step.leg) }
   claim every start in starts { result.is_quickest_from(start, self) }
   claim every junction, _ in result.steps { result.is_quickest_from(junction, self) }
   claim every junction, _ in result.steps { is_on_the_way(junction, starts, result.steps) }
 
   proof walks_end_at_nodes(self, goal)
-  goal_node = @nodes.get(goal) else return Routes { goal, steps: Map() }
-
-  // allow(slow-guard): the loop is over a list of one node.
-  times = @backwards.shortest_paths([goal_node], @costs)
+  goal_node = @nodes.get(goal) else return Routes { goal, obeyed: steers, steps: Map() }
+  times = @search(goal_node, steers)
   var steps = Map<Id, Step>()
   for done, start in starts {
     invariant every earlier in starts[..done] {
@@ -151,14 +160,14 @@ pub fn Trails.routes_to(self, goal: Id, starts: [Id]) -> Routes {
           or (step.leg.to == junction and step.seconds_left == step.leg.seconds + seconds_left)
       }
 
-      leg = @first_leg(junction, seconds_left, times)
+      leg = @first_leg(junction, seconds_left, times, steers)
       steps[junction] = Step { leg, seconds_left }
       junction = leg.to
       seconds_left -= leg.seconds
     }
   }
 
-  found = Routes { goal, steps }
+  found = Routes { goal, obeyed: steers, steps }
   prove every start in starts { found.is_quickest_from(start, self) } by {
     search_time_is_quickest(self, times, found, start)
   }
@@ -170,17 +179,42 @@ pub fn Trails.routes_to(self, goal: Id, starts: [Id]) -> Routes {
   found
 }
 
+// Every junction's time to the goal, by the legs that the steers allow.
+fn Trails.search(self, goal_node: Size, steers: Steers) -> graph.ShortestPaths {
+  // allow(slow-guard): the loop is over a list of one node.
+  if steers.is_empty() { return @backwards.shortest_paths([goal_node], @costs) }
+
+  // A leg that isn't allowed becomes a loop, so that each edge keeps its number and its cost.
+  // Giving it a high cost wouldn't do, since a real route can take longer than any u32.
+  edges = List.filled_by(@legs.size, at => {
+    (to, from) = @edges[at]
+    (to, if @legs[at].is_allowed_by(steers) { from } else { to })
+  })
+
+  steered = graph.Network.from_edges(@nodes.size, edges) else panic("every end has a node")
+
+  // allow(slow-guard): the loop is over a list of one node.
+  steered.shortest_paths([goal_node], @costs)
+}
+
 fn Trails.time_from(self, junction: Id, times: graph.ShortestPaths) -> Int? {
   times.cost(try @nodes.get(junction))
 }
 
 // The search has its own way of settling ties, but that depends on the rest of the network.
 // Choosing here keeps an unrelated closure from moving a name to another arm.
-fn Trails.first_leg(self, junction: Id, seconds_left: Int, times: graph.ShortestPaths) -> Leg {
-  claim result.from == junction and @legs.has(result)
+fn Trails.first_leg(
+  self,
+  junction: Id,
+  seconds_left: Int,
+  times: graph.ShortestPaths,
+  steers: Steers,
+) -> Leg {
+  claim result.from == junction and @legs.has(result) and obeys(result, steers)
   claim @time_from(result.to, times) is some(rest) and seconds_left == result.seconds + rest
 
   leaving = @legs_from.get(junction) else panic("a junction that has a time has a way on")
-  leaving.first_where(leg => @time_from(leg.to, times) == seconds_left - leg.seconds)
-    else panic("a junction's time is that of one of its ways on")
+  leaving.first_where(
+    leg => @time_from(leg.to, times) == seconds_left - leg.seconds and leg.is_allowed_by(steers)
+  ) else panic("a junction's time is that of one of its ways on")
 }

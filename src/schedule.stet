@@ -82,7 +82,7 @@ pub fn Schedule.new(trails: Trails, destinations: Map<Name, Destination>) -> Sch
           and not schedule.is_signed(lost.name, lost.post))
     }
 
-    routes = trails.routes_to(destination.junction, destination.starts)
+    routes = trails.routes_to(destination.junction, destination.starts, Map())
     schedule.carry(name, routes)
     schedule.cut_off += cut_off_from(name, destination.starts, routes)
   }
