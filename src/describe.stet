@@ -18,7 +18,9 @@ pub fn path(id: Id, entered: TrailPath) -> Text {
 
 pub fn place(id: Id, entered: Place) -> Text { "{id}: {entered.name}, at {entered.junction}" }
 
-fn signed_time(from: Step) -> Text { walking.wording(walking.signed_minutes(from.seconds_left)) }
+pub fn signed_time(from: Step) -> Text {
+  walking.wording(walking.signed_minutes(from.seconds_left))
+}
 
 pub fn walk(goal: Place, first: Step) -> Text {
   "{goal.name} is {signed_time(first)} from {first.leg.from}"

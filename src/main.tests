@@ -549,6 +549,143 @@ test "when a deletion races a closure of the same path, only one succeeds" {
   })
 }
 
+// ## Steering
+
+// The hut is signed from the village by the lane and the ridge, and that's approved. The
+// cartographer still stands at the village.
+//
+//     village --lane-- fork --shore-- lake --jetty-- cove
+//         \             |             /
+//         road        ridge       forest
+//           \           |           /
+//            `--- top (Eagle Hut) -'
+fn with_lakeside(scenario: fn()) {
+  with_server(() => {
+    for id in ["village", "fork", "lake", "cove", "top"] { say_all(["junction {id}"]) }
+    say_all([
+      "path lane village fork 2000",
+      "path ridge fork top 2000 300 0",
+      "path shore fork lake 1000",
+      "path forest lake top 6000 300 0",
+      "path jetty lake cove 500",
+      "path road village top 8000 300 0",
+      "place hut top Eagle Hut",
+      "visit village",
+      "add hut",
+      "approve",
+    ])
+    scenario()
+  })
+}
+
+const signed_by_the_lake = """
+    fork/shore to lake: Eagle Hut 2 h 15 min
+    lake/forest to top: Eagle Hut 2 h
+    village/lane to fork: Eagle Hut 2 h 45 min
+  OK 3 plates
+  """
+
+test "a steered name is signed along the chosen paths, and by the quickest way on from there" {
+  with_lakeside(() => {
+    steps = """
+        village by lane to fork, 2 h 45 min to go
+        fork by shore to lake, 2 h 15 min to go
+        lake by forest to top, 2 h to go
+      OK Eagle Hut is 2 h 45 min from village
+      """
+    expect say("steer hut lane shore") == "{steps}; the quickest way is 1 h 45 min"
+    expect say("route village hut") == steps
+    expect say("schedule") == signed_by_the_lake
+    say_all(["visit lake"])
+    expect say("remove hut") == "ERR hut is carried through this post; remove it at village"
+    restart(each(Stop.all))
+    expect say("schedule") == signed_by_the_lake
+  })
+}
+
+test "an earlier post may prefer a route that misses the steered one" {
+  with_lakeside(() => {
+    say_all(["visit fork"])
+    expect say("steer hut shore")
+      .ends_with("OK Eagle Hut is 2 h 15 min from fork; the quickest way is 1 h 15 min")
+    expect say("schedule") == "  village/road to top: Eagle Hut 2 h 30 min\nOK 1 plate"
+    expect say("remove hut") == "ERR hut isn't on this post"
+    expect say("add hut") == "OK Eagle Hut is 2 h 15 min from fork, signed at 2 posts"
+  })
+}
+
+test "a steer that can't be followed is refused whole, and says why" {
+  with_lakeside(() => {
+    say_all(["path gully fork top 500", "close gully", "confirm", "close road"])
+    before = read_back()
+    for (line, why) in [
+      ("steer hut", "usage: steer PLACE PATH..."),
+      ("steer inn lane", "there is no place inn"),
+      ("steer hut lane track", "there is no path track"),
+      ("steer hut shore", "path shore doesn't go on from village"),
+      ("steer hut lane forest", "path forest doesn't go on from fork"),
+      ("steer hut lane lane", "the walk comes to village twice"),
+      ("steer hut lane shore jetty jetty", "the walk comes to lake twice"),
+      ("steer hut road ridge", "place hut is at top, so the walk can't go on"),
+      ("steer hut lane gully", "path gully is closed, so its steer would be set aside"),
+    ] {
+      expect say(line) == "ERR {why}"
+    }
+
+    expect say("steer hut lane shore jetty") == would_be_set_aside("village")
+    say_all(["visit top"])
+    expect say("steer hut ridge") == "ERR place hut is at top, so the walk can't go on"
+    say_all(["leave"])
+    expect say("steer hut road") == "ERR visit a post first"
+    expect read_back() == before
+    say_all(["confirm"])
+  })
+}
+
+fn would_be_set_aside(post: Str) -> Text {
+  "ERR the steer at {post} would be set aside; no open walk from there to hut obeys every steer"
+}
+
+test "a steer can't send hikers back to another, but can replace it" {
+  with_lakeside(() => {
+    say_all(["steer hut lane shore", "visit lake"])
+    expect say("steer hut shore") == would_be_set_aside("lake")
+    say_all(["visit fork"])
+    expect say("steer hut ridge")
+      .ends_with("OK Eagle Hut is 1 h 15 min from fork; the quickest way is 1 h 15 min")
+    expect say("changes") == "OK 0 plates changed since the last approval"
+  })
+}
+
+test "steering one name relieves an overfull arm, and leaves the others where they were" {
+  with_lakeside(() => {
+    say_all(["place cross top Summit Cross", "add cross", "room lane 1"])
+    expect say("check").ends_with("ERR can't be approved with 1 overfull arm")
+    say_all(["steer cross road"])
+    expect say("approve") == "OK 3 plates approved"
+    expect say("schedule") == """
+        fork/ridge to top: Eagle Hut 1 h 15 min
+        village/lane to fork: Eagle Hut 1 h 45 min
+        village/road to top: Summit Cross 2 h 30 min
+      OK 3 plates
+      """
+
+    say_all(["steer cross lane"])
+    expect say("approve").ends_with("ERR can't be approved with 1 overfull arm")
+  })
+}
+
+test "when two clients steer a name toward each other at once, one is refused" {
+  with_lakeside(() => {
+    posts = ["fork", "lake"]
+    for post in posts { _ = send(post, "visit {post}") }
+    replies = simulate(only: [], () => tasks.map(posts, post => send(post, "steer hut shore")))
+    expect (replies[0] == would_be_set_aside("fork")) == replies[1].contains("\nOK ")
+    expect (replies[1] == would_be_set_aside("lake")) == replies[0].contains("\nOK ")
+    expect replies.count(reply => reply.contains("\nOK ")) == 1
+  })
+}
+
 // ## Unknown commands
 
 const unknown_command = "ERR unknown command; try help"

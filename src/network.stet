@@ -1,12 +1,12 @@
 // The trail network as the cartographer entered it. Only this module edits it.
-part signing
+part signing, steers
 
 import unicode
 import server/store
 import ./names
 import ./plates { Arm, Line, Plates }
 import ./refusal { Refusal }
-import ./routes { Leg, Routes, Step, Trails }
+import ./routes { Leg, Routes, Steers, Step, Trails }
 import ./schedule { CutOff, Destination, Schedule }
 import ./values { Height, Id, Kind, Length, Name, Room }
 import ./walking { Seconds }
@@ -26,6 +26,10 @@ pub fn TrailPath.seconds_out(self) -> Seconds { walking.seconds(@length, @climb.
 pub fn TrailPath.seconds_back(self) -> Seconds { walking.seconds(@length, @climb.down, @climb.up) }
 
 pub fn TrailPath.touches(self, junction: Id) -> Bool { @from == junction or @to == junction }
+
+fn TrailPath.other_end(self, junction: Id) -> Id {
+  if @from == junction { @to } else { @from }
+}
 
 pub data Place { name: Name, junction: Id }
 
@@ -47,6 +51,7 @@ pub type Network {
   additions: store.Table<(Id, Id), Addition> = store.Table(),  // By place, and then by post.
   pub readonly standard_room: Room = 4,
   rooms: store.Table<(Id, Id), Room> = store.Table(),  // By path, and then by post.
+  steers: store.Table<(Id, Id), Id> = store.Table(),   // Each is a path, by place and then by post.
 }
 
 pub Network is store.Tables
@@ -303,15 +308,24 @@ pub fn Network.trails(self) -> Trails {
   Trails.new(legs)
 }
 
+fn Network.routes_to(self, place: Id, starts: [Id]) -> Routes {
+  @trails().routes_to(@place(place).junction, starts, @steers_for(place))
+}
+
+// The walk along which a name would be signed from a post.
 pub fn Network.walk(self, from: Id, place: Id) -> List<Step> {
   claim if succeeds { not result.is_empty() }
 
   @check_junction(from)
-  goal = @place(place).junction
-  if from == goal { fail Refusal.already_there(place) }
-  steps = @trails().routes_to(goal, [from], Map()).walk_from(from)
+  if from == @place(place).junction { fail Refusal.already_there(place) }
+  steps = @routes_to(place, [from]).walk_from(from)
   if steps.is_empty() { fail Refusal.no_route(from, place) }
   steps
+}
+
+// The walk that would be signed if the place had no steers.
+pub fn Network.quickest_walk(self, from: Id, place: Id) -> List<Step> {
+  @trails().routes_to(@place(place).junction, [from], Map()).walk_from(from)
 }
 
 // ## Names on posts
@@ -347,18 +361,14 @@ fn Network.starts(self, place: Id) -> List<Id> {
 // The posts where a name was added whose routes carry it onto the post `through`.
 pub fn Network.posts_carrying(self, place: Id, through: Id) -> List<Id> {
   posts = @starts(place)
-  found = @trails().routes_to(@place(place).junction, posts, Map())
+  found = @routes_to(place, posts)
   if not found.steps.has(through) { return [] }
   posts.filter(post => found.walk_from(post).any(step => step.leg.to == through))
 }
 
 pub fn Network.arms_at(self, post: Id) -> List<Arm> {
   leaving = @paths.all().to_list().filter(((_, path)) => path.touches(post))
-  leaving.map(((id, path)) => Arm {
-    post,
-    path: id,
-    toward: if path.from == post { path.to } else { path.from },
-  })
+  leaving.map(((id, path)) => Arm { post, path: id, toward: path.other_end(post) })
 }
 
 // The schedule is worked out afresh each time, so no edit can leave it out of date.
@@ -400,7 +410,11 @@ fn Network.destinations(self) -> Map<Name, Destination> {
       }
     }
 
-    destinations[place.name] = Destination { junction: place.junction, starts: @starts(id) }
+    destinations[place.name] = Destination {
+      junction: place.junction,
+      starts: @starts(id),
+      steers: @steers_for(id),
+    }
   }
 
   destinations

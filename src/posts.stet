@@ -37,6 +37,7 @@ pub fn run(edit network: Network, post: Id, command: PostEdit) -> Reply {
   match command {
     :add(place) => add(edit network, post, place)
     :remove(place) => remove(edit network, post, place)
+    :steer(place, paths) => steer(edit network, post, place, paths)
     :set_room(path, room) => {
       network.set_room(post, path, room)
       reply.ok(
@@ -67,6 +68,13 @@ fn remove(edit network: Network, post: Id, place: Id) -> Reply {
     (false, true) => fail Refusal.not_shown(place)
     (false, false) => fail Refusal.carried(place, sources)
   }
+}
+
+fn steer(edit network: Network, post: Id, place: Id, paths: [Id]) -> Reply {
+  walk = network.steer(post, place, paths)
+  summary = describe.walk(network.place(place), walk[0])
+  quickest = describe.signed_time(network.quickest_walk(post, place)[0])
+  reply.ok("{summary}; the quickest way is {quickest}", walk.map(step => describe.step(step)))
 }
 
 // Lists each arm of a post, and says where each of its names comes from.

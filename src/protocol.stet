@@ -29,7 +29,11 @@ pub type Edit =
   | set_standard_room(room: Room)
   | delete(kind: Kind, id: Id)
 
-pub type PostEdit = add(place: Id) | remove(place: Id) | set_room(path: Id, room: Room?)
+pub type PostEdit =
+  | add(place: Id)
+  | remove(place: Id)
+  | steer(place: Id, paths: List<Id>)
+  | set_room(path: Id, room: Room?)
 
 pub type Query =
   | junctions
@@ -52,10 +56,11 @@ pub table Verb | arguments: Str                | purpose: Str {
   junctions    | ""                            | "list the junctions"
   paths        | ""                            | "list the paths, with the time in each direction"
   places       | ""                            | "list the places"
-  route        | "JUNCTION PLACE"              | "show the quickest way to a place"
+  route        | "JUNCTION PLACE"              | "show the way to a place, as it would be signed"
   visit        | "JUNCTION"                    | "go to a post, to edit it"
   add          | "PLACE"                       | "at a post: sign a place from here on"
   remove       | "PLACE"                       | "at a post: take back a name that was added here"
+  steer        | "PLACE PATH..."               | "at a post: send a place along these paths, in order"
   room         | "PATH COUNT|standard"         | "at a post: set how many destinations fit on one arm"
   show         | ""                            | "at a post: show its arms"
   leave        | ""                            | "at a post: stop editing it"
@@ -107,6 +112,8 @@ pub fn parse(line: [u8]) -> Request {
     (:visit, [post]) => :visit(parse_id(post))
     (:add, [place]) => :change_post(:add(parse_id(place)))
     (:remove, [place]) => :change_post(:remove(parse_id(place)))
+    (:steer, [place, _, ..]) =>
+      :change_post(:steer(parse_id(place), words[2..].map(path => parse_id(path))))
     (:room, [path, "standard"]) => :change_post(:set_room(parse_id(path), none))
     (:room, [path, count]) => :change_post(:set_room(parse_id(path), parse_room(count)))
     (:show, []) => :show

@@ -20,6 +20,12 @@ pub type Refusal =
   | not_shown(place: Id)
   | carried(place: Id, sources: Text)
   | no_arm(path: Id)
+  | no_way_on(path: Id, junction: Id)
+  | comes_back(junction: Id)
+  | past_the_place(place: Id, junction: Id)
+  | steered_onto_closure(path: Id)
+  | would_be_set_aside(post: Id, place: Id)
+  | too_many_steers
   | same_status(path: Id, status: Text)
   | no_trial
   | stale_trial
@@ -45,6 +51,13 @@ pub fn Refusal.message(self) -> Text {
     :not_shown(place) => "{place} isn't on this post"
     :carried(place, sources) => "{place} is carried through this post; remove it at {sources}"
     :no_arm(path) => "path {path} doesn't end at this post"
+    :no_way_on(path, junction) => "path {path} doesn't go on from {junction}"
+    :comes_back(junction) => "the walk comes to {junction} twice"
+    :past_the_place(place, junction) => "place {place} is at {junction}, so the walk can't go on"
+    :steered_onto_closure(path) => "path {path} is closed, so its steer would be set aside"
+    :would_be_set_aside(post, place) =>
+      "the steer at {post} would be set aside; no open walk from there to {place} obeys every steer"
+    :too_many_steers => "a network holds at most {values.max_steers.with_noun("steer")}"
     :same_status(path, status) => "path {path} is already {status}"
     :no_trial => "there is no trial; use close or reopen first"
     :stale_trial => "the network has changed since the trial; try it again"

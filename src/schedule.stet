@@ -2,12 +2,12 @@
 part promises
 
 import ./plates { Arm, Line, Plates, shows }
-import ./routes { Routes, Step, Trails, is_on_the_way }
+import ./routes { Routes, Steers, Step, Trails, is_on_the_way }
 import ./values { Id, Name }
 import ./walking
 
-// A place's junction, and the posts where the cartographer added its name.
-pub data Destination { junction: Id, starts: List<Id> }
+// A place's junction, the posts where the cartographer added its name, and how she steered it.
+pub data Destination { junction: Id, starts: List<Id>, steers: Steers = Map() }
 
 // A name that was added at a post which has no route to it.
 pub data CutOff { post: Id, name: Name }
@@ -82,7 +82,7 @@ pub fn Schedule.new(trails: Trails, destinations: Map<Name, Destination>) -> Sch
           and not schedule.is_signed(lost.name, lost.post))
     }
 
-    routes = trails.routes_to(destination.junction, destination.starts, Map())
+    routes = trails.routes_to(destination.junction, destination.starts, destination.steers)
     schedule.carry(name, routes)
     schedule.cut_off += cut_off_from(name, destination.starts, routes)
   }

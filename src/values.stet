@@ -7,6 +7,7 @@ pub const max_length = 1_000_000
 pub const max_height = 100_000
 pub const max_room = 20
 pub const max_added_names = 20_000
+pub const max_steers = 20_000
 
 // The short code of a junction, a path or a place. Each of the three has its own set of ids.
 pub type Id = Text where is_id(it)
