@@ -6,10 +6,10 @@ import ./reply { Reply }
 import ./schedule { Schedule }
 import ./state { State }
 
-// The lines that report each overfull arm of the network's schedule, and each name that's cut off.
+// The lines that report the schedule's overfull arms, cut-off names and set-aside steers.
 fn problems_of(network: Network) -> List<Text> {
   working = network.schedule()
-  describe.problems(network.overfull_arms(working.plates), working.cut_off)
+  describe.problems(network.overfull_arms(working.plates), working)
 }
 
 pub fn check(network: Network) -> Reply {
@@ -37,7 +37,7 @@ pub fn changes(state: State) -> Reply {
 }
 
 fn report(working: Schedule, overfull: [Overfull], verdict: Str) -> Reply {
-  lines = describe.problems(overfull, working.cut_off)
+  lines = describe.problems(overfull, working)
   if overfull.is_empty() {
     reply.ok("{working.plates.size.with_noun("plate")} {verdict}", lines)
   } else {

@@ -46,7 +46,7 @@ pub fn try_out(state: State, closure: Closure) -> (Trial, Reply) {
   changed = plates.replacements(before.plates, after.plates)
 
   var lines = describe.replacements(changed)
-  lines += describe.problems(tried.overfull_arms(after.plates), after.cut_off)
+  lines += describe.problems(tried.overfull_arms(after.plates), after)
   if state.approved_plates() != before.plates { lines.push(unapproved_note) }
 
   summary = "{describe.closure(closure)} would change {changed.size.with_noun("plate")}"

@@ -2,7 +2,7 @@
 import ./network { Closure, Overfull, Place, TrailPath }
 import ./plates { Arm, Line, Plates, Replacement }
 import ./routes { Step }
-import ./schedule { CutOff }
+import ./schedule { CutOff, Schedule, SetAside }
 import ./values { Id, Room }
 import ./walking { Seconds }
 
@@ -62,8 +62,14 @@ fn overfull(found: Overfull) -> Text {
 
 pub fn cut_off(lost: CutOff) -> Text { "cut off: no open route from {lost.post} to {lost.name}" }
 
-pub fn problems(arms: [Overfull], names: [CutOff]) -> List<Text> {
-  arms.map(found => overfull(found)) + names.map(lost => cut_off(lost))
+pub fn set_aside(steer: SetAside) -> Text {
+  "set aside: {steer.name} at {steer.post} by {steer.path}"
+}
+
+pub fn problems(arms: [Overfull], made: Schedule) -> List<Text> {
+  arms.map(found => overfull(found))
+    + made.cut_off.map(lost => cut_off(lost))
+    + made.set_aside.map(steer => set_aside(steer))
 }
 
 pub fn closure(planned: Closure) -> Text {

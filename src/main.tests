@@ -578,6 +578,8 @@ fn with_lakeside(scenario: fn()) {
   })
 }
 
+const both_steers = "  hut at fork by shore\n  hut at village by lane\nOK 2 steers"
+
 const signed_by_the_lake = """
     fork/shore to lake: Eagle Hut 2 h 15 min
     lake/forest to top: Eagle Hut 2 h
@@ -596,9 +598,13 @@ test "a steered name is signed along the chosen paths, and by the quickest way o
     expect say("steer hut lane shore") == "{steps}; the quickest way is 1 h 45 min"
     expect say("route village hut") == steps
     expect say("schedule") == signed_by_the_lake
-    say_all(["visit lake"])
+    expect say("show").contains("    Eagle Hut 2 h 45 min (hut, added here, steered)\n")
+    expect say("visit fork")
+      .contains("  fork/shore to lake, 1 of 4\n    Eagle Hut 2 h 15 min (hut, carried, steered)\n")
+    expect say("visit lake").contains("    Eagle Hut 2 h (hut, carried)\n")
     expect say("remove hut") == "ERR hut is carried through this post; remove it at village"
     restart(each(Stop.all))
+    expect say("steers") == both_steers
     expect say("schedule") == signed_by_the_lake
   })
 }
@@ -637,6 +643,7 @@ test "a steer that can't be followed is refused whole, and says why" {
     expect say("steer hut ridge") == "ERR place hut is at top, so the walk can't go on"
     say_all(["leave"])
     expect say("steer hut road") == "ERR visit a post first"
+    expect say("steers") == "OK 0 steers"
     expect read_back() == before
     say_all(["confirm"])
   })
@@ -653,6 +660,7 @@ test "a steer can't send hikers back to another, but can replace it" {
     say_all(["visit fork"])
     expect say("steer hut ridge")
       .ends_with("OK Eagle Hut is 1 h 15 min from fork; the quickest way is 1 h 15 min")
+    expect say("steers") == "  hut at fork by ridge\n  hut at village by lane\nOK 2 steers"
     expect say("changes") == "OK 0 plates changed since the last approval"
   })
 }
@@ -672,6 +680,87 @@ test "steering one name relieves an overfull arm, and leaves the others where th
 
     say_all(["steer cross lane"])
     expect say("approve").ends_with("ERR can't be approved with 1 overfull arm")
+  })
+}
+
+const fork_warning = "  set aside: Eagle Hut at fork by shore"
+const village_warning = "  set aside: Eagle Hut at village by lane"
+
+test "a closure sets steers aside with a warning, and a reopening puts them back in force" {
+  with_lakeside(() => {
+    say_all(["steer hut lane shore", "approve"])
+    expect say("close forest") == """
+        put up fork/ridge to top
+          now: Eagle Hut 1 h 15 min
+        take down fork/shore to lake
+          was: Eagle Hut 2 h 15 min
+        take down lake/forest to top
+          was: Eagle Hut 2 h
+        replace village/lane to fork
+          was: Eagle Hut 2 h 45 min
+          now: Eagle Hut 1 h 45 min
+      {fork_warning}
+      {village_warning}
+      OK closing forest would change 4 plates; confirm or cancel
+      """
+    say_all(["confirm"])
+    expect say("check") == "{fork_warning}\n{village_warning}\nOK 2 plates ready to approve"
+    expect say("approve") == "{fork_warning}\n{village_warning}\nOK 2 plates approved"
+    expect say("show") == """
+        village/lane to fork, 1 of 4
+          Eagle Hut 1 h 45 min (hut, added here)
+        village/road to top, 0 of 4
+      {village_warning}
+      OK at post village
+      """
+
+    reopening = say("reopen forest")
+    expect reopening.ends_with("would change 4 plates; confirm or cancel")
+    expect not reopening.contains("set aside") and not reopening.contains("note:")
+    say_all(["confirm"])
+    expect say("schedule") == signed_by_the_lake
+  })
+}
+
+test "a steer beyond a closure stays in force" {
+  with_lakeside(() => {
+    say_all(["steer hut lane shore", "visit lake"])
+    expect say("steer hut forest")
+      .ends_with("OK Eagle Hut is 2 h from lake; the quickest way is 1 h 30 min")
+    expect say("close shore")
+      .contains("{fork_warning}\n{village_warning}\n  note: this compares with wording")
+    say_all(["confirm"])
+    expect say("steers") == """
+        hut at fork by shore, set aside
+        hut at lake by forest
+        hut at village by lane, set aside
+      OK 3 steers
+      """
+  })
+}
+
+test "a steer is refused if its way on is by one that's set aside, unless it replaces that" {
+  with_lakeside(() => {
+    say_all(["steer hut lane shore", "close shore", "confirm"])
+    expect say("steer hut lane") == would_be_set_aside("village")
+    say_all(["steer hut lane ridge"])
+    expect not say("steers").contains("set aside")
+  })
+}
+
+test "a steer needs no name, and its warning goes by place id, after the cut-off names" {
+  with_lakeside(() => {
+    say_all(["place cross top Summit Cross", "steer cross lane", "steer hut road"])
+    expect not say("schedule").contains("Summit Cross")
+    say_all(["close lane road", "confirm"])
+    warnings = """
+        cut off: no open route from village to Eagle Hut
+        set aside: Summit Cross at village by lane
+        set aside: Eagle Hut at village by road
+      OK
+      """
+    expect say("check") == "{warnings} 0 plates ready to approve"
+    expect say("show").ends_with("{warnings} at post village")
   })
 }
 

@@ -51,7 +51,8 @@ pub type Network {
   additions: store.Table<(Id, Id), Addition> = store.Table(),  // By place, and then by post.
   pub readonly standard_room: Room = 4,
   rooms: store.Table<(Id, Id), Room> = store.Table(),  // By path, and then by post.
-  steers: store.Table<(Id, Id), Id> = store.Table(),   // Each is a path, by place and then by post.
+  // Each is a path, by place and then by post.
+  pub readonly steers: store.Table<(Id, Id), Id> = store.Table(),
 }
 
 pub Network is store.Tables

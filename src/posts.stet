@@ -5,6 +5,7 @@ import ./plates { Arm, Line }
 import ./protocol { PostEdit }
 import ./refusal { Refusal }
 import ./reply { Reply }
+import ./schedule { SetAside }
 import ./values { Id }
 
 pub fn run(edit network: Network, post: Id, command: PostEdit) -> Reply {
@@ -81,13 +82,14 @@ fn steer(edit network: Network, post: Id, place: Id, paths: [Id]) -> Reply {
 pub fn show(network: Network, post: Id) -> Reply {
   network.check_junction(post)
   schedule = network.schedule()
+  set_aside = schedule.set_aside.filter(ignored => ignored.post == post)
   places_here = network.places.all().values().filter(place => place.junction == post)
   var lines = places_here.map(place => "here: {place.name}")
   for arm in network.arms_at(post) {
     plate = plates.lines_on(schedule.plates, arm)
     lines.push(describe.arm_in_use(arm, plate.size, network.room(arm)))
     for line in plate {
-      lines.push("  {describe.line(line)} ({origin(network, post, line)})")
+      lines.push("  {describe.line(line)} ({origin(network, post, line, set_aside)})")
     }
   }
 
@@ -95,10 +97,14 @@ pub fn show(network: Network, post: Id) -> Reply {
     if lost.post == post { lines.push(describe.cut_off(lost)) }
   }
 
+  lines += set_aside.map(ignored => describe.set_aside(ignored))
   reply.ok("at post {post}", lines)
 }
 
-fn origin(network: Network, post: Id, line: Line) -> Text {
+fn origin(network: Network, post: Id, line: Line, set_aside_here: [SetAside]) -> Text {
   place = network.place_named(line.name) else panic("a plate only names places")
-  if network.is_added(post, place) { "{place}, added here" } else { "{place}, carried" }
+  source = if network.is_added(post, place) { "added here" } else { "carried" }
+  is_steered = network.steers.has((place, post))
+    and not set_aside_here.any(ignored => ignored.name == line.name)
+  "{place}, {source}{if is_steered { ", steered" } else { "" }}"
 }

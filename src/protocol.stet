@@ -39,6 +39,7 @@ pub type Query =
   | junctions
   | paths
   | places
+  | steers
   | route(from: Id, place: Id)
   | schedule
   | check
@@ -56,6 +57,7 @@ pub table Verb | arguments: Str                | purpose: Str {
   junctions    | ""                            | "list the junctions"
   paths        | ""                            | "list the paths, with the time in each direction"
   places       | ""                            | "list the places"
+  steers       | ""                            | "list the steers, and say which are set aside"
   route        | "JUNCTION PLACE"              | "show the way to a place, as it would be signed"
   visit        | "JUNCTION"                    | "go to a post, to edit it"
   add          | "PLACE"                       | "at a post: sign a place from here on"
@@ -66,7 +68,7 @@ pub table Verb | arguments: Str                | purpose: Str {
   leave        | ""                            | "at a post: stop editing it"
   standard     | "COUNT"                       | "set how many fit on every other arm"
   schedule     | ""                            | "list the wording of every plate"
-  check        | ""                            | "report overfull arms, and names that are cut off"
+  check        | ""                            | "report overfull arms, cut-off names and set-aside steers"
   changes      | ""                            | "list the plates that differ from the approved ones"
   approve      | ""                            | "approve the schedule, unless an arm is overfull"
   approved     | ""                            | "list the plates as they were last approved"
@@ -108,6 +110,7 @@ pub fn parse(line: [u8]) -> Request {
     (:junctions, []) => :query(:junctions)
     (:paths, []) => :query(:paths)
     (:places, []) => :query(:places)
+    (:steers, []) => :query(:steers)
     (:route, [from, place]) => :query(:route(parse_id(from), parse_id(place)))
     (:visit, [post]) => :visit(parse_id(post))
     (:add, [place]) => :change_post(:add(parse_id(place)))

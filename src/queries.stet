@@ -1,8 +1,10 @@
 // The commands that only read.
 import ./approval
 import ./describe
+import ./network { Network }
 import ./protocol { Query }
 import ./reply { Reply }
+import ./schedule { SetAside }
 import ./state { State }
 
 pub fn run(state: State, query: Query) -> Reply {
@@ -15,6 +17,7 @@ pub fn run(state: State, query: Query) -> Reply {
       "place",
       network.places.all().to_list().map(((id, place)) => describe.place(id, place)),
     )
+    :steers => listing("steer", steer_lines(network))
     :route(from, place) => {
       walk = network.walk(from, place)
       reply.ok(describe.walk(network.place(place), walk[0]), walk.map(step => describe.step(step)))
@@ -24,6 +27,14 @@ pub fn run(state: State, query: Query) -> Reply {
     :changes => approval.changes(state)
     :approved => listing("approved plate", describe.all_plates(state.approved_plates()))
   }
+}
+
+fn steer_lines(network: Network) -> List<Text> {
+  set_aside = Set.of(network.schedule().set_aside)
+  network.steers.all().to_list().map((((place, post), path)) => {
+    is_set_aside = set_aside.has(SetAside { post, name: network.place(place).name, path })
+    "{place} at {post} by {path}{if is_set_aside { ", set aside" } else { "" }}"
+  })
 }
 
 fn listing(noun: Str, take lines: List<Text>) -> Reply {

@@ -12,9 +12,13 @@ pub data Destination { junction: Id, starts: List<Id>, steers: Steers = Map() }
 // A name that was added at a post which has no route to it.
 pub data CutOff { post: Id, name: Name }
 
+// A steer that isn't in force, whether or not the name is on its post.
+pub data SetAside { post: Id, name: Name, path: Id }
+
 pub type Schedule {
   pub readonly plates: Plates = Map(),
   pub readonly cut_off: List<CutOff> = [],
+  pub readonly set_aside: List<SetAside> = [],
   pub readonly carried: ProofOnly<SpecMap<Name, Routes>> = proof_only(SpecMap<Name, Routes>()),
 }
   // The plates show the steps of each name's routes, and nothing else.
@@ -85,6 +89,7 @@ pub fn Schedule.new(trails: Trails, destinations: Map<Name, Destination>) -> Sch
     routes = trails.routes_to(destination.junction, destination.starts, destination.steers)
     schedule.carry(name, routes)
     schedule.cut_off += cut_off_from(name, destination.starts, routes)
+    schedule.set_aside += set_aside_from(name, destination.steers, routes)
   }
 
   schedule
@@ -97,6 +102,11 @@ fn cut_off_from(name: Name, starts: [Id], routes: Routes) -> List<CutOff> {
   }
 
   starts.filter(post => not routes.steps.has(post)).map(post => CutOff { post, name })
+}
+
+fn set_aside_from(name: Name, steers: Steers, routes: Routes) -> List<SetAside> {
+  ignored = steers.filter((post, _) => not routes.obeyed.has(post))
+  ignored.map((post, path) => SetAside { post, name, path })
 }
 
 fn Schedule.carry(edit self, name: Name, routes: Routes) {
