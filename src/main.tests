@@ -657,6 +657,7 @@ test "a steer can't send hikers back to another, but can replace it" {
   with_lakeside(() => {
     say_all(["steer hut lane shore", "visit lake"])
     expect say("steer hut shore") == would_be_set_aside("lake")
+    expect say("unsteer hut") == "ERR hut has no steer at this post"
     say_all(["visit fork"])
     expect say("steer hut ridge")
       .ends_with("OK Eagle Hut is 1 h 15 min from fork; the quickest way is 1 h 15 min")
@@ -764,6 +765,86 @@ test "a steer needs no name, and its warning goes by place id, after the cut-off
   })
 }
 
+test "a steer outlasts its name, and stays until it's unsteered or its place is deleted" {
+  with_lakeside(() => {
+    say_all(["steer hut lane shore"])
+    expect say("delete path shore")
+      == "ERR path shore has a steer for hut at fork; unsteer it first"
+    say_all(["remove hut"])
+    expect say("steers") == both_steers
+    expect say("unsteer hut") == "OK removed 1 steer"
+    expect say("steers") == "  hut at fork by shore\nOK 1 steer"
+    expect say("unsteer hut all") == "OK removed 1 steer"
+    expect say("unsteer hut all") == "ERR hut has no steers"
+    say_all(["steer hut lane shore", "delete place hut"])
+    expect say("steers") == "OK 0 steers"
+    say_all(["delete path shore"])
+  })
+}
+
+test "unsteering everywhere takes one place's steers, even those that are set aside" {
+  with_lakeside(() => {
+    say_all(["place all top Cairn", "steer all road", "steer hut lane shore"])
+    say_all(["close shore", "confirm"])
+    expect say("unsteer hut everywhere") == "ERR usage: unsteer PLACE [all]"
+    expect say(each("unsteer inn", "unsteer inn all")) == "ERR there is no place inn"
+    expect say("unsteer hut all") == "OK removed 2 steers"
+    expect say("steers") == "  all at village by road\nOK 1 steer"
+    expect say("unsteer all") == "OK removed 1 steer"
+  })
+}
+
+test "a path's deletion is refused for its closure, and then for the first steer that's listed" {
+  with_lakeside(() => {
+    say_all(["place bus village Bus Stop", "steer hut lane shore", "visit lake", "steer bus shore"])
+    say_all(["close shore", "confirm"])
+    expect say("delete path shore") == "ERR path shore is closed; reopen it before you delete it"
+    expect say("delete path lane")
+      == "ERR path lane has a steer for hut at village; unsteer it first"
+    say_all(["reopen shore", "confirm"])
+    expect say("delete path shore")
+      == "ERR path shore has a steer for bus at lake; unsteer it first"
+  })
+}
+
+test "steering and unsteering make a trial stale, and an unknown command ends their visit" {
+  with_lakeside(() => {
+    for line in [
+      "steer hut lane", "unsteer hut", "steer hut lane", "unsteer hut all", "steer hut road",
+    ] {
+      say_all(["close ridge", line])
+      expect say("confirm") == "ERR the network has changed since the trial; try it again"
+    }
+
+    expect say("stere hut lane").ends_with(unknown_command)
+    expect say("unsteer hut") == "ERR visit a post first"
+    expect say("steers") == "  hut at village by road\nOK 1 steer"
+  })
+}
+
+test "help explains steering" {
+  with_server(() => {
+    expect say("help")
+      .contains(each("  steer PLACE PATH... ", "  unsteer PLACE [all] ", "  steers "))
+  })
+}
+
+test "when a deletion races a steer by the same path, only one succeeds" {
+  with_lakeside(() => {
+    (steering, deletion) = simulate(
+      only: [],
+      () => tasks.all(() => say("steer hut road"), () => send("other", "delete path road")),
+    )
+    if say("paths").contains("road") {
+      expect say("steers") == "  hut at village by road\nOK 1 steer"
+      expect deletion == "ERR path road has a steer for hut at village; unsteer it first"
+    } else {
+      expect say("steers") == "OK 0 steers"
+      expect steering == "ERR there is no path road"
+    }
+  })
+}
+
 test "when two clients steer a name toward each other at once, one is refused" {
   with_lakeside(() => {
     posts = ["fork", "lake"]
@@ -846,7 +927,7 @@ test "any misspelling of any command ends the visit and the trial, and says whic
       refusal = if word.utf8() is none { "ERR a command is UTF-8 text" } else { unknown_command }
       expect write_bytes("cartographer", concat([" ", word, " ridge\n"]), 1s).bytes()
         == "{ended}{refusal}\n"
-      for line in ["add hut", "remove hut", "room ridge 1"] {
+      for line in ["add hut", "remove hut", "room ridge 1", "steer hut ridge", "unsteer hut all"] {
         expect say(line) == "ERR visit a post first"
       }
 

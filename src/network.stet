@@ -175,7 +175,7 @@ pub fn Network.after(self, closure: Closure) -> Network {
 }
 
 pub fn Network.delete_path(edit self, id: Id) {
-  claim succeeds == ((old @paths).row(id)?.status == :open)
+  claim succeeds == ((old @paths).row(id)?.status == :open and not (old self).has_steer_by(id))
   claim identical(self, Network { ..old self, paths: @paths, rooms: @rooms })
   claim if succeeds {
     @paths.row(id) is none and @paths.differs_only_at(old @paths, id)
@@ -186,6 +186,7 @@ pub fn Network.delete_path(edit self, id: Id) {
   }
 
   if @path(id).status is :closed { fail Refusal.still_closed(id) }
+  @check_no_steer_names(id)
   arms = @rooms.all().under(id).keys()
   for done, arm in arms {
     invariant every key: (Id, Id) {
@@ -251,7 +252,13 @@ pub fn Network.rename_place(edit self, id: Id, name: Name) {
 }
 
 pub fn Network.delete_place(edit self, id: Id) {
-  claim identical(self, Network { ..old self, places: @places, additions: @additions })
+  claim identical(self, Network {
+    ..old self,
+    places: @places,
+    additions: @additions,
+    steers: @steers,
+  })
+
   claim if succeeds {
     @places.row(id) is none and @places.differs_only_at(old @places, id)
   } else {
@@ -275,6 +282,7 @@ pub fn Network.delete_place(edit self, id: Id) {
     @additions.remove(addition)
   }
 
+  _ = @unsteer_everywhere(id)
   @places.remove(id)
 }
 

@@ -39,6 +39,8 @@ pub fn run(edit network: Network, post: Id, command: PostEdit) -> Reply {
     :add(place) => add(edit network, post, place)
     :remove(place) => remove(edit network, post, place)
     :steer(place, paths) => steer(edit network, post, place, paths)
+    :unsteer(place) => unsteer(edit network, post, place)
+    :unsteer_everywhere(place) => unsteer_everywhere(edit network, place)
     :set_room(path, room) => {
       network.set_room(post, path, room)
       reply.ok(
@@ -76,6 +78,19 @@ fn steer(edit network: Network, post: Id, place: Id, paths: [Id]) -> Reply {
   summary = describe.walk(network.place(place), walk[0])
   quickest = describe.signed_time(network.quickest_walk(post, place)[0])
   reply.ok("{summary}; the quickest way is {quickest}", walk.map(step => describe.step(step)))
+}
+
+fn unsteer(edit network: Network, post: Id, place: Id) -> Reply {
+  _ = network.place(place)
+  network.unsteer(post, place)
+  reply.ok("removed 1 steer")
+}
+
+fn unsteer_everywhere(edit network: Network, place: Id) -> Reply {
+  _ = network.place(place)
+  removed = network.unsteer_everywhere(place)
+  if removed == 0 { fail Refusal.not_steered(place) }
+  reply.ok("removed {removed.with_noun("steer")}")
 }
 
 // Lists each arm of a post, and says where each of its names comes from.

@@ -33,6 +33,8 @@ pub type PostEdit =
   | add(place: Id)
   | remove(place: Id)
   | steer(place: Id, paths: List<Id>)
+  | unsteer(place: Id)
+  | unsteer_everywhere(place: Id)
   | set_room(path: Id, room: Room?)
 
 pub type Query =
@@ -63,6 +65,7 @@ pub table Verb | arguments: Str                | purpose: Str {
   add          | "PLACE"                       | "at a post: sign a place from here on"
   remove       | "PLACE"                       | "at a post: take back a name that was added here"
   steer        | "PLACE PATH..."               | "at a post: send a place along these paths, in order"
+  unsteer      | "PLACE [all]"                 | "at a post: remove a place's steer here, or everywhere"
   room         | "PATH COUNT|standard"         | "at a post: set how many destinations fit on one arm"
   show         | ""                            | "at a post: show its arms"
   leave        | ""                            | "at a post: stop editing it"
@@ -117,6 +120,8 @@ pub fn parse(line: [u8]) -> Request {
     (:remove, [place]) => :change_post(:remove(parse_id(place)))
     (:steer, [place, _, ..]) =>
       :change_post(:steer(parse_id(place), words[2..].map(path => parse_id(path))))
+    (:unsteer, [place]) => :change_post(:unsteer(parse_id(place)))
+    (:unsteer, [place, "all"]) => :change_post(:unsteer_everywhere(parse_id(place)))
     (:room, [path, "standard"]) => :change_post(:set_room(parse_id(path), none))
     (:room, [path, count]) => :change_post(:set_room(parse_id(path), parse_room(count)))
     (:show, []) => :show

@@ -12,6 +12,7 @@ pub type Refusal =
   | name_taken(place: Id)
   | in_use(kind: Kind, id: Id)
   | still_closed(path: Id)
+  | still_steered(path: Id, place: Id, post: Id)
   | already_there(place: Id)
   | no_route(from: Id, place: Id)
   | not_visiting
@@ -26,6 +27,8 @@ pub type Refusal =
   | steered_onto_closure(path: Id)
   | would_be_set_aside(post: Id, place: Id)
   | too_many_steers
+  | not_steered_here(place: Id)
+  | not_steered(place: Id)
   | same_status(path: Id, status: Text)
   | no_trial
   | stale_trial
@@ -43,6 +46,8 @@ pub fn Refusal.message(self) -> Text {
     :name_taken(place) => "place {place} already has that name"
     :in_use(kind, id) => "{kind.name} {id} is still at that junction"
     :still_closed(path) => "path {path} is closed; reopen it before you delete it"
+    :still_steered(path, place, post) =>
+      "path {path} has a steer for {place} at {post}; unsteer it first"
     :already_there(place) => "place {place} is at this junction"
     :no_route(from, place) => "no open route leads from {from} to {place}"
     :not_visiting => "visit a post first"
@@ -58,6 +63,8 @@ pub fn Refusal.message(self) -> Text {
     :would_be_set_aside(post, place) =>
       "the steer at {post} would be set aside; no open walk from there to {place} obeys every steer"
     :too_many_steers => "a network holds at most {values.max_steers.with_noun("steer")}"
+    :not_steered_here(place) => "{place} has no steer at this post"
+    :not_steered(place) => "{place} has no steers"
     :same_status(path, status) => "path {path} is already {status}"
     :no_trial => "there is no trial; use close or reopen first"
     :stale_trial => "the network has changed since the trial; try it again"

@@ -36,3 +36,25 @@ fn Network.steers_along(self, from: Id, place: Id, paths: [Id]) -> Steers {
 
   given
 }
+
+pub fn Network.unsteer(edit self, post: Id, place: Id) {
+  if not @steers.has((place, post)) { fail Refusal.not_steered_here(place) }
+  @steers.remove((place, post))
+}
+
+// Returns how many steers there were to remove.
+pub fn Network.unsteer_everywhere(edit self, place: Id) -> Size {
+  steered = @steers.all().under(place).keys()
+  for steer in steered { @steers.remove(steer) }
+  steered.size
+}
+
+pub spec fn Network.has_steer_by(self, path: Id) -> Bool {
+  any key: (Id, Id) { @steers.row(key) == path }
+}
+
+fn Network.check_no_steer_names(self, path: Id) {
+  for (place, post), named in @steers.all().to_map() {
+    if named == path { fail Refusal.still_steered(path, place, post) }
+  }
+}
