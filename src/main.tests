@@ -1013,6 +1013,10 @@ fn say_to_both(edit expected: Model, line: Str) {
   is_accepted = expected.run(line)
   reply = say(line)
   expect reply.lines().last()?.starts_with(if is_accepted { "OK " } else { "ERR " }) == true
+  if is_accepted and line.words().list() is ["steer", place, ..] {
+    expect reply == expected.steered_reply("{place}")
+  }
+
   if is_accepted and is_trial(line) {
     (lines, count) = before.trial(expected)
     expect indented_lines(reply) == lines
@@ -1057,12 +1061,23 @@ test "random sessions agree with the model, across restarts" {
   var commands = Commands.new(seed: each(0..25), has_ties: each(true, false)), expected = Model {}
   with_server(() => {
     for line in commands.opening() { say_to_both(edit expected, line) }
-    for step in 1..=60 {
+    for step in 1..=80 {
       for line in commands.next(expected) { say_to_both(edit expected, line) }
       if step % 7 == 0 { restart(Stop.all[step % 3]) }
       expect_listings(expected)
       say_to_both(edit expected, "approve")
       expect indented_lines(say("approved")) == expected.listing("approved")
+    }
+  })
+}
+
+test "random steers and closures agree with the model" {
+  var commands = Commands.new(seed: each(0..20), has_ties: each(true, false)), expected = Model {}
+  with_server(() => {
+    for line in commands.opening_for_steering() { say_to_both(edit expected, line) }
+    for _ in 0..60 {
+      for line in commands.next_steering(expected) { say_to_both(edit expected, line) }
+      expect_listings(expected)
     }
   })
 }
@@ -1091,6 +1106,7 @@ const saved_network: List<Text> = [
   "approve",
   "visit village",
   "add hut",
+  "steer hut lane forest",
   "visit fork",
   "room ridge 2",
 ]
@@ -1107,6 +1123,9 @@ const saved_edits: List<Text> = [
   "delete place hut",
   "add bus",
   "remove hut",
+  "steer hut ridge",
+  "unsteer hut",
+  "unsteer hut all",
   "room lane 1",
   "room ridge 7",
   "room ridge standard",

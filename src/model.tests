@@ -14,7 +14,8 @@ pub data Model {
   junctions: Set<Text> = Set(),
   trails: Map<Text, Trail> = Map(),
   places: Map<Text, Site> = Map(),
-  added: Set<(Text, Text)> = Set(),  // Each is a place and a post.
+  added: Set<(Text, Text)> = Set(),         // Each is a place and a post.
+  steers: Map<(Text, Text), Text> = Map(),  // Each is a trail, by place and post.
   standard: Int = 4,
   rooms: Map<(Text, Text), Int> = Map(),  // By post and trail.
   approved: Plates = Map(),
@@ -25,7 +26,7 @@ pub data Model {
 
 data Way { seconds: Int, first_trail: Text, toward: Text }
 
-fn Trail.other_end(self, junction: Str) -> Text? {
+pub fn Trail.other_end(self, junction: Str) -> Text? {
   if junction == @from { @to } else if junction == @to { @from } else { none }
 }
 
@@ -38,17 +39,19 @@ fn Trail.seconds_from(self, junction: Str) -> Int {
   (doubled * 3_600).ceil_div(24_000)
 }
 
-// Tries every walk that doesn't pass a junction twice.
-fn Model.best_way(self, from: Text, goal: Text, passed: List<Text> = []) -> Way? {
+// Tries every walk that doesn't pass a junction twice, and obeys the place's steers at these posts.
+fn Model.best_way(self, from: Text, place: Text, steered: [Text], passed: List<Text> = []) -> Way? {
+  goal = @places[place].junction
   if from == goal { return none }
   var ways = List<Way>()
   for id, trail in @trails {
     toward = trail.other_end(from) else continue
     if not trail.is_open or passed.has(toward) { continue }
+    if steered.has(from) and @steers[(place, from)] != id { continue }
     rest = if toward == goal {
       0
     } else {
-      @best_way(toward, goal, passed + [from])?.seconds else continue
+      @best_way(toward, place, steered, passed + [from])?.seconds else continue
     }
 
     ways.push(Way { seconds: trail.seconds_from(from) + rest, first_trail: id, toward })
@@ -57,12 +60,22 @@ fn Model.best_way(self, from: Text, goal: Text, passed: List<Text> = []) -> Way?
   ways.min_by(way => (way.seconds, way.first_trail[..]))
 }
 
+// The posts where a place's steer is in force.
+fn Model.in_force(self, place: Text) -> List<Text> {
+  posts = @steers.keys().filter(key => key.0 == place).map(key => key.1)
+  posts.filter(post => @best_way(post, place, posts) is not none)
+}
+
+fn Model.signed_way(self, from: Text, place: Text) -> Way? {
+  @best_way(from, place, @in_force(place))
+}
+
 fn Model.plates(self) -> Plates {
   var plates: Plates = Map()
   for (place, start) in @added {
     site = @places[place]
     var post = copy start
-    while @best_way(post, site.junction) is some(way) {
+    while @signed_way(post, place) is some(way) {
       edit lines = plates.get_or_insert((post, way.first_trail, way.toward), [])
       lines.push_unique((way.seconds.ceil_div(60).round_up(5), site.name))
       lines.sort()
@@ -120,11 +133,13 @@ pub fn Model.run(edit self, line: Str) -> Bool {
     }
     ["delete", "path", id] => {
       if @trails.get(id)?.is_open == false { return false }
+      if @steers.values().has(id) { return false }
       @rooms.retain((arm, _) => arm.1 != id)
       return @trails.swap_remove(id) is not none
     }
     ["delete", "place", id] => {
       @added.retain(((place, _)) => place != id)
+      @steers.retain((key, _) => key.0 != id)
       return @places.swap_remove(id) is not none
     }
     ["standard", count] => @standard = number(count)
@@ -133,10 +148,19 @@ pub fn Model.run(edit self, line: Str) -> Bool {
       return @junctions.has(post)
     }
     ["add", place] => {
-      site = @places.get(place) else return false
-      return @best_way(@visiting, site.junction) is not none and @added.add((place, @visiting))
+      if not @places.has(place) { return false }
+      return @signed_way(@visiting, place) is not none and @added.add((place, @visiting))
     }
     ["remove", place] => return @added.swap_remove((place, @visiting))
+    ["steer", place, ..] => return @steer(place, words[2..])
+    ["unsteer", place] => return @steers.swap_remove((place, @visiting)) is not none
+    ["unsteer", place, "all"] => {
+      if not @junctions.has(@visiting) or not @steers.any((key, _) => key.0 == place) {
+        return false
+      }
+
+      @steers.retain((key, _) => key.0 != place)
+    }
     ["room", id, count] => {
       if @trails.get(id)?.other_end(@visiting) is none { return false }
       _ = @rooms.swap_remove((@visiting, id))
@@ -162,6 +186,22 @@ pub fn Model.run(edit self, line: Str) -> Bool {
   true
 }
 
+fn Model.steer(edit self, place: Text, trails: [Text]) -> Bool {
+  site = @places.get(place) else return false
+  var walked: List<Text> = [@visiting], tried = copy self
+  for at, id in trails {
+    tried.steers[(place, walked[at])] = id
+    next = @trails.get(id)?.other_end(walked[at]) else return false
+    walked.push(next)
+  }
+
+  left = walked[..trails.size]
+  if Set.of(walked).size < walked.size or left.has(site.junction) { return false }
+  if not left.all(post => tried.in_force(place).has(post)) { return false }
+  @steers = tried.steers
+  true
+}
+
 fn Model.is_taken(self, name: Str, wanted_for: Str) -> Bool {
   @places.any((id, site) => id != wanted_for and site.name.equals_no_case_ascii(name))
 }
@@ -176,7 +216,7 @@ pub fn Model.contents_of(self, junction: Str) -> List<Text> {
 // ## Listings
 
 pub const queries: List<Text> = [
-  "junctions", "paths", "places", "schedule", "check", "changes", "approved",
+  "junctions", "paths", "places", "steers", "schedule", "check", "changes", "approved",
 ]
 
 // Each query and each visit, followed by what it lists.
@@ -192,6 +232,10 @@ pub fn Model.listing(self, query: Str) -> List<Text> {
     "paths" => @trails.keys().sorted().map(id => "{id}: {@trails[id].text()}")
     "places" =>
       @places.keys().sorted().map(id => "{id}: {@places[id].name}, at {@places[id].junction}")
+    "steers" => @steers.keys().sorted().map(((place, post)) => {
+      status = if @in_force(place).has(post) { "" } else { ", set aside" }
+      "{place} at {post} by {@steers[(place, post)]}{status}"
+    })
     "schedule" => plate_lines(@plates())
     "approved" => plate_lines(@approved)
     "changes" => change_lines(@approved, @plates())
@@ -214,11 +258,28 @@ fn Model.view(self, post: Text) -> List<Text> {
     for (minutes, name) in plate {
       place = places.first_where(it => @places[it].name == name) else panic("it's a place's name")
       origin = if @added.has((place, post)) { "added here" } else { "carried" }
-      lines.push("  {name} {time_text(minutes)} ({place}, {origin})")
+      steered = if @in_force(place).has(post) { ", steered" } else { "" }
+      lines.push("  {name} {time_text(minutes)} ({place}, {origin}{steered})")
     }
   }
 
-  lines + @cut_off_lines().filter(line => line.contains(" from {post} to "))
+  lines
+    + @cut_off_lines().filter(line => line.contains(" from {post} to "))
+    + @set_aside_lines().filter(line => line.contains(" at {post} by "))
+}
+
+// The whole reply to a steer that was accepted.
+pub fn Model.steered_reply(self, place: Text) -> Text {
+  var text = "", post = copy @visiting
+  while @signed_way(post, place) is some(way) {
+    text.add("  {post} by {way.first_trail} to {way.toward}, {signed_text(way)} to go\n")
+    post = way.toward
+  }
+
+  signed = @signed_way(@visiting, place) else panic("the steer is in force")
+  quickest = @best_way(@visiting, place, []) else panic("the steered way is open")
+  text.add("OK {@places[place].name} is {signed_text(signed)} from {@visiting}")
+  "{text}; the quickest way is {signed_text(quickest)}"
 }
 
 // What a trial lists, if it would turn this model into `after`, and how many plates it changes.
@@ -238,19 +299,24 @@ fn Model.problem_lines(self) -> List<Text> {
     "{arm_text(arm)}, {plates[arm].size} of {@room(arm)}, overfull: {wording(plates[arm])}"
   })
 
-  overfull + @cut_off_lines()
+  overfull + @cut_off_lines() + @set_aside_lines()
 }
 
 fn Model.cut_off_lines(self) -> List<Text> {
   var lines = List<Text>()
   for (place, post) in @added.keys().sorted() {
     site = @places[place]
-    if @best_way(post, site.junction) is none {
+    if @best_way(post, place, []) is none {
       lines.push("cut off: no open route from {post} to {site.name}")
     }
   }
 
   lines
+}
+
+fn Model.set_aside_lines(self) -> List<Text> {
+  aside = @steers.keys().sorted().filter(((place, post)) => not @in_force(place).has(post))
+  aside.map(key => "set aside: {@places[key.0].name} at {key.1} by {@steers[key]}")
 }
 
 fn plate_lines(plates: Plates) -> List<Text> {
@@ -285,6 +351,8 @@ fn arm_text(arm: Arm) -> Text { "{arm.0}/{arm.1} to {arm.2}" }
 fn wording(plate: [(Int, Text)]) -> Text {
   plate.map(((minutes, name)) => "{name} {time_text(minutes)}").join(" | ")
 }
+
+fn signed_text(way: Way) -> Text { time_text(way.seconds.ceil_div(60).round_up(5)) }
 
 fn time_text(minutes: Int) -> Text {
   var text = ""

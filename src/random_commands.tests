@@ -8,6 +8,9 @@ const ids: List<Text> = ["a", "a-1", "a1", "ab", "b", "c"]
 const path_ids: List<Text> = ids + ["a-2", "b1", "d", "e", "f", "g"]
 const names: List<Text> = ["c", "b", "Old Well", "a1", "Hut", "a", "HUT", "Zinne", "old well", "ab"]
 
+// These are few, since only steers for the same place get in each other's way.
+const steered_places: List<Text> = ["a", "a-1"]
+
 pub type Commands { rng: random.Rng, has_ties: Bool }
 
 pub fn Commands.new(seed: Int, has_ties: Bool) -> Commands {
@@ -27,7 +30,7 @@ pub fn Commands.opening(edit self) -> List<Text> {
 // The lines of one step. Most are accepted by a network like `current`.
 pub fn Commands.next(edit self, current: Model) -> List<Text> {
   (post, place) = (@pick(ids), @pick(ids))
-  match @rng.below(25) {
+  match @rng.below(33) {
     0..=2 => [@path()]
     3..=6 => [@closure(current)]
     7 => ["length {@known_path(current)} {@length()}"]
@@ -44,7 +47,31 @@ pub fn Commands.next(edit self, current: Model) -> List<Text> {
     }
     16 | 17 => ["visit {post}", "add {place}", "remove {place}"]
     18 => ["visit {post}", "{@pick(["vist", "clos"])} {@pick(ids)}", "add {place}"]
+    19..=26 => @next_steering(current)
     else => ["visit {post}", "remove {place}", "add {place}"]
+  }
+}
+
+// A network with many ways round, in which two names are added at every other post.
+pub fn Commands.opening_for_steering(edit self) -> List<Text> {
+  var lines = @opening()
+  for _ in 0..8 { lines.push(@path()) }
+  for post in ["a", "ab", "c"] {
+    lines += ["visit {post}"] + steered_places.map(id => "add {id}")
+  }
+
+  lines
+}
+
+// The lines of a step that steers or unsteers a name, or that may set a steer aside.
+pub fn Commands.next_steering(edit self, current: Model) -> List<Text> {
+  (post, place) = (@pick(ids), @pick(steered_places))
+  match @rng.below(20) {
+    0..=1 => ["visit {post}", "unsteer {place}"]
+    2 => ["visit {post}", "unsteer {place} all"]
+    3..=5 => ["close {@known_path(current)}"]
+    6..=8 => ["reopen {@pick(current.trails.filter((_, it) => not it.is_open).keys() + ["a"])}"]
+    else => ["visit {post}", @steer(current, post, place)]
   }
 }
 
@@ -54,8 +81,12 @@ fn Commands.replace_junction(edit self, current: Model, id: Text) -> List<Text> 
   var lines = List<Text>()
   for thing in contents {
     lines += ["delete junction {id}", "delete {thing}"]
-    if thing.strip_prefix("path ") is some(path) and not current.trails[path].is_open {
-      lines += ["reopen {path}", "delete {thing}"]
+    path = thing.strip_prefix("path ") else continue
+    if not current.trails[path].is_open { lines += ["reopen {path}", "delete {thing}"] }
+    for (place, post), steered_by in current.steers {
+      if steered_by == path {
+        lines += ["visit {post}", "unsteer {place}", "delete {thing}"]
+      }
     }
   }
 
@@ -100,5 +131,19 @@ fn Commands.closure(edit self, current: Model) -> Text {
   alike = current.trails.keys().filter(id => current.trails[id].is_open != is_closed)
   var line = if is_closed { "reopen {first}" } else { "close {first}" }
   for _ in 0..@rng.below(3) { line.add(" {@pick(alike + [@pick(path_ids)])}") }
+  line
+}
+
+// Walks up to three paths. Some go straight back, are closed, or don't go on from the last.
+fn Commands.steer(edit self, current: Model, post: Text, place: Text) -> Text {
+  var line = "steer {place}", junction = copy post
+  for _ in 0..@pick([1, 1, 1, 2, 2, 3]) {
+    onward = current.trails.keys().filter(id => current.trails[id].other_end(junction) is not none)
+    is_stray = onward.is_empty() or @rng.below(10) == 0
+    path = @pick(if is_stray { path_ids } else { onward })
+    line.add(" {path}")
+    junction = current.trails.get(path)?.other_end(junction) else break
+  }
+
   line
 }
