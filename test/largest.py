@@ -2,8 +2,9 @@
 """Runs each command of the built server on the largest schedule that its quotas allow.
 
 The junctions form one chain with all the places at its far end, so every name is carried through
-every post, for a million lines. With --all-names it also fills the quota of added names, which
-takes over a minute and leaves the schedule the same. The test runner sets PROGRAM and PORT.
+every post, for a million lines. Then every name is steered from the chain's start, which fills the
+quota of steers. With --all-names it also fills the quota of added names, which takes over a minute
+and leaves the schedule the same. The test runner sets PROGRAM and PORT.
 """
 import os
 import socket
@@ -12,7 +13,7 @@ import sys
 import time
 from concurrent.futures import ThreadPoolExecutor
 
-JUNCTIONS, PATHS, PLACES, ADDED_NAMES = 2_000, 5_000, 500, 20_000
+JUNCTIONS, PATHS, PLACES, ADDED_NAMES, STEERS = 2_000, 5_000, 500, 20_000, 20_000
 
 
 class Console:
@@ -93,10 +94,48 @@ def run_commands(console):
     console.timed("confirm")
     console.timed(f"delete path {last_link}", f"ERR path {last_link} is closed")
 
+
+def steer(place, links):
+    """Steers a place by the second-quickest path of each link."""
+    return f"steer {code(place)} " + " ".join(code(JUNCTIONS - 1 + link) for link in links)
+
+
+def run_steered_commands(console):
+    visit, each = f"visit {code(0)}", STEERS // PLACES
+    enter([
+        [visit] + [steer(place, range(each)) for place in range(first, PLACES, 20)]
+        for first in range(20)
+    ])
+
+    console.timed(visit)
+    console.timed(steer(0, range(each + 1)), "ERR a network holds at most 20,000 steers")
+    console.timed(steer(0, range(each)))
+    console.timed("steers", "OK 20,000 steers")
+    console.timed(f"route {code(0)} {code(0)}")
+    console.timed(f"remove {code(0)}")
+    console.timed(f"add {code(0)}")
+    console.timed("schedule", "OK 1,999 plates")
+    console.timed("approve", "ERR can't be approved with 1,999 overfull arms")
+
+    # Closing this path sets every steer aside.
+    last_steered = code(JUNCTIONS - 2 + each)
+    console.timed(f"delete path {last_steered}", f"ERR path {last_steered} has a steer")
+    console.timed(f"close {last_steered}", f"OK closing {last_steered} would change 80 plates")
+
+    console.timed(f"unsteer {code(0)}", "OK removed 1 steer")
+    console.timed(f"unsteer {code(0)} all", "OK removed 39 steers")
+    for place in [1, 2, 3]:
+        console.say(f"unsteer {code(place)} all")
+    console.timed(steer(0, range(122)))  # No more of these ids fit on a line.
+
+
+def approve_what_fits(console):
     enter_all([f"delete place {code(n)}" for n in range(20, PLACES)])
     console.say("standard 20")
-    console.timed("approve", "OK 1,999 plates approved")
-    console.timed("approved", "OK 1,999 approved plates")
+
+    # Each link has one plate, and the 122 where only some names are steered have two.
+    console.timed("approve", "OK 2,121 plates approved")
+    console.timed("approved", "OK 2,121 approved plates")
 
 
 server = subprocess.Popen(
@@ -107,6 +146,8 @@ try:
     cartographer = Console()
     fill_quotas(cartographer)
     run_commands(cartographer)
+    run_steered_commands(cartographer)
+    approve_what_fits(cartographer)
 finally:
     server.terminate()
 assert server.wait(30) == 0
