@@ -6,8 +6,8 @@ import server/store
 import ./names
 import ./plates { Arm, Line, Plates }
 import ./refusal { Refusal }
-import ./routes { Leg, Routes, Steers, Step, Trails }
-import ./schedule { CutOff, Destination, Schedule }
+import ./routes { Leg, Routes, Steers, Step, Trails, Walk }
+import ./schedule { CutOff, Destination, Schedule, SetAside }
 import ./values { Height, Id, Kind, Length, Name, Room }
 import ./walking { Seconds }
 

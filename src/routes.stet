@@ -9,7 +9,7 @@ import ./walking { Seconds }
 pub data Leg { path: Id, from: Id, to: Id, seconds: Seconds }
 
 // The way on from a junction, and the time from that junction to the goal.
-pub data Step { leg: Leg, seconds_left: Int }
+pub data Step { leg: Leg, seconds_left: Int } where 0 <= seconds_left <= longest_walk
 
 // The routes from some junctions to one goal. A junction has only one step, so routes that meet
 // stay together.
@@ -65,12 +65,19 @@ pub type Trails {
   }
   claim @costs == @legs.map(leg => u32(leg.seconds))
   claim every edge, leg in @legs { is_edge_for(@backwards, @nodes, edge, leg) }
+  claim @edges.size == @legs.size
+  claim every edge, leg in @legs {
+    @nodes.get(leg.to) == @edges[edge].0 and @nodes.get(leg.from) == @edges[edge].1
+  }
 
 spec fn is_edge_for(backwards: graph.Network, nodes: Map<Id, Size>, edge: Int, leg: Leg) -> Bool {
   nodes.get(leg.from) is some(from)
     and nodes.get(leg.to) is some(to)
     and backwards.has_numbered_edge(to, from, edge)
 }
+
+// Claims about every walk, or some walk, use this, since a list in code has a limited size.
+pub spec data Walk { legs: [Leg] }
 
 pub spec fn Trails.has_walk(self, walk: [Leg], start: Id, goal: Id) -> Bool {
   if walk.size == 0 { return start == goal }
@@ -82,15 +89,18 @@ pub spec fn duration(walk: [Leg]) -> Int { walk.sum(leg => leg.seconds) }
 // The search takes a large enough time for "no route", so claims stop at 35 million years.
 pub const longest_walk = 1 << 50
 
+// To obey the steers, a hiker may leave one walk for another.
+pub const longest_detour = 2 * longest_walk
+
 // If any walk from `start` to the goal obeys the same steers, a route leaves from there, and is at
 // least as quick.
 pub spec fn Routes.is_quickest_from(self, start: Id, trails: Trails) -> Bool {
-  every walk: [Leg] {
+  every walk: Walk {
     if start != @goal
-        and trails.has_walk(walk, start, @goal)
-        and walk_obeys(walk, @obeyed)
-        and duration(walk) <= longest_walk {
-      @steps.get(start) is some(step) and step.seconds_left <= duration(walk)
+        and trails.has_walk(walk.legs, start, @goal)
+        and walk_obeys(walk.legs, @obeyed)
+        and duration(walk.legs) <= longest_detour {
+      @steps.get(start) is some(step) and step.seconds_left <= duration(walk.legs)
     }
   }
 }
@@ -132,8 +142,7 @@ fn Trails.routes_obeying(self, goal: Id, starts: [Id], steers: Steers) -> Routes
   claim every junction, _ in result.steps { is_on_the_way(junction, starts, result.steps) }
 
   proof walks_end_at_nodes(self, goal)
-  goal_node = @nodes.get(goal) else return Routes { goal, obeyed: steers, steps: Map() }
-  times = @search(goal_node, steers)
+  times = @search(goal, steers) else return Routes { goal, obeyed: steers, steps: Map() }
   var steps = Map<Id, Step>()
   for done, start in starts {
     invariant every earlier in starts[..done] {
@@ -179,8 +188,17 @@ fn Trails.routes_obeying(self, goal: Id, starts: [Id], steers: Steers) -> Routes
   found
 }
 
-// Every junction's time to the goal, by the legs that the steers allow.
-fn Trails.search(self, goal_node: Size, steers: Steers) -> graph.ShortestPaths {
+// Every junction's time to the goal, by the legs that the steers allow. It's none if no leg ends
+// there.
+fn Trails.search(self, goal: Id, steers: Steers) -> graph.ShortestPaths? {
+  claim if result is some(times) {
+    @is_search_from(goal, steers, times)
+  } else {
+    not @nodes.has(goal)
+  }
+
+  goal_node = try @nodes.get(goal)
+
   // allow(slow-guard): the loop is over a list of one node.
   if steers.is_empty() { return @backwards.shortest_paths([goal_node], @costs) }
 

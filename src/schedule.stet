@@ -39,6 +39,7 @@ pub spec fn calls_for(steps: Map<Id, Step>, arm: Arm, line: Line) -> Bool {
 
 pub spec fn serves(routes: Routes, destination: Destination, trails: Trails) -> Bool {
   routes.goal == destination.junction
+    and trails.are_in_force(routes.obeyed, destination.junction, destination.steers)
     and every _, step in routes.steps { trails.legs.has(step.leg) }
     and every start in destination.starts { routes.is_quickest_from(start, trails) }
     and every post, _ in routes.steps { routes.is_quickest_from(post, trails) }
@@ -54,12 +55,22 @@ spec fn is_start(destinations: Map<Name, Destination>, name: Name, post: Id) -> 
   destinations.get(name) is some(destination) and destination.starts.has(post)
 }
 
-// Whether it carries just these destinations, and reports just the starts that aren't signed.
+// Whether the name is carried, but not by this steer of its own.
+spec fn Schedule.ignores(self, steer: SetAside, destinations: Map<Name, Destination>) -> Bool {
+  destinations.get(steer.name) is some(destination)
+    and destination.steers.get(steer.post) == steer.path
+    and @carried.get(steer.name) is some(routes)
+    and not routes.obeyed.has(steer.post)
+}
+
+// Whether it carries just these destinations, and reports just the starts that aren't signed and
+// the steers that aren't obeyed.
 pub spec fn Schedule.is_for(self, destinations: Map<Name, Destination>, trails: Trails) -> Bool {
   (every name: Name { @carried.has(name) == destinations.has(name) })
     and (every name, destination in destinations {
       @carried.get(name) is some(routes) and serves(routes, destination, trails)
     })
+    and (every steer: SetAside { @set_aside.has(steer) == @ignores(steer, destinations) })
     and every lost: CutOff {
       @cut_off.has(lost)
         == (is_start(destinations, lost.name, lost.post) and not @is_signed(lost.name, lost.post))
@@ -86,6 +97,10 @@ pub fn Schedule.new(trails: Trails, destinations: Map<Name, Destination>) -> Sch
           and not schedule.is_signed(lost.name, lost.post))
     }
 
+    invariant every steer: SetAside {
+      schedule.set_aside.has(steer) == schedule.ignores(steer, destinations)
+    }
+
     routes = trails.routes_to(destination.junction, destination.starts, destination.steers)
     schedule.carry(name, routes)
     schedule.cut_off += cut_off_from(name, destination.starts, routes)
@@ -105,6 +120,13 @@ fn cut_off_from(name: Name, starts: [Id], routes: Routes) -> List<CutOff> {
 }
 
 fn set_aside_from(name: Name, steers: Steers, routes: Routes) -> List<SetAside> {
+  claim every steer: SetAside {
+    result.has(steer)
+      == (steer.name == name
+        and steers.get(steer.post) == steer.path
+        and not routes.obeyed.has(steer.post))
+  }
+
   ignored = steers.filter((post, _) => not routes.obeyed.has(post))
   ignored.map((post, path) => SetAside { post, name, path })
 }

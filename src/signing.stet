@@ -1,4 +1,4 @@
-// What a schedule has to do with the places and the added names that were entered.
+// What a schedule has to do with the places, the added names and the steers that were entered.
 part of network
 
 pub spec fn Network.has_distinct_names(self) -> Bool {
@@ -23,10 +23,12 @@ pub spec fn Network.has_walk(self, walk: [Leg], start: Id, goal: Id) -> Bool {
 pub spec fn Network.is_signed_by(self, made: Schedule) -> Bool {
   (every name: Name { made.carried.has(name) == @has_place_named(name) })
     and (every lost in made.cut_off { @has_place_named(lost.name) })
+    and (every steer in made.set_aside { @has_place_named(steer.name) })
     and every id: Id {
       if @places.row(id) is some(place) {
         made.carried.get(place.name) is some(found)
           and @is_routed_by(id, place, found)
+          and @has_set_aside(id, place, made)
           and every post: Id {
             made.cut_off.has(CutOff { post, name: place.name })
               == (@has_addition(post, id) and not found.steps.has(post))
@@ -35,10 +37,21 @@ pub spec fn Network.is_signed_by(self, made: Schedule) -> Bool {
     }
 }
 
-// Whether the routes lead to a place by the quickest open paths, from just the posts where its name
-// was added.
+// Whether the schedule reports just those of a place's steers that aren't in force.
+spec fn Network.has_set_aside(self, id: Id, place: Place, made: Schedule) -> Bool {
+  every steer: SetAside {
+    if steer.name == place.name {
+      made.set_aside.has(steer)
+        == (@steer_at(steer.post, id) == steer.path and not @is_in_force(steer.post, id))
+    }
+  }
+}
+
+// Whether the routes lead to a place by the quickest open paths that obey its steers in force, from
+// just the posts where its name was added.
 spec fn Network.is_routed_by(self, id: Id, place: Place, found: Routes) -> Bool {
   found.goal == place.junction
+    and @has_steers_in_force(id, found.obeyed)
     and (every _, step in found.steps { @can_walk(step.leg) })
     and (every post, _ in found.steps {
       @has_addition(post, id) or any _, earlier in found.steps { earlier.leg.to == post }
@@ -49,19 +62,20 @@ spec fn Network.is_routed_by(self, id: Id, place: Place, found: Routes) -> Bool 
 }
 
 spec fn Network.has_no_quicker_walk(self, post: Id, found: Routes) -> Bool {
-  every walk: [Leg] {
+  every walk: Walk {
     if post != found.goal
-        and @has_walk(walk, post, found.goal)
-        and routes.duration(walk) <= routes.longest_walk {
-      found.steps.get(post) is some(step) and step.seconds_left <= routes.duration(walk)
+        and @has_walk(walk.legs, post, found.goal)
+        and routes.walk_obeys(walk.legs, found.obeyed)
+        and routes.duration(walk.legs) <= routes.longest_detour {
+      found.steps.get(post) is some(step) and step.seconds_left <= routes.duration(walk.legs)
     }
   }
 }
 
 // ## What that means on the plates
 
-// A name is on the post where it was added whenever an open walk leads from there to its place, and
-// its time is no longer than that walk's.
+// A name is on the post where it was added whenever an open walk that obeys its steers in force
+// leads from there to its place, and its time is no longer than that walk's.
 pub proof fn added_name_is_shown(
   network: Network,
   made: Schedule,
@@ -72,17 +86,23 @@ pub proof fn added_name_is_shown(
 ) {
   require network.is_signed_by(made), network.places.row(id) == place
   require network.has_addition(post, id), post != place.junction
-  require network.has_walk(walk, post, place.junction), routes.duration(walk) <= routes.longest_walk
+  require network.has_walk(walk, post, place.junction),
+    routes.duration(walk) <= routes.longest_detour
+  require network.obeys_steers_in_force(walk, id)
   claim any arm, lines in made.plates {
     arm.post == post and any line in lines {
       line.name == place.name and line.minutes * 60 < routes.duration(walk) + 300
     }
   }
 
-  if made.carried.get(place.name) is some(found) and found.steps.get(post) is some(step) {
-    arm = Arm { post, path: step.leg.path, toward: step.leg.to }
-    line = Line { minutes: walking.signed_minutes(step.seconds_left), name: place.name }
-    prove plates.shows(made.plates, arm, line)
+  if made.carried.get(place.name) is some(found) {
+    prove routes.walk_obeys(walk, found.obeyed)
+    prove network.has_no_quicker_walk(post, found)
+    if found.steps.get(post) is some(step) {
+      arm = Arm { post, path: step.leg.path, toward: step.leg.to }
+      line = Line { minutes: walking.signed_minutes(step.seconds_left), name: place.name }
+      prove plates.shows(made.plates, arm, line)
+    }
   }
 }
 
@@ -119,6 +139,7 @@ spec fn Network.has_destinations(self, destinations: Map<Name, Destination>) -> 
 
 spec fn Network.is_destination(self, id: Id, place: Place, wanted: Destination) -> Bool {
   wanted.junction == place.junction
+    and @has_steers(id, wanted.steers)
     and every post: Id { wanted.starts.has(post) == @has_addition(post, id) }
 }
 
@@ -127,8 +148,8 @@ spec fn Network.has_trails(self, trails: Trails) -> Bool {
 }
 
 proof fn walk_is_on_trails(network: Network, trails: Trails, walk: [Leg], start: Id, goal: Id) {
-  require network.has_trails(trails), network.has_walk(walk, start, goal)
-  claim trails.has_walk(walk, start, goal)
+  require network.has_trails(trails)
+  claim trails.has_walk(walk, start, goal) == network.has_walk(walk, start, goal)
 
   if walk.size > 0 {
     walk_is_on_trails(network, trails, walk[1..], walk[0].to, goal)
@@ -139,10 +160,34 @@ proof fn quickest_on_trails(network: Network, trails: Trails, found: Routes, pos
   require network.has_trails(trails), found.is_quickest_from(post, trails)
   claim network.has_no_quicker_walk(post, found)
 
-  prove every walk: [Leg] {
-    if network.has_walk(walk, post, found.goal) { trails.has_walk(walk, post, found.goal) }
+  prove every walk: Walk {
+    if network.has_walk(walk.legs, post, found.goal) {
+      trails.has_walk(walk.legs, post, found.goal)
+    }
   } by {
-    walk_is_on_trails(network, trails, walk, post, found.goal)
+    walk_is_on_trails(network, trails, walk.legs, post, found.goal)
+  }
+}
+
+proof fn in_force_on_trails(
+  network: Network,
+  trails: Trails,
+  id: Id,
+  place: Place,
+  steers: Steers,
+  post: Id,
+) {
+  require network.has_trails(trails), network.has_steers(id, steers)
+  require network.places.row(id) == place
+  claim network.is_in_force(post, id)
+    == (steers.has(post) and trails.can_obey(post, place.junction, steers))
+
+  prove every walk: Walk {
+    trails.has_walk(walk.legs, post, place.junction)
+        == network.has_walk(walk.legs, post, place.junction)
+      and routes.walk_obeys(walk.legs, steers) == network.obeys_every_steer(walk.legs, id)
+  } by {
+    walk_is_on_trails(network, trails, walk.legs, post, place.junction)
   }
 }
 
@@ -155,8 +200,15 @@ proof fn serving_is_routing(
   found: Routes,
 ) {
   require network.has_trails(trails), schedule.serves(found, wanted, trails)
-  require network.is_destination(id, place, wanted)
+  require network.places.row(id) == place, network.is_destination(id, place, wanted)
   claim network.is_routed_by(id, place, found)
+
+  prove every post: Id {
+    found.obeyed.get(post)
+      == if network.is_in_force(post, id) { network.steer_at(post, id) } else { none }
+  } by {
+    in_force_on_trails(network, trails, id, place, wanted.steers, post)
+  }
 
   prove every post: Id {
     if found.is_quickest_from(post, trails) { network.has_no_quicker_walk(post, found) }

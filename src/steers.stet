@@ -1,7 +1,44 @@
 // The steers that the cartographer entered, to send a name along the route that she chose.
 part of network
 
+pub spec fn Network.steer_at(self, post: Id, place: Id) -> Id? { @steers.row((place, post)) }
+
+// A steer is in force if some open walk from its post reaches its place, and obeys every steer for
+// that place. No command puts one at the place's own post.
+pub spec fn Network.is_in_force(self, post: Id, place: Id) -> Bool {
+  goal = @places.row(place)?.junction else return false
+  @steer_at(post, place) is not none and post != goal and any walk: Walk {
+    @has_walk(walk.legs, post, goal)
+      and @obeys_every_steer(walk.legs, place)
+      and routes.duration(walk.legs) <= routes.longest_walk
+  }
+}
+
+spec fn Network.obeys_every_steer(self, walk: [Leg], place: Id) -> Bool {
+  every leg in walk {
+    if @steer_at(leg.from, place) is some(path) { leg.path == path }
+  }
+}
+
+pub spec fn Network.obeys_steers_in_force(self, walk: [Leg], place: Id) -> Bool {
+  every leg in walk {
+    if @is_in_force(leg.from, place) { @steer_at(leg.from, place) == leg.path }
+  }
+}
+
+spec fn Network.has_steers(self, place: Id, steers: Steers) -> Bool {
+  every post: Id { steers.get(post) == @steer_at(post, place) }
+}
+
+spec fn Network.has_steers_in_force(self, place: Id, steers: Steers) -> Bool {
+  every post: Id {
+    steers.get(post) == if @is_in_force(post, place) { @steer_at(post, place) } else { none }
+  }
+}
+
 fn Network.steers_for(self, place: Id) -> Steers {
+  claim @has_steers(place, result)
+
   Map.of(@steers.all().under(place).to_list(), (((_, post), path)) => (post, path))
 }
 
