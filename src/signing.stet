@@ -127,6 +127,98 @@ pub proof fn shown_name_was_added(network: Network, made: Schedule, id: Id, arm:
   }
 }
 
+// A post shows a steered name on no other arm, unless that steer is reported as set aside.
+pub proof fn steer_is_obeyed_or_reported(
+  network: Network,
+  made: Schedule,
+  id: Id,
+  path: Id,
+  arm: Arm,
+  line: Line,
+) {
+  require network.is_signed_by(made), network.places.row(id)?.name == line.name
+  require network.steer_at(arm.post, id) == path, plates.shows(made.plates, arm, line)
+  claim arm.path == path or made.set_aside.has(SetAside { post: arm.post, name: line.name, path })
+}
+
+// Whatever its steers, a name is on the post where it was added if any open walk leads from there
+// to its place.
+pub proof fn steers_never_lose_a_name(
+  network: Network,
+  made: Schedule,
+  id: Id,
+  place: Place,
+  post: Id,
+  walk: [Leg],
+) {
+  require network.is_signed_by(made), network.places.row(id) == place
+  require network.has_addition(post, id), post != place.junction
+  require network.has_walk(walk, post, place.junction), routes.duration(walk) <= routes.longest_walk
+  claim is_shown_at(made, post, place.name)
+
+  some_detour_obeys(network, id, place, post, walk)
+  prove every detour: Walk {
+    if network.is_detour(detour, id, place, post, routes.duration(walk)) {
+      is_shown_at(made, post, place.name)
+    }
+  } by {
+    added_name_is_shown(network, made, id, place, post, detour.legs)
+  }
+}
+
+pub spec fn is_shown_at(made: Schedule, post: Id, name: Name) -> Bool {
+  any arm, lines in made.plates {
+    arm.post == post and any line in lines { line.name == name }
+  }
+}
+
+spec fn Network.is_detour(
+  self,
+  detour: Walk,
+  id: Id,
+  place: Place,
+  start: Id,
+  direct: Int,
+) -> Bool {
+  @has_walk(detour.legs, start, place.junction)
+    and @obeys_steers_in_force(detour.legs, id)
+    and routes.duration(detour.legs) <= direct + routes.longest_walk
+}
+
+// A hiker can follow any open walk as far as the first steer that's in force, and from there the
+// walk that puts it in force.
+proof fn some_detour_obeys(network: Network, id: Id, place: Place, start: Id, walk: [Leg]) {
+  require network.places.row(id) == place, network.has_walk(walk, start, place.junction)
+  claim any detour: Walk {
+    network.is_detour(detour, id, place, start, routes.duration(walk))
+  }
+
+  if walk.size == 0 {
+    prove network.is_detour(Walk { legs: walk }, id, place, start, routes.duration(walk))
+  } else if network.is_in_force(start, id) {
+    prove every way: Walk {
+      if network.has_walk(way.legs, start, place.junction)
+          and network.obeys_every_steer(way.legs, id)
+          and routes.duration(way.legs) <= routes.longest_walk {
+        network.is_detour(way, id, place, start, routes.duration(walk))
+      }
+    }
+  } else {
+    some_detour_obeys(network, id, place, walk[0].to, walk[1..])
+    prove every rest: Walk {
+      if network.is_detour(rest, id, place, walk[0].to, routes.duration(walk[1..])) {
+        network.is_detour(
+          Walk { legs: [walk[0]] + rest.legs },
+          id,
+          place,
+          start,
+          routes.duration(walk),
+        )
+      }
+    }
+  }
+}
+
 // ## Why `Network.schedule` gives such a schedule
 
 spec fn Network.has_destinations(self, destinations: Map<Name, Destination>) -> Bool {
