@@ -24,6 +24,21 @@ pub fn run(edit network: Network, command: Edit) -> Reply {
     }
   }
 
+  // A steer stays until its place is deleted, and keeps its path from being deleted.
+  claim every post: Id {
+    every place: Id {
+      is_forgotten = succeeds and command == :delete(:place, place)
+      network.steer_at(post, place)
+        == if is_forgotten { none } else { (old network).steer_at(post, place) }
+    }
+  }
+
+  claim every id: Id {
+    if (old network).has_steer_by(id) and (old network).paths.row(id) is not none {
+      network.paths.row(id) is not none
+    }
+  }
+
   // A correction never closes or reopens a path, which takes a trial.
   claim every id: Id {
     if (old network).paths.row(id) is some(was) and network.paths.row(id) is some(now) {

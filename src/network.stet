@@ -272,6 +272,10 @@ pub fn Network.delete_place(edit self, id: Id) {
     }
   }
 
+  claim every key: (Id, Id) {
+    @steers.row(key) == if succeeds and key.0 == id { none } else { (old @steers).row(key) }
+  }
+
   _ = @place(id)
   added = @additions.all().under(id).keys()
   for done, addition in added {
@@ -318,7 +322,12 @@ pub fn Network.trails(self) -> Trails {
 }
 
 fn Network.routes_to(self, place: Id, starts: [Id]) -> Routes {
-  @trails().routes_to(@place(place).junction, starts, @steers_for(place))
+  claim if succeeds { @has_steers_in_force(place, result.obeyed) }
+
+  (trails, entered, steers) = (@trails(), @place(place), @steers_for(place))
+  found = trails.routes_to(entered.junction, starts, steers)
+  proof steers_in_force_on_trails(self, trails, place, entered, steers, found.obeyed)
+  found
 }
 
 // The walk along which a name would be signed from a post.

@@ -34,6 +34,21 @@ pub fn run(edit network: Network, post: Id, command: PostEdit) -> Reply {
     }
   }
 
+  // Only the place that's given is steered or unsteered, and each steer that's set is in force.
+  claim if succeeds {
+    every at: Id {
+      every place: Id {
+        is_kept = network.steer_at(at, place) == (old network).steer_at(at, place)
+        match command {
+          :steer(steered, _) if place == steered => is_kept or network.is_in_force(at, place)
+          :unsteer(freed) if at == post and place == freed => network.steer_at(at, place) is none
+          :unsteer_everywhere(freed) if place == freed => network.steer_at(at, place) is none
+          else => is_kept
+        }
+      }
+    }
+  }
+
   network.check_junction(post)  // Another client may have deleted it during the visit.
   match command {
     :add(place) => add(edit network, post, place)

@@ -283,6 +283,26 @@ proof fn in_force_on_trails(
   }
 }
 
+proof fn steers_in_force_on_trails(
+  network: Network,
+  trails: Trails,
+  id: Id,
+  place: Place,
+  steers: Steers,
+  obeyed: Steers,
+) {
+  require network.has_trails(trails), network.has_steers(id, steers)
+  require network.places.row(id) == place, trails.are_in_force(obeyed, place.junction, steers)
+  claim network.has_steers_in_force(id, obeyed)
+
+  prove every post: Id {
+    obeyed.get(post)
+      == if network.is_in_force(post, id) { network.steer_at(post, id) } else { none }
+  } by {
+    in_force_on_trails(network, trails, id, place, steers, post)
+  }
+}
+
 proof fn serving_is_routing(
   network: Network,
   trails: Trails,
@@ -295,13 +315,7 @@ proof fn serving_is_routing(
   require network.places.row(id) == place, network.is_destination(id, place, wanted)
   claim network.is_routed_by(id, place, found)
 
-  prove every post: Id {
-    found.obeyed.get(post)
-      == if network.is_in_force(post, id) { network.steer_at(post, id) } else { none }
-  } by {
-    in_force_on_trails(network, trails, id, place, wanted.steers, post)
-  }
-
+  steers_in_force_on_trails(network, trails, id, place, wanted.steers, found.obeyed)
   prove every post: Id {
     if found.is_quickest_from(post, trails) { network.has_no_quicker_walk(post, found) }
   } by {

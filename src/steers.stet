@@ -45,8 +45,25 @@ fn Network.steers_for(self, place: Id) -> Steers {
 // Steers a place along some paths, and returns the walk that's now signed from the first post. If
 // this fails, discard the network, since some of the steers may have been set.
 pub fn Network.steer(edit self, from: Id, place: Id, paths: [Id]) -> List<Step> {
+  claim identical(self, Network { ..old self, steers: @steers })
+
+  // It removes no steer, and leaves other places' alone. Each that it sets is in force.
+  claim every post: Id {
+    every steered: Id {
+      if succeeds and @steer_at(post, steered) != (old self).steer_at(post, steered) {
+        steered == place and @is_in_force(post, place)
+      }
+    }
+  }
+
   given = @steers_along(from, place, paths)
-  for post, path in given { @steers.put((place, post), path) }
+  for post, path in given {
+    invariant every key: (Id, Id) {
+      @steers.row(key) == (old @steers).row(key) or (key.0 == place and given.has(key.1))
+    }
+
+    @steers.put((place, post), path)
+  }
 
   found = @routes_to(place, [from])
   for post, _ in given {
@@ -81,8 +98,20 @@ pub fn Network.unsteer(edit self, post: Id, place: Id) {
 
 // Returns how many steers there were to remove.
 pub fn Network.unsteer_everywhere(edit self, place: Id) -> Size {
+  claim identical(self, Network { ..old self, steers: @steers })
+  claim every key: (Id, Id) {
+    @steers.row(key) == if key.0 == place { none } else { (old @steers).row(key) }
+  }
+
   steered = @steers.all().under(place).keys()
-  for steer in steered { @steers.remove(steer) }
+  for done, steer in steered {
+    invariant every key: (Id, Id) {
+      @steers.row(key) == if steered[..done].has(key) { none } else { (old @steers).row(key) }
+    }
+
+    @steers.remove(steer)
+  }
+
   steered.size
 }
 
