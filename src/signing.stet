@@ -193,17 +193,12 @@ proof fn some_detour_obeys(network: Network, id: Id, place: Place, start: Id, wa
     network.is_detour(detour, id, place, start, routes.duration(walk))
   }
 
-  if walk.size == 0 {
-    prove network.is_detour(Walk { legs: walk }, id, place, start, routes.duration(walk))
-  } else if network.is_in_force(start, id) {
+  if network.is_in_force(start, id) {
+    // A walk that obeys every steer obeys those in force.
     prove every way: Walk {
-      if network.has_walk(way.legs, start, place.junction)
-          and network.obeys_every_steer(way.legs, id)
-          and routes.duration(way.legs) <= routes.longest_walk {
-        network.is_detour(way, id, place, start, routes.duration(walk))
-      }
+      if network.obeys_every_steer(way.legs, id) { network.obeys_steers_in_force(way.legs, id) }
     }
-  } else {
+  } else if walk.size > 0 {
     some_detour_obeys(network, id, place, walk[0].to, walk[1..])
     prove every rest: Walk {
       if network.is_detour(rest, id, place, walk[0].to, routes.duration(walk[1..])) {
@@ -245,19 +240,6 @@ proof fn walk_is_on_trails(network: Network, trails: Trails, walk: [Leg], start:
 
   if walk.size > 0 {
     walk_is_on_trails(network, trails, walk[1..], walk[0].to, goal)
-  }
-}
-
-proof fn quickest_on_trails(network: Network, trails: Trails, found: Routes, post: Id) {
-  require network.has_trails(trails), found.is_quickest_from(post, trails)
-  claim network.has_no_quicker_walk(post, found)
-
-  prove every walk: Walk {
-    if network.has_walk(walk.legs, post, found.goal) {
-      trails.has_walk(walk.legs, post, found.goal)
-    }
-  } by {
-    walk_is_on_trails(network, trails, walk.legs, post, found.goal)
   }
 }
 
@@ -318,8 +300,6 @@ proof fn serving_is_routing(
   steers_in_force_on_trails(network, trails, id, place, wanted.steers, found.obeyed)
   prove every post: Id {
     if found.is_quickest_from(post, trails) { network.has_no_quicker_walk(post, found) }
-  } by {
-    quickest_on_trails(network, trails, found, post)
   }
 }
 

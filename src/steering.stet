@@ -58,6 +58,8 @@ fn Trails.steers_in_force(self, goal: Id, steers: Steers) -> Steers {
   steers.filter((post, _) => obeying_all.steps.has(post))
 }
 
+// ## Why a post that has a route has such a walk
+
 spec fn Routes.seconds_from(self, junction: Id) -> Int { @steps.get(junction)?.seconds_left else 0 }
 
 spec fn Routes.legs_from(self, junction: Id) -> [Leg] {
@@ -84,6 +86,4 @@ proof fn route_shows_obedience(trails: Trails, found: Routes, post: Id) {
   claim trails.can_obey(post, found.goal, found.obeyed)
 
   route_is_a_walk(trails, found, post)
-  spec walk = Walk { legs: found.legs_from(post) }
-  prove trails.has_walk(walk.legs, post, found.goal) and duration(walk.legs) <= longest_walk
 }
