@@ -1,6 +1,6 @@
 # Trail Signpost Schedule
 
-A TCP console that works out the wording of every signpost in a trail network. You add a place's name at one post, and the server signs it at every later junction on the quickest open route, with the walking time from each.
+A TCP console that works out the wording of every signpost in a trail network. You add a place's name at one post, and the server signs it at every later junction on the quickest open route, or on one that you steer it along, with the walking time from each.
 
     stet build
     tmp/main --port 7000 --data data
@@ -52,34 +52,57 @@ Type the lines marked `>`, without the mark. A reply is any number of indented l
 |-|-|
 | Enter the network, in metres | `junction ID`, `path ID FROM TO METRES [UP DOWN]`, `climb PATH UP DOWN`, `place ID JUNCTION NAME` |
 | Correct it | `length PATH METRES`, `rename PLACE NAME`, `delete junction\|path\|place ID` |
-| Look at it | `junctions`, `paths`, `places`, `route JUNCTION PLACE` |
+| Look at it | `junctions`, `paths`, `places`, `steers`, `route JUNCTION PLACE` |
 | Edit a post | `visit JUNCTION`, and then `add PLACE`, `remove PLACE`, `show`, `leave` |
+| Choose a name's route | at a post, `steer PLACE PATH...`, `unsteer PLACE`, `unsteer PLACE all` |
 | Say how many names fit on an arm | `standard COUNT` for the network, or at a post `room PATH COUNT\|standard` |
-| Review the working schedule | `schedule`, `check` for overfull arms and cut-off names, `changes` since the last approval |
+| Review the working schedule | `schedule`, `check` for overfull arms, cut-off names and set-aside steers, `changes` since the last approval |
 | Approve it | `approve`, and `approved` to list what was last approved |
 | Try a closure or a reopening | `close PATH...` or `reopen PATH...`, and then `confirm` or `cancel` |
 | Get help, or finish | `help`, `quit` |
 
 Times follow DIN 33466: 4 km an hour on the level, 300 m up and 500 m down. On each path the longer of the level and the vertical time counts in full, and the shorter by half. A plate shows the route's total, rounded up to five minutes.
 
-A network holds up to 2,000 junctions, 5,000 paths, 500 places and 20,000 added names. At worst, with every name on every post, a trial takes about 3 seconds and 1.5 GB.
+A network holds up to 2,000 junctions, 5,000 paths, 500 places, 20,000 added names and 20,000 steers. At worst, with every name steered and on every post, a trial takes about 4 seconds and 1.6 GB.
+
+## Steering
+To sign a scenic route, or to move a name off an overfull arm, visit a post and give the paths to walk from there. With the network above, before its closure:
+
+    > steer hut lane forest
+      village by lane to fork, 2 h to go
+      fork by forest to top, 1 h 30 min to go
+    OK Eagle Hut is 2 h from village; the quickest way is 1 h 45 min
+    > steers
+      hut at fork by forest
+      hut at village by lane
+    OK 2 steers
+
+Each post that the walk leaves gets a steer: that place leaves that post by that path. It replaces the place's earlier steer there. A steer adds no name, so `add` it too.
+
+From every post, a name follows the quickest open walk that obeys its steers in force. So later posts don't send hikers back, and an earlier post may now prefer a route that misses yours. To hold it to yours, steer from that post. `visit` and `show` mark a name `steered` where its steer is in force.
+
+A steer is in force if some open walk from its post reaches its place and obeys every steer for that place. If a closure ends that, the steer is *set aside*: it's kept, but ignored until there's such a walk again. `steers`, `check`, `approve`, trials and that post's view all say so. A new steer that would be set aside at once is refused.
+
+`unsteer PLACE` removes the place's steer at this post, and `unsteer PLACE all` removes its steers everywhere. A path can't be deleted while a steer names it.
 
 ## What's proved
 The proofs take the store library's word for its tables, and are about calls that don't panic. Apart from those about unknown commands, they start from a parsed command. They stop at the values that a reply is written from.
 
 **The plates of the working schedule**
 - Where an arm shows a name, the next junction is that name's destination, or shows it too. A post gives a name one direction and one time.
-- Following a name never leads in a circle, or onto a closed path.
+- Following a name, steered or not, never leads in a circle, or onto a closed path.
 - Signed times never increase along a route. Each is the sum of the remaining paths' times in the direction walked, rounded up by less than five minutes. A path's time is that of the formula above, rounded up to a second.
-- Every name on a plate is a place's, and leads to that place's junction. No open walk from that post is quicker than the signed route.
-- A name is on each post where it was added, if an open route leads from there to the place. Otherwise it's counted as cut off. It's on no posts but those and the ones on their routes.
+- Every name on a plate is a place's, and leads to that place's junction. No open walk from that post that obeys the place's steers in force is quicker than the signed route.
+- A name is on each post where it was added, if any open route leads from there to the place, whatever its steers. Otherwise it's counted as cut off. It's on no posts but those and the ones on their routes.
+- A post shows a steered name on no other arm, unless that steer is counted as set aside. A steer is counted so exactly when it isn't in force.
 - No plate is blank. Each names a place only once, and lists the shortest signed time first.
 
-Where those tie a plate to the paths' times, the places or the added names, they suppose that no two places have the very same name. That's proved of a new network, and no saved change can break it.
+Where those tie a plate to the paths' times, the places, the added names or the steers, they suppose that no two places have the very same name. That's proved of a new network, and no saved change can break it.
 
 **Edits**
 - No edit gives a place a name that reads the same as another's.
 - An added name stays until it's removed at that post, or its place or post is deleted.
+- A steer stays until that place is steered again, unsteered or deleted, and a path that it names can't be deleted. `steer` changes only that place's steers, removes none, and sets none that isn't in force. `unsteer` removes just those that it's asked to.
 - An arm's room is the one last set for it, or else the standard. No other edit changes it, except deleting its path.
 - No correction, and no edit at a post, closes or reopens a path. No saved change, whichever command makes it, takes a closed path out of the network. So it stays closed until a trial of reopening it is confirmed.
 - An edit is only answered with OK once the store says that it's saved. No other command, such as a trial, writes to the store.
@@ -99,14 +122,14 @@ Where those tie a plate to the paths' times, the places or the added names, they
 - Only `visit` starts a visit, and no post is edited without one. Only `close` or `reopen` starts a trial, and nothing is confirmed without one.
 
 ## What's checked at run time
-Each step of a route is checked against the search's times as it's taken, and a mismatch would end that connection rather than give a wrong plate.
+Each step of a route is checked against the search's times as it's taken, and a mismatch would end that connection rather than give a wrong plate. So would a time of over 35 million years, where the claims about walks stop.
 
 ## What's only tested
 - Parsing, such as which words are commands and that a name has something visible in it. Also the text of replies, including how a time is worded and what an unknown command ended.
 - That the session passes each command to the code that's proved for it, with that connection's own post and trial.
-- That junctions, paths, places and corrections are stored as they were typed, and when an edit is refused.
+- That junctions, paths, places, steers and corrections are stored as they were typed, and when an edit is refused.
 - Which names count as reading the same, such as in capitals or with an invisible character.
-- Which of two equally quick routes is signed. Also what `route`, `show`, `changes` and `approved` list, and a trial's warnings of overfull arms and cut-off names.
+- Which of two equally quick routes is signed. Also what `route`, `steer`, `steers`, `show`, `changes` and `approved` list, a trial's warnings of overfull arms, cut-off names and set-aside steers, and the order of warnings.
 - That what the store has saved survives. In simulation, each kind of edit is read back after a kill, a power cut and a shutdown, and is tried with a crash or a disk fault at each write. Clients that act at once are simulated too.
 
 Besides examples, random sessions with every kind of edit, and with restarts, are compared with a slow model in src/model.tests.
