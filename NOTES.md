@@ -1,7 +1,7 @@
 # Notes
 
 ## Open questions
-None.
+- Should the new part of a closed path be closed too? The ticket enters it "as if I'd entered it with `path`", which would make it open. That would reopen part of a closed path with no trial, and could sign hikers onto it, against rules 2 and 7. So for now both parts are closed.
 
 ## What must always hold
 1. Once a destination appears, it appears at every later junction on the way there.
@@ -15,6 +15,9 @@ None.
 9. A post shows a steered name on no other arm, unless that steer is reported as set aside.
 10. Steers never lose a name: it's on each post where it was added, whenever any open route leads from there to its place.
 11. Rules 1 to 3 hold for a steered name too.
+12. The two parts of a split path add up to its length, ascent and descent.
+13. A split is saved whole or not at all.
+14. A split cuts off no name, and sets aside no steer.
 
 ## Other rules
 - Anyone on the same machine may connect, with no sign-in. There's one network for each server.
@@ -23,7 +26,7 @@ None.
 - A place can't be given a name that reads the same as another's. Case, invisible characters, the dot on an i, forms such as full-width letters, and the kind of space, dash or quotation mark make no difference. Accents do, and so do look-alike letters from two alphabets, such as a Latin and a Cyrillic a.
 - A path is 1 m to 1,000 km long, climbs up to 100 km each way, and can be walked in both directions. It joins two different junctions, which other paths may join too.
 - Walking times follow DIN 33466, for each path by itself and up to a whole second, and are then rounded up for the plate. So a level kilometre is 15 min, but 20 min if it's entered as 333, 333 and 334 m.
-- An arm has room for four names, unless the cartographer sets another number from 1 to 20. Adding a name, steering, unsteering or confirming a closure may overfill it, since only approval is refused.
+- An arm has room for four names, unless the cartographer sets another number from 1 to 20. Adding a name, steering, unsteering, splitting a path or confirming a closure may overfill it, since only approval is refused.
 - A plate is all the wording on one arm, so one changed time replaces the whole plate.
 - A plate lists the shortest signed time first, and equal times by name in Unicode's order, so Zinne comes before Älpli. A place isn't on any arm of its own post.
 - From every post, a destination follows the quickest open walk that obeys its steers in force. So an earlier post may prefer a route that misses the steered one. Between equally quick ways on from a junction, the path whose id sorts first is signed.
@@ -38,7 +41,10 @@ None.
 - A name stays on the posts beyond a closure only if it's still carried there from a post where it was added. So closing a route's first path can take down all of its plates, even where the place can still be reached.
 - A junction can't be deleted while a path or a place is at it. Deleting a junction or a place forgets the names added for it.
 - A closed path can't be deleted, though its length and climb can be corrected. A path whose closure is only being tried is still open, and one whose reopening is only being tried is still closed.
-- Corrections, deletions, steering and unsteering change the working schedule at once, with no trial. Only `approve` changes the approved one, and a confirmed closure doesn't.
+- A closed path can be split. Both parts are then closed, and each stays so until a trial of reopening that part is confirmed.
+- A split's first part gets the same share of the ascent and of the descent as of the length, each rounded down, and the new path gets the rest. Each is timed by itself, so a split can lengthen a signed time, and move a name that isn't steered to a route that was about as quick.
+- A room or a steer for a split path at its old TO end passes to the new path, even a steer that's set aside. The new post has the standard room, whatever the rooms at the ends.
+- Corrections, splits, deletions, steering and unsteering change the working schedule at once, with no trial. Only `approve` changes the approved one, and a confirmed closure doesn't.
 - `approve` approves the schedule as it is by then, with any edits that another connection has made since she last looked.
 - A schedule may be approved while a closure cuts a place off, with a warning. The name returns when the path reopens.
 - A trial compares with the working schedule. If that has edits that aren't approved yet, it differs from the plates that stand outside, and the trial ends with a note that says so.
