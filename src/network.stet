@@ -1,5 +1,5 @@
 // The trail network as the cartographer entered it. Only this module edits it.
-part signing, steers
+part signing, splitting, steers
 
 import unicode
 import server/store
