@@ -66,6 +66,11 @@ pub fn run(edit network: Network, command: Edit) -> Reply {
       network.set_climb(id, climb)
       path_reply(network, id)
     }
+    :split(split) => {
+      network.split_path(split)
+      parts = [split.path, split.new_path].map(id => describe.path(id, network.path(id)))
+      reply.ok("split {split.path} at {split.junction}", parts)
+    }
     :add_place(id, place) => {
       network.add_place(id, place)
       place_reply(network, id)

@@ -1,7 +1,7 @@
 // Parses a line into a request.
 import unicode
 import ./names
-import ./network { Climb, Closure, Place, Status, TrailPath }
+import ./network { Climb, Closure, Place, Split, Status, TrailPath }
 import ./refusal { Refusal }
 import ./values { Height, Id, Kind, Length, Name, Room }
 
@@ -24,6 +24,7 @@ pub type Edit =
   | add_path(id: Id, path: TrailPath)
   | set_length(path: Id, length: Length)
   | set_climb(path: Id, climb: Climb)
+  | split(Split)
   | add_place(id: Id, place: Place)
   | rename_place(id: Id, name: Name)
   | set_standard_room(room: Room)
@@ -53,6 +54,7 @@ pub table Verb | arguments: Str                | purpose: Str {
   path         | "ID FROM TO METRES [UP DOWN]" | "enter a path between two junctions"
   climb        | "PATH UP DOWN"                | "set a path's ascent and descent, from FROM to TO"
   length       | "PATH METRES"                 | "correct a path's length"
+  split        | "PATH METRES JUNCTION NEW"    | "end a path at a new junction, and enter the rest as NEW"
   place        | "ID JUNCTION NAME"            | "enter a place of interest at a junction"
   rename       | "PLACE NAME"                  | "change a place's name"
   delete       | "junction|path|place ID"      | "take something out of the network"
@@ -103,6 +105,12 @@ pub fn parse(line: [u8]) -> Request {
       :change(:add_path(parse_id(id), parse_path(from, to, length, parse_climb(up, down))))
     (:climb, [path, up, down]) => :change(:set_climb(parse_id(path), parse_climb(up, down)))
     (:length, [path, length]) => :change(:set_length(parse_id(path), parse_length(length)))
+    (:split, [path, metres, junction, new_path]) => :change(:split(Split {
+      path: parse_id(path),
+      metres: parse_length(metres),
+      junction: parse_id(junction),
+      new_path: parse_id(new_path),
+    }))
     (:place, [id, junction, _, ..]) => {
       place = Place { name: parse_name(words[3..]), junction: parse_id(junction) }
       :change(:add_place(parse_id(id), place))

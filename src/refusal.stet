@@ -1,4 +1,4 @@
-import ./values { Id, Kind }
+import ./values { Id, Kind, Length }
 
 // Why a command was refused. A refused command changes nothing.
 pub type Refusal =
@@ -9,6 +9,7 @@ pub type Refusal =
   | exists(kind: Kind, id: Id)
   | over_quota(kind: Kind)
   | same_ends
+  | nothing_left(path: Id, length: Length)
   | name_taken(place: Id)
   | in_use(kind: Kind, id: Id)
   | still_closed(path: Id)
@@ -43,6 +44,8 @@ pub fn Refusal.message(self) -> Text {
     :exists(kind, id) => "there is already a {kind.name} {id}"
     :over_quota(kind) => "a network holds at most {kind.quota.with_noun(kind.name)}"
     :same_ends => "a path joins two different junctions"
+    :nothing_left(path, length) =>
+      "path {path} is {length} m long, and each part needs at least 1 m"
     :name_taken(place) => "place {place} already has that name"
     :in_use(kind, id) => "{kind.name} {id} is still at that junction"
     :still_closed(path) => "path {path} is closed; reopen it before you delete it"
