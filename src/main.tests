@@ -1048,6 +1048,37 @@ test "the new post's standard room may be overfull, which stops the approval" {
   })
 }
 
+test "when two clients split a path at once, it's split twice or the later is refused" {
+  with_hill_and_inn(() => {
+    (near, far) = simulate(
+      only: [],
+      () => tasks.all(
+        () => say("split ridge 500 bench crest"),
+        () => send("other", "split ridge 1500 cairn slabs"),
+      ),
+    )
+    expect near.ends_with("OK split ridge at bench")
+    if far.ends_with("OK split ridge at cairn") {
+      expect say("paths").contains("  crest: bench to cairn, 1000 m, up 150, down 0;")
+    } else {
+      expect far == "ERR path ridge is 500 m long, and each part needs at least 1 m"
+      expect not say("junctions").contains("cairn")
+    }
+  })
+}
+
+test "when a split races a closure of the same path, both parts are closed or neither is" {
+  with_hill_and_inn(() => {
+    say_all(["close ridge"])
+    (closure, split) = simulate(
+      only: [],
+      () => tasks.all(() => say("confirm"), () => send("other", "split ridge 500 bench crest")),
+    )
+    expect split.ends_with("OK split ridge at bench")
+    expect say("paths").count("closed") == if closure.starts_with("OK") { 2 } else { 0 }
+  })
+}
+
 test "help explains splitting" {
   with_server(() => {
     expect say("help").contains("  split PATH METRES JUNCTION NEW ")
@@ -1280,6 +1311,28 @@ test "random steers and closures agree with the model" {
   })
 }
 
+// The warnings of cut-off names and set-aside steers, without the path that a steer names.
+fn lost_names_and_steers() -> List<Text> {
+  warnings = indented_lines(say("check")).filter(line => not line.contains("overfull"))
+  warnings.map(line => "{line.cut_text(" by ").0}")
+}
+
+test "random splits agree with the model, and cut off no name and set aside no steer" {
+  var commands = Commands.new(seed: each(0..15), has_ties: each(true, false)), expected = Model {}
+  with_server(() => {
+    for line in commands.opening_for_steering() { say_to_both(edit expected, line) }
+    for _ in 0..40 {
+      for line in commands.next_splitting(expected) {
+        lost = lost_names_and_steers()
+        say_to_both(edit expected, line)
+        if line.starts_with("split ") { expect lost_names_and_steers() == lost }
+      }
+
+      expect_listings(expected)
+    }
+  })
+}
+
 // ## Every kind of edit, when something fails
 
 // The junction "spare" has no paths left, and still has a name that was added there.
@@ -1305,6 +1358,9 @@ const saved_network: List<Text> = [
   "visit village",
   "add hut",
   "steer hut lane forest",
+  "visit top",
+  "steer bus forest",
+  "room forest 6",
   "visit fork",
   "room ridge 2",
 ]
@@ -1314,6 +1370,7 @@ const saved_edits: List<Text> = [
   "path track village top 900 0 0",
   "length lane 3000",
   "climb ridge 900 20",
+  "split forest 1333 glade pines",
   "place well fork Old Well",
   "rename hut Ruin",
   "delete junction spare",

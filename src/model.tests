@@ -116,6 +116,7 @@ pub fn Model.run(edit self, line: Str) -> Bool {
       edit trail = @trails.get(id) else return false
       (trail.up, trail.down) = (number(up), number(down))
     }
+    ["split", id, metres, junction, new_id] => return @split(id, number(metres), junction, new_id)
     ["place", id, junction, ..] => {
       name = words[3..].join(" ")
       if @places.has(id) or not @junctions.has(junction) or @is_taken(name, id) { return false }
@@ -181,6 +182,32 @@ pub fn Model.run(edit self, line: Str) -> Bool {
       return false
     }
     else => panic("the model has no such command")
+  }
+
+  true
+}
+
+fn Model.split(edit self, id: Text, metres: Int, junction: Text, new_id: Text) -> Bool {
+  Trail { from, to, metres: total, up, down, is_open } = copy (@trails.get(id) else return false)
+  if metres < 1 or total - metres < 1 or @junctions.has(junction) or @trails.has(new_id) {
+    return false
+  }
+
+  (kept_up, kept_down) = ((up * metres).floor_div(total), (down * metres).floor_div(total))
+  @junctions.add(junction)
+  @trails[id] = Trail { from, to: junction, metres, up: kept_up, down: kept_down, is_open }
+  @trails[new_id] = Trail {
+    from: junction,
+    to,
+    metres: total - metres,
+    up: up - kept_up,
+    down: down - kept_down,
+    is_open,
+  }
+
+  if @rooms.swap_remove((to, id)) is some(room) { @rooms[(to, new_id)] = room }
+  for place in @places.keys() {
+    if @steers.get((place, to)) == id { @steers[(place, to)] = new_id }
   }
 
   true

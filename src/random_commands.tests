@@ -11,6 +11,10 @@ const names: List<Text> = ["c", "b", "Old Well", "a1", "Hut", "a", "HUT", "Zinne
 // These are few, since only steers for the same place get in each other's way.
 const steered_places: List<Text> = ["a", "a-1"]
 
+// Splits enter these, which no opening does.
+const split_junctions: List<Text> = ["a-3", "d", "h", "i", "j"]
+const split_paths: List<Text> = ["a-3", "aa", "c1", "h", "i", "j", "k"]
+
 pub type Commands { rng: random.Rng, has_ties: Bool }
 
 pub fn Commands.new(seed: Int, has_ties: Bool) -> Commands {
@@ -30,7 +34,7 @@ pub fn Commands.opening(edit self) -> List<Text> {
 // The lines of one step. Most are accepted by a network like `current`.
 pub fn Commands.next(edit self, current: Model) -> List<Text> {
   (post, place) = (@pick(ids), @pick(ids))
-  match @rng.below(33) {
+  match @rng.below(35) {
     0..=2 => [@path()]
     3..=6 => [@closure(current)]
     7 => ["length {@known_path(current)} {@length()}"]
@@ -48,6 +52,7 @@ pub fn Commands.next(edit self, current: Model) -> List<Text> {
     16 | 17 => ["visit {post}", "add {place}", "remove {place}"]
     18 => ["visit {post}", "{@pick(["vist", "clos"])} {@pick(ids)}", "add {place}"]
     19..=26 => @next_steering(current)
+    27 | 28 => @split(current)
     else => ["visit {post}", "remove {place}", "add {place}"]
   }
 }
@@ -75,11 +80,41 @@ pub fn Commands.next_steering(edit self, current: Model) -> List<Text> {
   }
 }
 
-// Deletes a junction and all that's at it, and enters it again with some of the same ids.
-fn Commands.replace_junction(edit self, current: Model, id: Text) -> List<Text> {
-  contents = current.contents_of(id)
+// The lines of a step that splits a path, or changes what a later split has to deal with.
+pub fn Commands.next_splitting(edit self, current: Model) -> List<Text> {
+  match @rng.below(10) {
+    0..=3 => @split(current)
+    4 => clear_junction(current, @pick(split_junctions)) + [@path()]
+    5 => {
+      (post, place) = (@pick(split_junctions), @pick(steered_places))
+      ["visit {post}", "add {place}", @steer(current, post, place)]
+    }
+    else => @next_steering(current)
+  }
+}
+
+// May first set a room or a steer at either end. Some splits leave no second part, or use an id
+// that's taken.
+fn Commands.split(edit self, current: Model) -> List<Text> {
+  id = @known_path(current)
+  var lines = List<Text>(), length = 2
+  if current.trails.get(id) is some(trail) {
+    length = trail.metres
+    for end in [trail.from, trail.to] {
+      lines.push("visit {end}")
+      if @rng.below(2) == 0 { lines.push("room {id} {@pick([1, 2, 5])}") }
+      if @rng.below(2) == 0 { lines.push("steer {@pick(steered_places)} {id}") }
+    }
+  }
+
+  metres = @pick([1, length / 3, length / 2, length / 2, length - 1, length])
+  lines + ["split {id} {metres} {@pick(split_junctions + ["a"])} {@pick(split_paths + ["a"])}"]
+}
+
+// Deletes a junction and all that's at it.
+fn clear_junction(current: Model, id: Text) -> List<Text> {
   var lines = List<Text>()
-  for thing in contents {
+  for thing in current.contents_of(id) {
     lines += ["delete junction {id}", "delete {thing}"]
     path = thing.strip_prefix("path ") else continue
     if not current.trails[path].is_open { lines += ["reopen {path}", "delete {thing}"] }
@@ -90,8 +125,13 @@ fn Commands.replace_junction(edit self, current: Model, id: Text) -> List<Text> 
     }
   }
 
-  lines += ["delete junction {id}", "junction {id}"]
-  for thing in contents {
+  lines + ["delete junction {id}"]
+}
+
+// Deletes a junction and all that's at it, and enters it again with some of the same ids.
+fn Commands.replace_junction(edit self, current: Model, id: Text) -> List<Text> {
+  var lines = clear_junction(current, id) + ["junction {id}"]
+  for thing in current.contents_of(id) {
     is_path = thing.starts_with("path")
     rest = if is_path { "{@pick(ids)} {@length()} {@climb()}" } else { @pick(names) }
     lines.push("{thing} {id} {rest}")
