@@ -100,6 +100,27 @@ def steer(place, links):
     return f"steer {code(place)} " + " ".join(code(JUNCTIONS - 1 + link) for link in links)
 
 
+def split_at_quotas(console):
+    """Bypasses a junction in the middle of the chain, and then puts it back by a split."""
+    middle = JUNCTIONS // 2
+    at_middle = [n for n in range(PATHS) if n % (JUNCTIONS - 1) in (middle - 1, middle)]
+    split = f"split {code(at_middle[0])} 500000 {code(middle)} {code(at_middle[1])}"
+    console.say(f"split {code(0)} 1 more more", "ERR a network holds at most 2,000 junctions")
+
+    for n in at_middle:
+        console.say(f"delete path {code(n)}")
+    console.say(f"delete junction {code(middle)}")
+    for n in at_middle:
+        ends = f"{code(middle - 1)} {code(middle + 1)}"
+        console.say(f"path {code(n)} {ends} 1000000 100000 {90_000 + n}")
+    console.say(f"split {code(0)} 1 more more", "ERR a network holds at most 5,000 paths")
+
+    console.say(f"delete path {code(at_middle[1])}")
+    console.timed(split, f"OK split {code(at_middle[0])} at {code(middle)}")
+    console.say("junctions", "OK 2,000 junctions")
+    console.say("paths", "OK 5,000 paths")
+
+
 def run_steered_commands(console):
     visit, each = f"visit {code(0)}", STEERS // PLACES
     enter([
@@ -110,6 +131,7 @@ def run_steered_commands(console):
     console.timed(visit)
     console.timed(steer(0, range(each + 1)), "ERR a network holds at most 20,000 steers")
     console.timed(steer(0, range(each)))
+    split_at_quotas(console)
     console.timed("steers", "OK 20,000 steers")
     console.timed(f"route {code(0)} {code(0)}")
     console.timed(f"remove {code(0)}")
