@@ -7,9 +7,14 @@ import ./reply { Reply }
 import ./values { Id }
 
 pub fn run(edit network: Network, command: Edit) -> Reply {
-  // An arm keeps its own room until its path is deleted, and only `standard` changes the others'.
+  // An arm keeps its own room until its path is deleted, or a split passes it to the new path.
+  // Only `standard` changes the others'.
   claim every arm: Arm {
-    command == :delete(:path, arm.path) or network.own_room(arm) == (old network).own_room(arm)
+    command == :delete(:path, arm.path)
+      or network.own_room(arm) == match command {
+        :split(split) if succeeds => (old network).room_after(split, arm)
+        else => (old network).own_room(arm)
+      }
   }
 
   claim network.standard_room
@@ -24,12 +29,15 @@ pub fn run(edit network: Network, command: Edit) -> Reply {
     }
   }
 
-  // A steer stays until its place is deleted, and keeps its path from being deleted.
+  // A steer stays until its place is deleted, or a split passes it to the new path. It keeps its
+  // path from being deleted.
   claim every post: Id {
     every place: Id {
-      is_forgotten = succeeds and command == :delete(:place, place)
-      network.steer_at(post, place)
-        == if is_forgotten { none } else { (old network).steer_at(post, place) }
+      network.steer_at(post, place) == match command {
+        :delete(:place, deleted) if succeeds and deleted == place => none
+        :split(split) if succeeds => (old network).steer_after(split, post, place)
+        else => (old network).steer_at(post, place)
+      }
     }
   }
 
@@ -45,6 +53,9 @@ pub fn run(edit network: Network, command: Edit) -> Reply {
       now.status == was.status
     }
   }
+
+  // Nor does a split, for either part. The parts add up to the old path.
+  claim if succeeds and command is :split(split) { network.has_split_path(old network, split) }
 
   // No place is given a name that a hiker would take for another's.
   claim if succeeds { network.has_no_new_namesakes(old network) }
