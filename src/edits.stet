@@ -57,6 +57,8 @@ pub fn run(edit network: Network, command: Edit) -> Reply {
   // Nor does a split, for either part. The parts add up to the old path.
   claim if succeeds and command is :split(split) { network.has_split_path(old network, split) }
 
+  claim if succeeds and (old network).has_no_loose_ends() { network.has_no_loose_ends() }
+
   // No place is given a name that a hiker would take for another's.
   claim if succeeds { network.has_no_new_namesakes(old network) }
 

@@ -59,6 +59,22 @@ pub Network is store.Tables
 
 pub fn Network.new() -> Network { Network {} }
 
+// Whether each path ends at junctions, and each steer names a path that ends at its post.
+pub spec fn Network.has_no_loose_ends(self) -> Bool {
+  (every id: Id {
+    if @paths.row(id) is some(path) {
+      @junctions.row(path.from) is not none and @junctions.row(path.to) is not none
+    }
+  })
+    and every key: (Id, Id) {
+      if @steers.row(key) is some(id) { @has_arm(key.1, id) }
+    }
+}
+
+spec fn Network.has_arm(self, post: Id, id: Id) -> Bool {
+  @paths.row(id) is some(path) and (path.from == post or path.to == post)
+}
+
 fn check_quota(kind: Kind, count: Size) {
   if count >= kind.quota { fail Refusal.over_quota(kind) }
 }
@@ -77,6 +93,7 @@ pub fn Network.add_junction(edit self, id: Id) {
 
 pub fn Network.delete_junction(edit self, id: Id) {
   claim identical(self, Network { ..old self, junctions: @junctions, additions: @additions })
+  claim if (old self).has_no_loose_ends() { @has_no_loose_ends() }
   claim every post: Id {
     every place: Id {
       is_forgotten = succeeds and post == id and @places.row(place) is not none
@@ -85,8 +102,8 @@ pub fn Network.delete_junction(edit self, id: Id) {
   }
 
   @check_junction(id)
-  for row in @paths.all() {
-    if row.value().touches(id) { fail Refusal.in_use(:path, row.key()) }
+  for path_id, path in @paths.all().to_map() {
+    if path.touches(id) { fail Refusal.in_use(:path, path_id) }
   }
 
   for row in @places.all() {

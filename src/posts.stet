@@ -20,6 +20,7 @@ pub fn run(edit network: Network, post: Id, command: PostEdit) -> Reply {
   claim network.standard_room == old network.standard_room
   claim identical(network.paths, old network.paths)
   claim identical(network.places, old network.places)
+  claim if succeeds and (old network).has_no_loose_ends() { network.has_no_loose_ends() }
 
   // Only the name that's given is added or removed, and only at this post.
   claim if succeeds {

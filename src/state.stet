@@ -21,6 +21,9 @@ pub State is saved_state.Stored {
     // The schedule's claims rely on this.
     proved require if before.network.has_distinct_names() { after.network.has_distinct_names() }
 
+    // So a new junction has no steers, which the claims about a split rely on.
+    proved require if before.network.has_no_loose_ends() { after.network.has_no_loose_ends() }
+
     // The same revision always means the same network, which is how a trial is known to be fresh.
     proved require after.revision > before.revision
       or (after.revision == before.revision and identical(after.network, before.network))
@@ -39,6 +42,8 @@ pub State is saved_state.Stored {
 }
 
 pub proof fn new_state_has_distinct_names() { claim State {}.network.has_distinct_names() }
+
+pub proof fn new_state_has_no_loose_ends() { claim State {}.network.has_no_loose_ends() }
 
 pub const database = saved_state.Database<State>.new()
 

@@ -46,6 +46,7 @@ fn Network.steers_for(self, place: Id) -> Steers {
 // this fails, discard the network, since some of the steers may have been set.
 pub fn Network.steer(edit self, from: Id, place: Id, paths: [Id]) -> List<Step> {
   claim identical(self, Network { ..old self, steers: @steers })
+  claim if (old self).has_no_loose_ends() { @has_no_loose_ends() }
 
   // It removes no steer, and leaves other places' alone. Each that it sets is in force.
   claim every post: Id {
@@ -59,7 +60,8 @@ pub fn Network.steer(edit self, from: Id, place: Id, paths: [Id]) -> List<Step> 
   given = @steers_along(from, place, paths)
   for post, path in given {
     invariant every key: (Id, Id) {
-      @steers.row(key) == (old @steers).row(key) or (key.0 == place and given.has(key.1))
+      @steers.row(key) == (old @steers).row(key)
+        or (key.0 == place and given.has(key.1) and @steers.row(key) == given.get(key.1))
     }
 
     @steers.put((place, post), path)
@@ -76,6 +78,10 @@ pub fn Network.steer(edit self, from: Id, place: Id, paths: [Id]) -> List<Step> 
 
 // A steer for each post that a hiker leaves, if she walks these paths in order.
 fn Network.steers_along(self, from: Id, place: Id, paths: [Id]) -> Steers {
+  claim if succeeds {
+    every post, id in result { @has_arm(post, id) }
+  }
+
   goal = @place(place).junction
   var given: Steers = Map(), junction = from
   for id in paths {
