@@ -59,6 +59,11 @@ pub fn run(edit network: Network, command: Edit) -> Reply {
 
   claim if succeeds and (old network).has_no_loose_ends() { network.has_no_loose_ends() }
 
+  // This is what the proofs that a split loses no name and no steer start from.
+  claim if succeeds and command is :split(split) and (old network).has_no_loose_ends() {
+    network.is_split_of(old network, split)
+  }
+
   // No place is given a name that a hiker would take for another's.
   claim if succeeds { network.has_no_new_namesakes(old network) }
 
