@@ -52,6 +52,7 @@ Type the lines marked `>`, without the mark. A reply is any number of indented l
 |-|-|
 | Enter the network, in metres | `junction ID`, `path ID FROM TO METRES [UP DOWN]`, `climb PATH UP DOWN`, `place ID JUNCTION NAME` |
 | Correct it | `length PATH METRES`, `rename PLACE NAME`, `delete junction\|path\|place ID` |
+| Put a post partway along a path | `split PATH METRES JUNCTION NEW` |
 | Look at it | `junctions`, `paths`, `places`, `steers`, `route JUNCTION PLACE` |
 | Edit a post | `visit JUNCTION`, and then `add PLACE`, `remove PLACE`, `show`, `leave` |
 | Choose a name's route | at a post, `steer PLACE PATH...`, `unsteer PLACE`, `unsteer PLACE all` |
@@ -85,6 +86,20 @@ A steer is in force if some open walk from its post reaches its place and obeys 
 
 `unsteer PLACE` removes the place's steer at this post, and `unsteer PLACE all` removes its steers everywhere. A path can't be deleted while a steer names it.
 
+## Splitting a path
+`split PATH METRES JUNCTION NEW` enters the new junction JUNCTION, METRES along PATH from its FROM end. PATH then ends there, and the rest becomes the path NEW. It needs no visit. With the network above, before its closure:
+
+    > split ridge 500 bench crest
+      ridge: fork to bench, 500 m, up 75, down 0; 19 min out, 13 min back
+      crest: bench to top, 1500 m, up 225, down 0; 57 min out, 39 min back
+    OK split ridge at bench
+
+PATH keeps the same share of its ascent, and of its descent, as of its length, each rounded down to a whole metre. NEW gets the rest, and each part is timed by itself. If PATH is closed, so is NEW, and each has to be reopened.
+
+A room or a steer for PATH at its old TO end passes to NEW, and those at the FROM end stay. The new post has the standard room, and no added names or steers.
+
+A split is refused if PATH is unknown, if either part would be under 1 m, if JUNCTION or NEW exists already, or if the network would hold too many junctions or paths. Like any correction, it changes the working schedule at once, makes trials stale, and leaves the approved wording alone.
+
 ## What's proved
 The proofs take the store library's word for its tables, and are about calls that don't panic. Apart from those about unknown commands, they start from a parsed command. They stop at the values that a reply is written from.
 
@@ -102,10 +117,18 @@ Where those tie a plate to the paths' times, the places, the added names or the 
 **Edits**
 - No edit gives a place a name that reads the same as another's.
 - An added name stays until it's removed at that post, or its place or post is deleted.
-- A steer stays until that place is steered again, unsteered or deleted, and a path that it names can't be deleted. `steer` changes only that place's steers, removes none, and sets none that isn't in force. `unsteer` removes just those that it's asked to.
-- An arm's room is the one last set for it, or else the standard. No other edit changes it, except deleting its path.
+- A steer stays until that place is steered again, unsteered or deleted, or a split passes it to the new path. A path that it names can't be deleted. `steer` changes only that place's steers, removes none, and sets none that isn't in force. `unsteer` removes just those that it's asked to.
+- An arm's room is the one last set for it, or else the standard. No other edit changes it, except deleting its path, or a split that passes a room from the old path to the new.
 - No correction, and no edit at a post, closes or reopens a path. No saved change, whichever command makes it, takes a closed path out of the network. So it stays closed until a trial of reopening it is confirmed.
 - An edit is only answered with OK once the store says that it's saved. No other command, such as a trial, writes to the store.
+
+**Splits**
+- The two parts lead between the old path's ends by way of the new junction, and add up to its length, ascent and descent. The first has the length that was given, and that share of each climb, rounded down. Both are open if the old path was, and closed if it was.
+- The rooms and steers for the old path at its TO end pass to the new path. No other path, room or steer changes, and no place or added name.
+- The new post has no steers. A name that an open walk led to from a post where it was added is still on that post, and a steer that was in force still is.
+- A split is refused only for the reasons given above.
+
+The last two suppose that each path ends at junctions, and that each steer names a path at its post. That's proved of a new network, and no saved change can break it.
 
 **Approval**
 - The search for overfull arms finds all of them and no others. `check` and `approve` report what it finds in the working schedule, and succeed exactly when that's nothing.
@@ -122,14 +145,15 @@ Where those tie a plate to the paths' times, the places, the added names or the 
 - Only `visit` starts a visit, and no post is edited without one. Only `close` or `reopen` starts a trial, and nothing is confirmed without one.
 
 ## What's checked at run time
-Each step of a route is checked against the search's times as it's taken, and a mismatch would end that connection rather than give a wrong plate. So would a time of over 35 million years, where the claims about walks stop.
+Each step of a route is checked against the search's times as it's taken, and a mismatch would end that connection rather than give a wrong plate. So would a time of over 35 million years, where the claims about walks stop. Those about what a split keeps stop at half that.
 
 ## What's only tested
 - Parsing, such as which words are commands and that a name has something visible in it. Also the text of replies, including how a time is worded and what an unknown command ended.
 - That the session passes each command to the code that's proved for it, with that connection's own post and trial.
-- That junctions, paths, places, steers and corrections are stored as they were typed, and when an edit is refused.
+- That junctions, paths, places, steers and corrections are stored as they were typed, and when an edit other than a split is refused.
+- That a split's new post has the standard room and no added names, even if a deleted post had its id.
 - Which names count as reading the same, such as in capitals or with an invisible character.
 - Which of two equally quick routes is signed. Also what `route`, `steer`, `steers`, `show`, `changes` and `approved` list, a trial's warnings of overfull arms, cut-off names and set-aside steers, and the order of warnings.
-- That what the store has saved survives. In simulation, each kind of edit is read back after a kill, a power cut and a shutdown, and is tried with a crash or a disk fault at each write. Clients that act at once are simulated too.
+- That what the store has saved survives, and that an edit such as a split is saved whole or not at all. In simulation, each kind of edit is read back after a kill, a power cut and a shutdown, and is tried with a crash or a disk fault at each write. Clients that act at once are simulated too.
 
 Besides examples, random sessions with every kind of edit, and with restarts, are compared with a slow model in src/model.tests.
