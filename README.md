@@ -126,7 +126,7 @@ Where those tie a plate to the paths' times, the places, the added names or the 
 - The two parts lead between the old path's ends by way of the new junction, and add up to its length, ascent and descent. The first has the length that was given, and that share of each climb, rounded down. Both are open if the old path was, and closed if it was.
 - The rooms and steers for the old path at its TO end pass to the new path. No other path, room or steer changes, and no place or added name.
 - The new post has no steers. A name that an open walk led to from a post where it was added is still on that post, and a steer that was in force still is.
-- A split is refused only for the reasons given above.
+- A split is refused only for the reasons given above, or if it can't be saved.
 
 The last two suppose that each path ends at junctions, and that each steer names a path at its post. That's proved of a new network, and no saved change can break it.
 
