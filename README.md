@@ -101,59 +101,66 @@ A room or a steer for PATH at its old TO end passes to NEW, and those at the FRO
 A split is refused if PATH is unknown, if either part would be under 1 m, if JUNCTION or NEW exists already, or if the network would hold too many junctions or paths. Like any correction, it changes the working schedule at once, makes trials stale, and leaves the approved wording alone.
 
 ## What's proved
-The proofs take the store library's word for its tables, and are about calls that don't panic. Apart from those about unknown commands, they start from a parsed command. They stop at the values that a reply is written from.
+These rules are proved of what the server works out and hands to its store. Two jobs around them are only tested: getting each typed command to the proved code, and writing that code's plates and warnings into the reply. The proofs trust the store library, and don't cover a command that stops on an internal error.
 
 **The plates of the working schedule**
+
+The approved wording is a copy of an earlier working schedule. So after a closure it can still lead onto the closed path, until you approve again.
 - Where an arm shows a name, the next junction is that name's destination, or shows it too. A post gives a name one direction and one time.
 - Following a name, steered or not, never leads in a circle, or onto a closed path.
 - Signed times never increase along a route. Each is the sum of the remaining paths' times in the direction walked, rounded up by less than five minutes. A path's time is that of the formula above, rounded up to a second.
 - Every name on a plate is a place's, and leads to that place's junction. No open walk from that post that obeys the place's steers in force is quicker than the signed route.
-- A name is on each post where it was added, if any open route leads from there to the place, whatever its steers. Otherwise it's counted as cut off. It's on no posts but those and the ones on their routes.
+- A name is on each post where it was added, if any open route leads from there to the place, whatever its steers. Otherwise it's counted as cut off.
+- A name is only on posts where it was added, and on the routes from them.
 - A post shows a steered name on no other arm, unless that steer is counted as set aside. A steer is counted so exactly when it isn't in force.
 - No plate is blank. Each names a place only once, and lists the shortest signed time first.
 
-Where those tie a plate to the paths' times, the places, the added names or the steers, they suppose that no two places have the very same name. That's proved of a new network, and no saved change can break it.
+Some of these rely on no two places having the very same name, which is proved too.
 
 **Edits**
-- No edit gives a place a name that reads the same as another's.
+- No edit gives a place a name that the server reads the same as another's. Whether it reads names as a hiker would is only tested.
 - An added name stays until it's removed at that post, or its place or post is deleted.
-- A steer stays until that place is steered again, unsteered or deleted, or a split passes it to the new path. A path that it names can't be deleted. `steer` changes only that place's steers, removes none, and sets none that isn't in force. `unsteer` removes just those that it's asked to.
+- A steer stays until that place is steered again, unsteered or deleted, or a split passes it to the new path. A path that it names can't be deleted.
+- `steer` changes only that place's steers, removes none, and sets none that isn't in force. `unsteer` removes just those that it's asked to.
 - An arm's room is the one last set for it, or else the standard. No other edit changes it, except deleting its path, or a split that passes a room from the old path to the new.
-- No correction, and no edit at a post, closes or reopens a path. No saved change, whichever command makes it, takes a closed path out of the network. So it stays closed until a trial of reopening it is confirmed.
+- No correction, and no edit at a post, closes or reopens a path. A closed path can't be deleted, so it stays closed until a trial of reopening it is confirmed.
 - An edit is only answered with OK once the store says that it's saved. No other command, such as a trial, writes to the store.
 
 **Splits**
 - The two parts lead between the old path's ends by way of the new junction, and add up to its length, ascent and descent. The first has the length that was given, and that share of each climb, rounded down. Both are open if the old path was, and closed if it was.
 - The rooms and steers for the old path at its TO end pass to the new path. No other path, room or steer changes, and no place or added name.
-- The new post has no steers. A name that an open walk led to from a post where it was added is still on that post, and a steer that was in force still is.
+- The new post has no steers.
+- A split cuts off no name, and sets aside no steer. A name may still change its time or its route.
 - A split is refused only for the reasons given above, or if it can't be saved.
 
-The last two suppose that each path ends at junctions, and that each steer names a path at its post. That's proved of a new network, and no saved change can break it.
+Some of these rely on each path ending at junctions, and each steer naming a path at its post, which is proved too.
 
 **Approval**
-- The search for overfull arms finds all of them and no others. `check` and `approve` report what it finds in the working schedule, and succeed exactly when that's nothing.
-- An approval saves the working schedule and changes nothing else. No saved change, whichever command makes it, can set the approved wording to anything but the network's own schedule, or to one that's overfull at the time.
+- Every overfull arm is found, and no other. `check` and `approve` answer OK exactly when the working schedule has none, unless the approval can't be saved.
+- The approved wording only ever changes to the working schedule, and only when no arm is overfull. That each `approve` that gets OK does update it is only tested.
+- `approve` leaves the network as it was.
 
 **Closures**
-- A trial is accepted exactly when each of its paths exists and has the other status, once parsing has dropped any repeats. It lists every plate whose wording would differ, and no other.
-- A trial starts from the working schedule. If that isn't the approved one, the trial says so.
-- Every saved change to the network raises its revision, and a trial from another revision is refused.
-- A trial of the network as it still stands is confirmed. That changes the plates just as listed, and in the network only the status of the paths that were named. The approved wording stays as it was.
+- You can try closing any open paths, or reopening any closed ones, and no others. The trial finds every plate whose wording would differ, and no other.
+- A trial starts from the working schedule, and says so if that differs from the approved wording. Reading the approved wording back to compare it is only tested.
+- `confirm` is refused if the network has changed since the trial. It's accepted if no edit has been saved since then, unless it can't be saved itself.
+- Confirming changes just the plates that the trial found, in the way that it found. It closes or reopens the paths that were named, and leaves the rest of the network and the approved wording as they were.
 
 **Unknown commands**
 - A line in which no command is recognized is refused, and leaves its connection with no visit and no trial.
-- Only `visit` starts a visit, and no post is edited without one. Only `close` or `reopen` starts a trial, and nothing is confirmed without one.
+- Only `visit` starts a visit, and `add`, `remove`, `steer`, `unsteer` and `room` do nothing without one. Only `close` or `reopen` starts a trial, and nothing is confirmed without one.
 
 ## What's checked at run time
 Each step of a route is checked against the search's times as it's taken, and a mismatch would end that connection rather than give a wrong plate. So would a time of over 35 million years, where the claims about walks stop. Those about what a split keeps stop at half that.
 
 ## What's only tested
 - Parsing, such as which words are commands and that a name has something visible in it. Also the text of replies, including how a time is worded and what an unknown command ended.
-- That the session passes each command to the code that's proved for it, with that connection's own post and trial.
+- That each command reaches the code that's proved for it, with that connection's own post and trial, and isn't refused on the way there or back.
 - That junctions, paths, places, steers and corrections are stored as they were typed, and when an edit other than a split is refused.
 - That a split's new post has the standard room and no added names, even if a deleted post had its id.
 - Which names count as reading the same, such as in capitals or with an invisible character.
-- Which of two equally quick routes is signed. Also what `route`, `steer`, `steers`, `show`, `changes` and `approved` list, a trial's warnings of overfull arms, cut-off names and set-aside steers, and the order of warnings.
+- Which of two equally quick routes is signed.
+- That each reply lists all that it should, in order. That includes the plates of `schedule`, `approved` and a trial, and every warning of an overfull arm, a cut-off name or a set-aside steer.
 - That what the store has saved survives, and that an edit such as a split is saved whole or not at all. In simulation, each kind of edit is read back after a kill, a power cut and a shutdown, and is tried with a crash or a disk fault at each write. Clients that act at once are simulated too.
 
 Besides examples, random sessions with every kind of edit, and with restarts, are compared with a slow model in src/model.tests.
