@@ -40,3 +40,43 @@ Each of these was seen, and none breaks a written rule. Those that could hurt mo
 - A second server on one folder, a linked folder, data from the first version, each data file cut short, changed or removed, and the folder removed, replaced or moved while in use. Each loss was refused or logged. After a kill, a journal that lacks the end of its last edit opens without that edit, and only the log says so.
 - The largest schedule, with a million lines: a trial took under 4 s, and repeated trials 1.8 GB. Three at once took 5 s and 3.9 GB. An approval of 7,996 plates was read back after a kill.
 - Not tried: the five-minute and two-hour time limits, and a full disk.
+
+## 2027-01-09, a second review, of 3084233
+The code is the same as above, and this review looked where that one didn't. It found two bugs, and neither gives a wrong route or time, or loses data. The examples start from the same network.
+
+### Bugs
+**1. After a split, `changes` has her replace a plate that's still right.** This happens whenever the split path has an approved plate at its FROM end.
+- Input: `split lane 1000 bridge meadow`, `changes`.
+- Right answer: `put up bridge/meadow to fork`, and `OK 1 plate changed since the last approval`. NOTES.md says that a plate is the wording on one arm. The village's arm is still `village/lane`, and still reads `Eagle Hut 1 h 45 min`. The next junction's id changes in the listing, but that isn't on the plate.
+- What it did: it counted three plates. Made from this list, one plate is wasted, and worked in this order, the village's arm is left bare.
+
+      put up bridge/meadow to fork
+        now: Eagle Hut 1 h 30 min
+      put up village/lane to bridge
+        now: Eagle Hut 1 h 45 min
+      take down village/lane to fork
+        was: Eagle Hut 1 h 45 min
+      OK 3 plates changed since the last approval
+
+- If the time does change, as with `split lane 333 a b`, that arm is again put up and then taken down. It should be one `replace`.
+
+**2. An accented i can make a second place with the same name.** This is minor. Text that's copied from some PDFs spells í as a dotless ı and an accent. Below, `<i>` stands for that (U+0131 U+0301, the bytes C4 B1 CC 81), which looks just like í.
+- Input: `place rio top Río Frío`, `place twin fork R<i>o Fr<i>o`, `add rio`, `add twin`, `approve`.
+- Right answer: the second place is refused. NOTES.md says that the dot on an i makes no difference, and `Rıo` is indeed refused beside `Rio`.
+- What it did: each line got OK. The approved plate is `village/lane to fork: R<i>o Fr<i>o 30 min | Eagle Hut 1 h 45 min | Río Frío 1 h 45 min`, so it shows Río Frío with two times. î gets past in the same way.
+
+### For the owner to decide
+1. **Should `changes` list an unchanged plate at a split path's TO end?** With Old Inn signed from the top and approved, the split in bug 1 also gives `take down fork/lane to village` and `put up fork/meadow to bridge`, both `Old Inn 30 min`. That arm's path has a new id, but the plate outside could stay.
+2. **A visit outlives its post.** She visits `spur`, and another connection deletes it and reuses the id in `split ridge 500 spur crest`. Her `add hut` then gets OK at the new post, which she hasn't seen. Should it be refused?
+3. **Pausing a long reply for a minute ends the connection,** and so its visit and trial. That was seen with the largest `schedule`, read as a pager would. The limit is the server library's, but NOTES.md leaves it out of the reasons for closing a connection.
+4. **A few more names that look alike count as different,** as in question 7 above: `❝Eagle❞ Hut` beside `"Eagle" Hut`, and U+02D7 or U+2043 for a hyphen. The format characters U+FFF9 to U+FFFB, which some fonts don't show, are each accepted as a whole name.
+
+### What was tried
+- Every assigned character of Unicode 14 but the private ones, as a name that's then looked up in a post's view. About 21,000 pairs of names that differ in case, form, dash or quotation mark. Every byte before, between and after a command's words.
+- Writes that fail, by a limit on file size at four sizes, in place of a full disk. Each edit was refused, saving resumed once the limit was lifted, and a restart gave the same answers.
+- 150 approvals of 3,998 full plates with 120-byte names. The data folder levelled off at 446 MB, and was 11 MB after a restart. After 25 kills during or just after such an approval, the wording was always wholly old or wholly new, and new if it had got OK.
+- On the largest steered network: an edit during a trial and during an approval, six approvals at once, clients that hang up before the reply, and a shutdown during a trial. Another client's reads waited under 0.3 s.
+- 1,000 connections that each hold a trial, and confirm at once. Just one was accepted.
+- Data carried from the first version through the steering version to this one, with a closure, rooms, steers and names that are now refused.
+- `--data` as `-`, as a file, and as a folder that holds other files, which were left alone. A port in use, SIGHUP, SIGINT, and scripts that half-close or never read.
+- The five-minute limit: a line that took 275 s was accepted, and half a line was dropped at 300 s without being run.
