@@ -80,3 +80,4 @@ The code is the same as above, and this review looked where that one didn't. It 
 - Data carried from the first version through the steering version to this one, with a closure, rooms, steers and names that are now refused.
 - `--data` as `-`, as a file, and as a folder that holds other files, which were left alone. A port in use, SIGHUP, SIGINT, and scripts that half-close or never read.
 - The five-minute limit: a line that took 275 s was accepted, and half a line was dropped at 300 s without being run.
+- The two-hour limit: idle connections were closed at 7,200 s, with an ERR line. A trial and a visit still worked after 110 idle minutes.
