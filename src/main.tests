@@ -1085,6 +1085,120 @@ test "help explains splitting" {
   })
 }
 
+// ## The approved plates, after later edits
+
+// The inn is signed from the top too, so the lane and the ridge have an approved plate at each end.
+fn with_four_plates(scenario: fn()) {
+  with_hill_and_inn(() => {
+    say_all(["visit top", "add inn", "visit village", "approve"])
+    scenario()
+  })
+}
+
+const four_plates = """
+    fork/lane to village: Old Inn 30 min
+    fork/ridge to top: Eagle Hut 1 h 15 min
+    top/ridge to fork: Old Inn 1 h 25 min
+    village/lane to fork: Eagle Hut 1 h 45 min
+  OK 4 approved plates
+  """
+
+const no_changes = "OK 0 plates changed since the last approval"
+
+test "after a split, the changes leave out the plates at its ends that are still right" {
+  with_four_plates(() => {
+    say_all(["split lane 1000 bridge meadow"])
+    listed = """
+        put up bridge/lane to village
+          now: Old Inn 15 min
+        put up bridge/meadow to fork
+          now: Eagle Hut 1 h 30 min
+      OK 2 plates changed since the last approval
+      """
+    expect say("changes") == listed
+    restart(each(Stop.all))
+    expect say("changes") == listed
+    expect say("approved") == four_plates
+    expect say("approve") == "OK 6 plates approved"
+    expect say("changes") == no_changes
+  })
+}
+
+test "a plate that a split changes is replaced, under the name that its arm has today" {
+  with_four_plates(() => {
+    say_all(["split lane 333 gate meadow"])
+    expect say("changes") == """
+        replace fork/meadow to gate
+          was: Old Inn 30 min
+          now: Old Inn 35 min
+        put up gate/lane to village
+          now: Old Inn 5 min
+        put up gate/meadow to fork
+          now: Eagle Hut 1 h 45 min
+        replace village/lane to gate
+          was: Eagle Hut 1 h 45 min
+          now: Eagle Hut 1 h 50 min
+      OK 4 plates changed since the last approval
+      """
+  })
+}
+
+test "an arm stays the same arm through a second split" {
+  with_four_plates(() => {
+    say_all(["split lane 1000 bridge meadow", "split meadow 500 stile field"])
+    expect indented_lines(say("changes")).filter(line => not line.starts_with(" ")) == [
+      "put up bridge/lane to village",
+      "put up bridge/meadow to stile",
+      "put up stile/field to fork",
+      "put up stile/meadow to bridge",
+    ]
+
+    say_all(["visit top", "remove inn"])
+    expect say("changes") == """
+        put up bridge/meadow to stile
+          now: Eagle Hut 1 h 30 min
+        take down fork/field to stile
+          was: Old Inn 30 min
+        put up stile/field to fork
+          now: Eagle Hut 1 h 25 min
+        take down top/ridge to fork
+          was: Old Inn 1 h 25 min
+      OK 4 plates changed since the last approval
+      """
+  })
+}
+
+test "a deleted part's plate comes down under its approved name, unless that path is entered again" {
+  with_four_plates(() => {
+    say_all(["split lane 1000 bridge meadow", "delete path lane", "delete path meadow"])
+    expect say("changes") == """
+        take down fork/lane to village
+          was: Old Inn 30 min
+        take down fork/ridge to top
+          was: Eagle Hut 1 h 15 min
+        take down top/ridge to fork
+          was: Old Inn 1 h 25 min
+        take down village/lane to fork
+          was: Eagle Hut 1 h 45 min
+      OK 4 plates changed since the last approval
+      """
+
+    say_all([each("path lane village fork 2000", "path lane fork village 2000")])
+    expect say("changes") == no_changes
+    expect say("close forest") == "OK closing forest would change 0 plates; confirm or cancel"
+  })
+}
+
+test "a trial has no note if a split has only renamed an arm" {
+  with_hill_and_inn(() => {
+    say_all(["remove hut", "place well fork Well", "add well", "approve"])
+    say_all(["split lane 1999 gate step", "delete place well", "place well gate Well", "add well"])
+    expect say("schedule") == "  village/lane to gate: Well 30 min\nOK 1 plate"
+    expect say("changes") == no_changes
+    expect say("close forest") == "OK closing forest would change 0 plates; confirm or cancel"
+  })
+}
+
 // ## Unknown commands
 
 const unknown_command = "ERR unknown command; try help"
