@@ -1447,6 +1447,20 @@ test "random splits agree with the model, and cut off no name and set aside no s
   })
 }
 
+test "the approved plates are followed through random edits and restarts, as in the model" {
+  var commands = Commands.new(seed: each(0..30), has_ties: each(true, false)), expected = Model {}
+  with_server(() => {
+    for line in commands.opening_with_approval() { say_to_both(edit expected, line) }
+    for step in 1..=40 {
+      for line in commands.next_after_approval(expected) { say_to_both(edit expected, line) }
+      if step % 13 == 0 { restart(Stop.all[step % 3]) }
+      for query in ["changes", "approved"] {
+        expect indented_lines(say(query)) == expected.listing(query)
+      }
+    }
+  })
+}
+
 // ## Every kind of edit, when something fails
 
 // The junction "spare" has no paths left, and still has a name that was added there.

@@ -7,8 +7,10 @@ pub data Site { name: Text, junction: Text }
 // A post, a trail and the junction at its other end.
 pub type Arm = (Text, Text, Text)
 
-// The minutes and the names on each arm, in order.
-pub type Plates = Map<Arm, List<(Int, Text)>>
+// The minutes and the names on an arm, in order.
+pub type Plate = List<(Int, Text)>
+
+pub type Plates = Map<Arm, Plate>
 
 pub data Model {
   junctions: Set<Text> = Set(),
@@ -19,6 +21,8 @@ pub data Model {
   standard: Int = 4,
   rooms: Map<(Text, Text), Int> = Map(),  // By post and trail.
   approved: Plates = Map(),
+  // The post and the trail that each approved plate hangs at, unless that trail was deleted.
+  hung: Map<Arm, (Text, Text)> = Map(),
   visiting: Text = "",
 }
 
@@ -92,6 +96,41 @@ fn Model.overfull(self, plates: Plates) -> List<Arm> {
   plates.keys().sorted().filter(arm => plates[arm].size > @room(arm))
 }
 
+// ## The approved plates
+
+// A trail with an approved id and ends is the approved trail. Its arms get their plates, unless a
+// plate hangs elsewhere or the arm has another.
+fn Model.recognize_trails(edit self) {
+  for arm in @approved.keys() {
+    (post, id, toward) = arm
+    if @trails.get(id)?.other_end(post) != toward { continue }
+    if not @hung.has(arm) and not @hung.values().has((post, id)) { @hung[arm] = (post, id) }
+  }
+}
+
+fn Model.arm_at(self, post: Text, id: Text) -> Arm {
+  (post, id, @trails[id].other_end(post) else panic("the trail ends at that post"))
+}
+
+// Walks round the posts with the working schedule. Returns the lines for each plate to change.
+fn Model.work_to_do(self) -> List<List<Text>> {
+  working = @plates()
+  var jobs = List<(Arm, List<Text>)>()
+  for arm, plate in @approved {
+    if not @hung.has(arm) { jobs.push((arm, job_lines(arm, plate, none))) }
+  }
+
+  for id, trail in @trails {
+    for post in [trail.from, trail.to] {
+      arm = @arm_at(post, id)
+      found = @hung.keys().first_where(it => @hung[it] == (post, id)).map(it => @approved[it])
+      if found != working.get(arm) { jobs.push((arm, job_lines(arm, found, working.get(arm)))) }
+    }
+  }
+
+  jobs.sorted_by(job => job.0).map(job => job.1)
+}
+
 // ## Commands
 
 fn number(word: Str) -> Int { word.to_int() else panic("the tests send whole numbers") }
@@ -107,6 +146,7 @@ pub fn Model.run(edit self, line: Str) -> Bool {
       }
 
       @trails[id] = Trail { from, to, metres: number(metres), up: number(up), down: number(down) }
+      @recognize_trails()
     }
     ["length", id, metres] => {
       edit trail = @trails.get(id) else return false
@@ -136,7 +176,9 @@ pub fn Model.run(edit self, line: Str) -> Bool {
       if @trails.get(id)?.is_open == false { return false }
       if @steers.values().has(id) { return false }
       @rooms.retain((arm, _) => arm.1 != id)
-      return @trails.swap_remove(id) is not none
+      if @trails.swap_remove(id) is none { return false }
+      @hung.retain((_, spot) => spot.1 != id)
+      @recognize_trails()
     }
     ["delete", "place", id] => {
       @added.retain(((place, _)) => place != id)
@@ -171,6 +213,8 @@ pub fn Model.run(edit self, line: Str) -> Bool {
       plates = @plates()
       if not @overfull(plates).is_empty() { return false }
       @approved = plates
+      @hung.clear()
+      @recognize_trails()
     }
     ["close" | "reopen", ..] => {
       is_opening = words[0] == "reopen"
@@ -210,6 +254,11 @@ fn Model.split(edit self, id: Text, metres: Int, junction: Text, new_id: Text) -
     if @steers.get((place, to)) == id { @steers[(place, to)] = new_id }
   }
 
+  for arm in @hung.keys() {
+    if @hung[arm] == (to, id) { @hung[arm] = (to, new_id) }
+  }
+
+  @recognize_trails()
   true
 }
 
@@ -265,7 +314,7 @@ pub fn Model.listing(self, query: Str) -> List<Text> {
     })
     "schedule" => plate_lines(@plates())
     "approved" => plate_lines(@approved)
-    "changes" => change_lines(@approved, @plates())
+    "changes" => @work_to_do().flat_map(lines => lines)
     "check" => @problem_lines()
     else => panic("the model has no such listing")
   }
@@ -355,14 +404,14 @@ fn changed_arms(was: Plates, now: Plates) -> List<Arm> {
 }
 
 fn change_lines(was: Plates, now: Plates) -> List<Text> {
-  var lines = List<Text>()
-  for arm in changed_arms(was, now) {
-    work = if not was.has(arm) { "put up" } else if now.has(arm) { "replace" } else { "take down" }
-    lines.push("{work} {arm_text(arm)}")
-    if was.get(arm) is some(plate) { lines.push("  was: {wording(plate)}") }
-    if now.get(arm) is some(plate) { lines.push("  now: {wording(plate)}") }
-  }
+  changed_arms(was, now).flat_map(arm => job_lines(arm, was.get(arm), now.get(arm)))
+}
 
+fn job_lines(arm: Arm, was: Plate?, now: Plate?) -> List<Text> {
+  work = if was is none { "put up" } else if now is none { "take down" } else { "replace" }
+  var lines: List<Text> = ["{work} {arm_text(arm)}"]
+  if was is some(plate) { lines.push("  was: {wording(plate)}") }
+  if now is some(plate) { lines.push("  now: {wording(plate)}") }
   lines
 }
 

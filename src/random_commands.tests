@@ -93,6 +93,41 @@ pub fn Commands.next_splitting(edit self, current: Model) -> List<Text> {
   }
 }
 
+// A network with names at every post, which has just been approved.
+pub fn Commands.opening_with_approval(edit self) -> List<Text> {
+  var lines = @opening() + ["standard 20"]
+  for post in ids {
+    lines += ["visit {post}", "add {@pick(ids)}", "add {@pick(ids)}"]
+  }
+
+  lines + ["approve"]
+}
+
+// The lines of a step that splits, deletes, enters or closes a path at an approved plate's post.
+// Many use that plate's ids again, for the same path or for another.
+pub fn Commands.next_after_approval(edit self, current: Model) -> List<Text> {
+  if current.approved.is_empty() { return @opening_with_approval() }
+  (post, path, toward) = @pick(current.approved.keys())
+  at_post = current.trails.keys().filter(id => current.trails[id].other_end(post) is not none)
+  near = @pick(at_post + [path, @known_path(current)])
+  half = (current.trails.get(near)?.metres else 2) / 2
+  measures = "{@length()} {@climb()}"
+  match @rng.below(24) {
+    0..=5 => ["split {near} {half} {@pick(split_junctions)} {@pick(split_paths + [path])}"]
+    6..=7 => clear_junction(current, toward) + ["split {near} {half} {toward} {path}"]
+    8 => clear_junction(current, @pick(split_junctions))
+    9..=10 => ["delete path {near}"]
+    11..=14 => ["delete path {path}", "junction {toward}", "path {path} {post} {toward} {measures}"]
+    15 => ["delete path {near}", "path {near} {post} {@pick(ids + split_junctions)} {measures}"]
+    16..=19 => [@closure(current)]
+    20..=22 => {
+      place = @pick(ids)
+      ["place {place} {toward} {@pick(names)}", "visit {post}", "add {place}"]
+    }
+    else => ["approve"]
+  }
+}
+
 // May first set a room or a steer at either end. Some splits leave no second part, or use an id
 // that's taken.
 fn Commands.split(edit self, current: Model) -> List<Text> {
