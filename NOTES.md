@@ -18,6 +18,7 @@
 12. The two parts of a split path add up to its length, ascent and descent.
 13. A split is saved whole or not at all.
 14. A split cuts off no name, and sets aside no steer.
+15. Working down `changes` from the approved plates leaves exactly the working schedule on the posts, and never touches a plate that's still right.
 
 ## Other rules
 - Anyone on the same machine may connect, with no sign-in. There's one network for each server.
@@ -45,9 +46,11 @@
 - A split's first part gets the same share of the ascent and of the descent as of the length, each rounded down, and the new path gets the rest. Each is timed by itself, so a split can lengthen a signed time, and move a name that isn't steered to a route that was about as quick.
 - A room or a steer for a split path at its old TO end passes to the new path, even a steer that's set aside. The new post has the standard room, whatever the rooms at the ends.
 - Corrections, splits, deletions, steering and unsteering change the working schedule at once, with no trial. Only `approve` changes the approved one, and a confirmed closure doesn't.
+- If a path is entered again with its approved id and ends while a part that was split from it still has one of its plates, the plate stays on that part until the part is deleted. A part that's deleted and entered again is a new path, unless it has an approved id and ends.
+- If a split gives an arm with an approved plate the very name of an approved arm that was deleted, `changes` may list that name twice. The deleted arm's plate is taken down first.
 - `approve` approves the schedule as it is by then, with any edits that another connection has made since she last looked.
 - A schedule may be approved while a closure cuts a place off, with a warning. The name returns when the path reopens.
-- A trial compares with the working schedule. If that has edits that aren't approved yet, it differs from the plates that stand outside, and the trial ends with a note that says so.
+- A trial compares with the working schedule. It ends with a note that this isn't approved yet exactly when `changes` would list something.
 - The visit and the trial belong to one connection. Any `visit` ends the last visit, and any `close` or `reopen` the last trial, even if it's refused.
 - A line whose first word isn't a command, even one that's in capitals or isn't UTF-8, ends both. Before its ERR line, the reply says `left post ID` if there was a visit, and then `canceled the trial` if there was a trial, stale or not.
 - Any saved edit to the network, by anyone, makes a trial stale. An approval, a refused edit or another trial doesn't.

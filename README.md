@@ -100,6 +100,13 @@ A room or a steer for PATH at its old TO end passes to NEW, and those at the FRO
 
 A split is refused if PATH is unknown, if either part would be under 1 m, if JUNCTION or NEW exists already, or if the network would hold too many junctions or paths. Like any correction, it changes the working schedule at once, makes trials stale, and leaves the approved wording alone.
 
+## After an approval
+`changes` lists the work that would bring the approved plates up to date. At both ends of a split path, an arm stays the same arm, through any number of splits. It's left out if its wording is as approved, and otherwise listed once, under the name that it has today. `approved` still names each arm as it was approved.
+
+If an arm's path is deleted, its plate is taken down under its approved name. A path that's entered again with its approved id and ends, in either order, counts as the same path.
+
+Earlier versions kept no record of a split. So until the next approval, `changes` lists an arm at either end of a path that one of them split as two: one to take down, and one to put up.
+
 ## What's proved
 These rules are proved of what the server works out and hands to its store. Two jobs around them are only tested: getting each typed command to the proved code, and writing that code's plates and warnings into the reply. The proofs trust the store library, and don't cover a command that stops on an internal error.
 

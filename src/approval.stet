@@ -1,7 +1,6 @@
 // The commands that check the working schedule and approve it.
 import ./describe
 import ./network { Network, Overfull }
-import ./plates
 import ./reply { Reply }
 import ./schedule { Schedule }
 import ./state { State }
@@ -31,7 +30,7 @@ pub fn approve(edit state: State) -> Reply {
 
 // Lists the work that would bring the approved plates up to date.
 pub fn changes(state: State) -> Reply {
-  changed = plates.replacements(state.approved_plates(), state.network.schedule().plates)
+  changed = state.changes_to(state.network.schedule().plates)
   lines = describe.replacements(changed)
   reply.ok("{changed.size.with_noun("plate")} changed since the last approval", lines)
 }

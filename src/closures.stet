@@ -1,7 +1,7 @@
 // Closing or reopening paths takes two steps: a trial, which saves nothing, and its confirmation.
 import ./describe
 import ./network { Closure, Network }
-import ./plates { Arm, Replacement }
+import ./plates { Replacement }
 import ./refusal { Refusal }
 import ./reply { Reply }
 import ./state { State }
@@ -35,10 +35,7 @@ pub fn try_out(state: State, closure: Closure) -> (Trial, Reply) {
 
   // Unless it warns her, the plates that it starts from are the approved ones.
   claim if succeeds and result.1.lines.last() != unapproved_note {
-    every arm: Arm {
-      plates.lines_on(state.network.schedule().plates, arm)
-        == plates.lines_on(state.approved_plates(), arm)
-    }
+    state.changes_to(state.network.schedule().plates).is_empty()
   }
 
   tried = state.network.after(closure)
@@ -47,7 +44,7 @@ pub fn try_out(state: State, closure: Closure) -> (Trial, Reply) {
 
   var lines = describe.replacements(changed)
   lines += describe.problems(tried.overfull_arms(after.plates), after)
-  if state.approved_plates() != before.plates { lines.push(unapproved_note) }
+  if not state.changes_to(before.plates).is_empty() { lines.push(unapproved_note) }
 
   summary = "{describe.closure(closure)} would change {changed.size.with_noun("plate")}"
   trial = Trial {

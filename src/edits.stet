@@ -4,9 +4,20 @@ import ./network { Network }
 import ./plates { Arm }
 import ./protocol { Edit }
 import ./reply { Reply }
+import ./state { State }
 import ./values { Id }
 
-pub fn run(edit network: Network, command: Edit) -> Reply {
+pub fn apply(edit state: State, command: Edit) -> Reply {
+  match command {
+    :split(split) => state.follow_split(split)
+    :delete(:path, id) => state.follow_deletion(id)
+    else => {}
+  }
+
+  state.edit_network(network => run(edit network, command))
+}
+
+fn run(edit network: Network, command: Edit) -> Reply {
   // An arm keeps its own room until its path is deleted, or a split passes it to the new path.
   // Only `standard` changes the others'.
   claim every arm: Arm {

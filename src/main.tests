@@ -1189,6 +1189,35 @@ test "a deleted part's plate comes down under its approved name, unless that pat
   })
 }
 
+test "a plate stays on a part that's left, even if its approved path is entered again" {
+  with_four_plates(() => {
+    say_all(["split lane 1000 bridge meadow", "delete path lane", "path lane village fork 2000"])
+    expect say("changes") == """
+        put up fork/lane to village
+          now: Old Inn 30 min
+        take down fork/meadow to bridge
+          was: Old Inn 30 min
+      OK 2 plates changed since the last approval
+      """
+    say_all(["delete path meadow"])
+    expect say("changes") == no_changes
+  })
+}
+
+test "if a split gives an arm a deleted arm's name, that one's plate comes down first" {
+  with_four_plates(() => {
+    say_all(["delete path ridge", "delete path forest", "delete place hut", "delete junction top"])
+    say_all(["split lane 1000 top ridge", "visit fork", "add inn", "length ridge 2000"])
+    expect say("changes").starts_with("""
+        take down fork/ridge to top
+          was: Eagle Hut 1 h 15 min
+        replace fork/ridge to top
+          was: Old Inn 30 min
+          now: Old Inn 45 min
+      """)
+  })
+}
+
 test "a trial has no note if a split has only renamed an arm" {
   with_hill_and_inn(() => {
     say_all(["remove hut", "place well fork Well", "add well", "approve"])

@@ -65,8 +65,7 @@ pub fn Session.run(edit self, request: Request) -> Reply {
   claim if old @visiting is none { posts.run never called }
 
   match request {
-    :change(command) =>
-      change(state => state.edit_network(network => edits.run(edit network, command)))
+    :change(command) => change(state => edits.apply(edit state, command))
     :query(query) => look(state => queries.run(state, query))
     :visit(post) => {
       view = look(state => posts.show(state.network, post))

@@ -1,8 +1,10 @@
 // All that the server saves.
+part standing
+
 import server/saved_state
 import server/store
-import ./network { Network, Overfull }
-import ./plates { Arm, Line, Plates }
+import ./network { Network, Overfull, Split }
+import ./plates { Arm, Line, Plates, Replacement }
 import ./schedule { Schedule }
 import ./values { Id }
 
@@ -11,6 +13,8 @@ pub type State {
   pub readonly revision: Int = 0,
   // The wording as it was last approved. Later edits to the network leave it alone.
   approved: store.Table<Arm, List<Line>> = store.Table(),
+  // The approved name of each plate whose arm a split has renamed since, by the arm's name today.
+  renamed: store.Table<Arm, Arm> = store.Table(),
 }
 
 pub State is store.Tables
@@ -72,12 +76,13 @@ pub fn State.approve(edit self) -> (Schedule, List<Overfull>) {
   claim result.1 == (old @network).overfull_arms(result.0.plates)
   claim result.1.is_empty() == @network.has_room_for(result.0.plates)
   claim if result.1.is_empty() { @has_approved(result.0) } else { identical(self, old self) }
-  claim identical(self, State { ..old self, approved: @approved })
+  claim identical(self, State { ..old self, approved: @approved, renamed: @renamed })
 
   working = @network.schedule()
   overfull = @network.overfull_arms(working.plates)
   if overfull.is_empty() {
     @approved.clear()
+    @renamed.clear()
     for arm, lines in working.plates { @approved.put(arm, lines) }
   }
 
