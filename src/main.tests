@@ -1228,6 +1228,87 @@ test "a trial has no note if a split has only renamed an arm" {
   })
 }
 
+fn four_plates_with_warnings(arms: [Str]) -> Text {
+  warnings = arms.map(arm => "  leads onto a closed path: {arm}\n").join("")
+  four_plates.replace("OK ", "{warnings}OK ")
+}
+
+const ridge_arms: [Str] = ["fork/ridge to top", "top/ridge to fork"]
+
+test "the approved plates warn of a closed path, from its confirmed closure to its reopening" {
+  with_four_plates(() => {
+    say_all(["close ridge"])
+    expect say("approved") == four_plates
+    say_all(["confirm"])
+    restart(each(Stop.all))
+    expect say("approved") == four_plates_with_warnings(ridge_arms)
+    say_all(["reopen ridge"])
+    expect say("approved") == four_plates_with_warnings(ridge_arms)
+    say_all(["confirm"])
+    expect say("approved") == four_plates
+  })
+}
+
+test "an approved plate warns of a closed part of its path, until the next approval" {
+  with_four_plates(() => {
+    say_all(["split ridge 500 bench crest", "close {each("crest", "ridge")}", "confirm"])
+    restart(each(Stop.all))
+    expect say("approved") == four_plates_with_warnings(ridge_arms)
+    say_all(["approve"])
+    expect say("approved").lines().map(line => "{line.cut(':').0}") == [
+      "  fork/forest to top",
+      "  fork/lane to village",
+      "  top/forest to fork",
+      "  village/lane to fork",
+      "OK 4 approved plates",
+    ]
+  })
+}
+
+test "an approved plate warns of a closed middle part, even once the other parts are deleted" {
+  with_four_plates(() => {
+    say_all(["split ridge 500 bench crest", "split crest 500 cairn slabs"])
+    say_all(["close crest", "confirm", "delete path ridge", "delete path slabs"])
+    expect say("approved") == four_plates_with_warnings(ridge_arms)
+  })
+}
+
+test "an approved plate warns of its path that's entered again, and not of another with that id" {
+  with_four_plates(() => {
+    say_all(["split ridge 500 bench crest", "delete path ridge", "delete path crest"])
+    say_all(["path ridge village top 900", "path crest bench top 900"])
+    say_all(["close ridge crest forest", "confirm"])
+    expect say("approved") == four_plates
+
+    say_all(["reopen ridge", "confirm", "delete path ridge", "path ridge top fork 900"])
+    say_all(["close ridge", "confirm"])
+    expect say("approved") == four_plates_with_warnings(ridge_arms)
+  })
+}
+
+test "when an approval races a split, the plates are followed from whichever it approved" {
+  with_four_plates(() => {
+    (verdict, _) = simulate(
+      only: [],
+      () => tasks.all(() => send("boss", "approve"), () => say("split lane 1000 bridge meadow")),
+    )
+    is_split_approved = verdict == "OK 6 plates approved"
+    expect say("changes").count("put up") == if is_split_approved { 0 } else { 2 }
+
+    say_all(["close meadow", "confirm"])
+    warned = indented_lines(say("approved")).filter_map(line => {
+      line.strip_prefix("leads onto a closed path: ").map(arm => "{arm}")
+    })
+
+    expect warned
+      == if is_split_approved {
+        ["bridge/meadow to fork", "fork/meadow to bridge"]
+      } else {
+        ["fork/lane to village", "village/lane to fork"]
+      }
+  })
+}
+
 // ## Unknown commands
 
 const unknown_command = "ERR unknown command; try help"
