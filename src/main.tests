@@ -1609,6 +1609,7 @@ const saved_edits: List<Text> = [
   "length lane 3000",
   "climb ridge 900 20",
   "split forest 1333 glade pines",
+  "split ridge 500 bench crest",
   "place well fork Old Well",
   "rename hut Ruin",
   "delete junction spare",
@@ -1628,7 +1629,8 @@ const saved_edits: List<Text> = [
   "approve",
 ]
 
-// These show what no listing does: which names are taken, and what a deletion has forgotten.
+// These show what no listing does: which names are taken, what a deletion has forgotten, and which
+// approved path a new one was split from.
 const probes: List<Text> = [
   "place first top eagle hut",
   "place second top OLD WELL",
@@ -1636,6 +1638,7 @@ const probes: List<Text> = [
   "junction spare",
   "path ridge fork top 10 0 0",
   "place hut top Tarn",
+  "close crest",
 ]
 
 // Hands `scenario` the line that makes the edit, and the model before and after it. That returns

@@ -23,6 +23,8 @@ pub data Model {
   approved: Plates = Map(),
   // The post and the trail that each approved plate hangs at, unless that trail was deleted.
   hung: Map<Arm, (Text, Text)> = Map(),
+  // Each is an approved plate, and a trail that's the whole or a part of the one it was made for.
+  made_for: Set<(Arm, Text)> = Set(),
   visiting: Text = "",
 }
 
@@ -104,6 +106,7 @@ fn Model.recognize_trails(edit self) {
   for arm in @approved.keys() {
     (post, id, toward) = arm
     if @trails.get(id)?.other_end(post) != toward { continue }
+    @made_for.add((arm, id))
     if not @hung.has(arm) and not @hung.values().has((post, id)) { @hung[arm] = (post, id) }
   }
 }
@@ -178,6 +181,7 @@ pub fn Model.run(edit self, line: Str) -> Bool {
       @rooms.retain((arm, _) => arm.1 != id)
       if @trails.swap_remove(id) is none { return false }
       @hung.retain((_, spot) => spot.1 != id)
+      @made_for.retain(((_, trail)) => trail != id)
       @recognize_trails()
     }
     ["delete", "place", id] => {
@@ -214,6 +218,7 @@ pub fn Model.run(edit self, line: Str) -> Bool {
       if not @overfull(plates).is_empty() { return false }
       @approved = plates
       @hung.clear()
+      @made_for.clear()
       @recognize_trails()
     }
     ["close" | "reopen", ..] => {
@@ -254,8 +259,9 @@ fn Model.split(edit self, id: Text, metres: Int, junction: Text, new_id: Text) -
     if @steers.get((place, to)) == id { @steers[(place, to)] = new_id }
   }
 
-  for arm in @hung.keys() {
-    if @hung[arm] == (to, id) { @hung[arm] = (to, new_id) }
+  for arm in @approved.keys() {
+    if @hung.get(arm) == (to, id) { @hung[arm] = (to, new_id) }
+    if @made_for.has((arm, id)) { @made_for.add((arm, new_id)) }
   }
 
   @recognize_trails()
@@ -313,7 +319,7 @@ pub fn Model.listing(self, query: Str) -> List<Text> {
       "{place} at {post} by {@steers[(place, post)]}{status}"
     })
     "schedule" => plate_lines(@plates())
-    "approved" => plate_lines(@approved)
+    "approved" => plate_lines(@approved) + @closed_path_lines()
     "changes" => @work_to_do().flat_map(lines => lines)
     "check" => @problem_lines()
     else => panic("the model has no such listing")
@@ -393,6 +399,14 @@ fn Model.cut_off_lines(self) -> List<Text> {
 fn Model.set_aside_lines(self) -> List<Text> {
   aside = @steers.keys().sorted().filter(((place, post)) => not @in_force(place).has(post))
   aside.map(key => "set aside: {@places[key.0].name} at {key.1} by {@steers[key]}")
+}
+
+fn Model.closed_path_lines(self) -> List<Text> {
+  warned = @approved.keys().sorted().filter(arm => {
+    @trails.any((id, trail) => not trail.is_open and @made_for.has((arm, id)))
+  })
+
+  warned.map(arm => "leads onto a closed path: {arm_text(arm)}")
 }
 
 fn plate_lines(plates: Plates) -> List<Text> {
