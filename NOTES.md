@@ -19,6 +19,7 @@
 13. A split is saved whole or not at all.
 14. A split cuts off no name, and sets aside no steer.
 15. Working down `changes` from the approved plates leaves exactly the working schedule on the posts, and never touches a plate that's still right.
+16. `approved` warns of each plate whose own path is now closed, in whole or in part, and of no other.
 
 ## Other rules
 - Anyone on the same machine may connect, with no sign-in. There's one network for each server.

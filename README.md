@@ -105,14 +105,22 @@ A split is refused if PATH is unknown, if either part would be under 1 m, if JUN
 
 If an arm's path is deleted, its plate is taken down under its approved name. A path that's entered again with its approved id and ends, in either order, counts as the same path.
 
-Earlier versions kept no record of a split. So until the next approval, `changes` lists an arm at either end of a path that one of them split as two: one to take down, and one to put up.
+A confirmed closure leaves the approved wording alone, so `approved` warns of each plate whose own path, or any part split from it since the approval, is now closed. The warnings follow the plates, in the same order. After the first session above:
+
+    > approved
+      fork/ridge to top: Eagle Hut 1 h 15 min
+      village/lane to fork: Eagle Hut 1 h 45 min
+      leads onto a closed path: fork/ridge to top
+    OK 2 approved plates
+
+Earlier versions of the server kept no record of a split. If one of them split a path after the last approval, then until you approve again, `changes` takes down the plates at that path's ends and puts them up under their new names, and `approved` doesn't warn that its parts are closed.
 
 ## What's proved
 These rules are proved of what the server works out and hands to its store. Two jobs around them are only tested: getting each typed command to the proved code, and writing that code's plates and warnings into the reply. The proofs trust the store library, and don't cover a command that stops on an internal error.
 
 **The plates of the working schedule**
 
-The approved wording is a copy of an earlier working schedule. So after a closure it can still lead onto the closed path, until you approve again.
+The approved wording is a copy of an earlier working schedule. So after a closure it can still lead onto the closed path, with a warning, until you approve again.
 - Where an arm shows a name, the next junction is that name's destination, or shows it too. A post gives a name one direction and one time.
 - Following a name, steered or not, never leads in a circle, or onto a closed path.
 - Signed times never increase along a route. Each is the sum of the remaining paths' times in the direction walked, rounded up by less than five minutes. A path's time is that of the formula above, rounded up to a second.

@@ -28,6 +28,13 @@ pub fn approve(edit state: State) -> Reply {
   report(working, overfull, "approved")
 }
 
+// Lists the plates as they were approved, and then warns of those that lead onto a closed path.
+pub fn approved(state: State) -> Reply {
+  lines = describe.all_plates(state.approved_plates())
+  warnings = state.plates_onto_closed_paths().map(arm => describe.onto_closed_path(arm))
+  reply.ok(lines.size.with_noun("approved plate"), lines + warnings)
+}
+
 // Lists the work that would bring the approved plates up to date.
 pub fn changes(state: State) -> Reply {
   changed = state.changes_to(state.network.schedule().plates)

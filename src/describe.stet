@@ -44,6 +44,8 @@ pub fn all_plates(all: Plates) -> List<Text> {
   all.keys().sorted().map(which => "{arm(which)}: {wording(all[which])}")
 }
 
+pub fn onto_closed_path(which: Arm) -> Text { "leads onto a closed path: {arm(which)}" }
+
 pub fn replacements(all: [Replacement]) -> List<Text> {
   all.flat_map(changed => replacement(changed))
 }

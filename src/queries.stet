@@ -25,7 +25,7 @@ pub fn run(state: State, query: Query) -> Reply {
     :schedule => listing("plate", describe.all_plates(network.schedule().plates))
     :check => approval.check(network)
     :changes => approval.changes(state)
-    :approved => listing("approved plate", describe.all_plates(state.approved_plates()))
+    :approved => approval.approved(state)
   }
 }
 

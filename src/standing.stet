@@ -4,24 +4,29 @@ part of state
 // Call this just before the split is made.
 pub fn State.follow_split(edit self, split: Split) {
   whole = @network.path(split.path)
-  @rename_arm(Arm { post: whole.from, path: split.path, toward: whole.to }, to: Arm {
-    post: whole.from,
-    path: split.path,
-    toward: split.junction,
-  })
+  leading = @plates_onto(split.path, whole)
+  @parts.put(split.path, leading)
+  @parts.put(split.new_path, leading)
 
-  @rename_arm(Arm { post: whole.to, path: split.path, toward: whole.from }, to: Arm {
-    post: whole.to,
-    path: split.new_path,
-    toward: split.junction,
-  })
+  (near, far) = arms_of(split.path, whole)
+  @rename_arm(near, to: Arm { ..near, toward: split.junction })
+  @rename_arm(far, to: Arm { ..far, path: split.new_path, toward: split.junction })
 }
 
 // Call this just before the path is deleted. Its plates go back to their approved names.
 pub fn State.follow_deletion(edit self, id: Id) {
-  path = @network.path(id)
-  @renamed.remove(Arm { post: path.from, path: id, toward: path.to })
-  @renamed.remove(Arm { post: path.to, path: id, toward: path.from })
+  (near, far) = arms_of(id, @network.path(id))
+  @parts.remove(id)
+  @renamed.remove(near)
+  @renamed.remove(far)
+}
+
+// The arms at a path's FROM and TO ends.
+fn arms_of(id: Id, path: TrailPath) -> (Arm, Arm) {
+  (
+    Arm { post: path.from, path: id, toward: path.to },
+    Arm { post: path.to, path: id, toward: path.from },
+  )
 }
 
 fn State.rename_arm(edit self, arm: Arm, to: Arm) {
@@ -48,4 +53,23 @@ pub fn State.changes_to(self, working: Plates) -> List<Replacement> {
 
   changed = plates.replacements(displaced, Map()) + plates.replacements(standing, working)
   changed.sorted_by(listed => listed.arm)
+}
+
+// The approved plates whose own path this is, or was split from.
+fn State.plates_onto(self, id: Id, path: TrailPath) -> List<Arm> {
+  var leading = @parts.get(id) else []
+  (near, far) = arms_of(id, path)
+  if @approved.has(near) { leading.push_unique(near) }
+  if @approved.has(far) { leading.push_unique(far) }
+  leading
+}
+
+// The approved plates whose own path is closed, in whole or in part, in the order of their names.
+pub fn State.plates_onto_closed_paths(self) -> List<Arm> {
+  var found = Set<Arm>()
+  for id, path in @network.paths.all().to_map() {
+    if path.status is :closed { found.extend(@plates_onto(id, path)) }
+  }
+
+  found.keys().sorted()
 }

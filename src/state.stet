@@ -3,7 +3,7 @@ part standing
 
 import server/saved_state
 import server/store
-import ./network { Network, Overfull, Split }
+import ./network { Network, Overfull, Split, TrailPath }
 import ./plates { Arm, Line, Plates, Replacement }
 import ./schedule { Schedule }
 import ./values { Id }
@@ -15,6 +15,8 @@ pub type State {
   approved: store.Table<Arm, List<Line>> = store.Table(),
   // The approved name of each plate whose arm a split has renamed since, by the arm's name today.
   renamed: store.Table<Arm, Arm> = store.Table(),
+  // For each part of a path that's been split since, the approved plates that lead onto it.
+  parts: store.Table<Id, List<Arm>> = store.Table(),
 }
 
 pub State is store.Tables
@@ -76,13 +78,14 @@ pub fn State.approve(edit self) -> (Schedule, List<Overfull>) {
   claim result.1 == (old @network).overfull_arms(result.0.plates)
   claim result.1.is_empty() == @network.has_room_for(result.0.plates)
   claim if result.1.is_empty() { @has_approved(result.0) } else { identical(self, old self) }
-  claim identical(self, State { ..old self, approved: @approved, renamed: @renamed })
+  claim identical(self, State { ..old self, approved: @approved, renamed: @renamed, parts: @parts })
 
   working = @network.schedule()
   overfull = @network.overfull_arms(working.plates)
   if overfull.is_empty() {
     @approved.clear()
     @renamed.clear()
+    @parts.clear()
     for arm, lines in working.plates { @approved.put(arm, lines) }
   }
 
