@@ -193,6 +193,17 @@ test "a pasted or capitalized copy of a name is refused, though its characters d
   })
 }
 
+test "a copy of a name is refused if it spells an accented i with a dotless one" {
+  with_four_plates(() => {
+    pasted = "Rı\u{301}o Frı\u{301}o"
+    say_all(["place rio top Río Frío", "place isle top Île"])
+    expect say("place twin fork {pasted}") == "ERR place rio already has that name"
+    expect say("rename inn {pasted}") == "ERR place rio already has that name"
+    expect say("place twin fork ı\u{302}le") == "ERR place isle already has that name"
+    say_all(["place plain fork Rio Frio"])
+  })
+}
+
 test "a route lists each junction, with the time that's left" {
   with_valley(() => {
     expect say("route village hut") == """
