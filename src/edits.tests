@@ -77,11 +77,26 @@ test "no case or other form of a letter makes a name another name" {
   expect_same_name("İznik", "iznik")
 }
 
+test "no way to spell an i makes a name another name, whatever its accents" {
+  // The last is a mathematical dotless i.
+  spellings = ["I", "ı", "İ", "i\u{307}", "ı\u{307}", "ı\u{200b}", "\u{1d6a4}"]
+  marks = chars_that_are("Mark").map(c => "{c}")
+  for accents in marks + ["\u{308}\u{301}", "\u{328}\u{301}", "\u{323}\u{302}"] {
+    for i in spellings { expect_same_name("Ri{accents}o", "R{i}{accents}o") }
+  }
+}
+
 test "names that a hiker can tell apart are allowed, and kept as they were typed" {
   // The Persian name has a non-joiner, and the Japanese one a variation selector.
   names = [
     "Hütte",
     "Hutte",
+    "Rio",
+    "Río",
+    "Rı\u{300}o",
+    "Riȯ",
+    "Żar",
+    "Zar",
     "Ober See",
     "Obersee",
     "Ober-See",
