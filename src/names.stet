@@ -7,6 +7,7 @@ const dashes: List<Char> = chars_with("Dash")
 const quotation_marks: List<Char> = chars_with("Quotation_Mark") + "`ʻʼ′".char_list()
 
 const braille_blank = '\u{2800}'
+const dot_above = '\u{307}'
 
 // Two names have the same reading if they differ only in case, in invisible characters, in the form
 // of a letter, or in the kind of space, dash or quotation mark.
@@ -18,8 +19,23 @@ pub fn reading(name: Str) -> Text {
     if not unicode.is_default_ignorable(c) { visible.push_char(plain_form(c)) }
   }
 
-  // Turkish pairs I with ı and İ with i, so to ignore case is to ignore the dot.
-  unicode.name_key(unicode.words(visible).join(" ")).replace("ı", "i").replace("i\u{307}", "i")
+  with_plain_i(unicode.name_key(unicode.words(visible).join(" ")))
+}
+
+// Turkish pairs I with ı and İ with i, so to ignore case is to ignore the dot. Each letter is taken
+// apart from its accents first, since í may be one character and an accented ı never is.
+fn with_plain_i(lower_case: Str) -> Text {
+  var plain = "", is_on_i = false
+  for c in unicode.nfd(lower_case).replace("ı", "i").chars {
+    if not is_mark(c) { is_on_i = c == 'i' }
+    if not (is_on_i and c == dot_above) { plain.push_char(c) }
+  }
+
+  plain
+}
+
+fn is_mark(c: Char) -> Bool {
+  unicode.category(c) is :nonspacing_mark | :spacing_mark | :enclosing_mark
 }
 
 fn plain_form(c: Char) -> Char {
