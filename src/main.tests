@@ -204,6 +204,16 @@ test "a copy of a name is refused if it spells an accented i with a dotless one"
   })
 }
 
+test "a null notehead, an annotation mark or an object's placeholder is invisible in a name" {
+  c = each("\u{1d159}", "\u{fff9}", "\u{fffa}", "\u{fffb}", "\u{fffc}")
+  with_four_plates(() => {
+    expect say("place blank top {c}") == "ERR a name is 1 to 120 bytes of printable text, without |"
+    expect say("place twin fork Eagle Hut{c}") == "ERR place hut already has that name"
+    expect say("rename inn Eagle{c} Hut") == "ERR place hut already has that name"
+    expect say("places").ends_with("OK 2 places")
+  })
+}
+
 test "a route lists each junction, with the time that's left" {
   with_valley(() => {
     expect say("route village hut") == """
