@@ -1,5 +1,6 @@
-// Which names a place may have. The cases are drawn from Unicode's own tables.
+// Which names a place may have. The cases are drawn from README.md's lists and Unicode's tables.
 import unicode
+import ./names
 import ./refusal { Refusal }
 
 // Returns why the line was refused, if it was.
@@ -30,9 +31,8 @@ fn expect_same_name(taken: Str, wanted: Str) {
   expect refusal_of(edit network, "rename second {wanted}") == Refusal.name_taken("first")
 }
 
-// The characters with a Unicode property, apart from those that no name may hold.
-fn chars_that_are(property: Str) -> List<Char> {
-  ranges = unicode.property_ranges(property) else panic("there's no such property")
+// The characters in some ranges, apart from those that no name may hold.
+fn chars_in(ranges: [Int]) -> List<Char> {
   var found = List<Char>()
   for range in ranges.chunks(2) {
     for code in range[0]..=range[1] {
@@ -43,19 +43,64 @@ fn chars_that_are(property: Str) -> List<Char> {
   found
 }
 
+fn chars_that_are(property: Str) -> List<Char> {
+  chars_in(unicode.property_ranges(property) else panic("there's no such property"))
+}
+
+// Reads a list of codes and ranges, as README.md writes them.
+fn listed(codes: Str) -> List<Char> {
+  chars_in(codes.words().list().flat_map(word => {
+    (first, last) = word.cut('-')
+    [first, last else first].map(code => code.parse_digits(16) else panic("it's hexadecimal"))
+  }))
+}
+
+const invisible = """
+  00AD 034F 115F-1160 17B4-17B5 180B-180F 200B-200D 2060-2065 206A-206F 3164 FE00-FE0F FEFF FFA0
+  FFF0-FFFC 1BCA0-1BCA3 1D159 1D173-1D17A E0000-E0FFF
+  """
+
+const spaces = "0020 00A0 1680 2000-200A 202F 205F 2800 3000"
+
+const dashes = """
+  002D 058A 05BE 1400 1806 2010-2015 2053 207B 208B 2212 2E17 2E1A 2E3A-2E3B 2E40 2E5D 301C 3030
+  30A0 FE31-FE32 FE58 FE63 FF0D 10D6E 10EAD
+  """
+
+const quotation_marks = """
+  0022 0027 0060 00AB 00B4 00BB 02BB-02BC 1FEF 1FFD 2018-201F 2032 2039-203A 2E42 300C-300F
+  301D-301F FE41-FE44 FF02 FF07 FF40 FF62-FF63
+  """
+
+test "just the listed characters count as invisible, as spaces, as dashes and as quotation marks" {
+  set_time_limit(120s)
+  readings = Map.of(chars_that_are("Any"), c => (c, names.reading("a{c}b")))
+  for (plain, codes) in [
+    ("ab", invisible),
+    ("a b", spaces),
+    ("a-b", dashes),
+    ("a'b", quotation_marks),
+  ] {
+    wanted = names.reading(plain)
+    expect readings.filter((_, found) => found == wanted).keys() == listed(codes)
+  }
+}
+
 test "a name needs more than invisible characters and spaces" {
-  blanks = chars_that_are("Default_Ignorable_Code_Point") + chars_that_are("White_Space")
   var network = two_places()
-  for c in blanks + ['\u{2800}'] {
+  for c in listed(invisible) + listed(spaces) {
     for line in ["place third j {c}\u{a0}{c}", "rename second {c}\u{a0}{c}"] {
       expect refusal_of(edit network, line) is some(:bad_value(_))
     }
   }
 }
 
-test "no invisible character makes a name another name" {
-  for c in chars_that_are("Default_Ignorable_Code_Point") {
+test "no invisible character makes a name another name, wherever it is" {
+  for c in listed(invisible) {
     expect_same_name("Alte Hütte", "{c}Alte {c} Hu{c}\u{308}t{c}te {c}")
+    for name in ["Rı\u{301}o", "Devil \u{301}s", "Devil´s"] {
+      expect_same_name(name, name.char_list().map(it => "{c}{it}").join(""))
+    }
   }
 }
 
@@ -88,7 +133,7 @@ test "no way to spell an i makes a name another name, whatever its accents" {
 
 test "names that a hiker can tell apart are allowed, and kept as they were typed" {
   // The Persian name has a non-joiner, and the Japanese one a variation selector.
-  names = [
+  distinct = [
     "Hütte",
     "Hutte",
     "Rio",
@@ -104,12 +149,14 @@ test "names that a hiker can tell apart are allowed, and kept as they were typed
     "Km 12",
     "Devil’s",
     "Devils",
+    "6\" Rock",
+    "6\u{2033} Rock",
     "کوه\u{200c}ها",
     "葛\u{e0100}城山",
   ]
 
   var network = two_places()
-  for at, name in names {
+  for at, name in distinct {
     expect refusal_of(edit network, "place p{at} j {name}") is none
     expect network.place("p{at}").name == name
   }
