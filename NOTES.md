@@ -20,12 +20,12 @@
 14. A split cuts off no name, and sets aside no steer.
 15. Working down `changes` from the approved plates leaves exactly the working schedule on the posts, and never touches a plate that's still right.
 16. `approved` warns of each plate whose own path is now closed, in whole or in part, and of no other.
+17. No place can be given a name that's invisible, or that reads the same as another's, by the rule that README.md gives.
 
 ## Other rules
 - Anyone on the same machine may connect, with no sign-in. There's one network for each server.
 - An id is 1 to 32 of a-z, 0-9 and -. Commands are in lower case.
-- A name is up to 120 bytes of printable text, without `|`. Something in it has to be visible.
-- A place can't be given a name that reads the same as another's. Case, invisible characters, the dot on an i, forms such as full-width letters, and the kind of space, dash or quotation mark make no difference. Accents do, and so do look-alike letters from two alphabets, such as a Latin and a Cyrillic a.
+- A name is up to 120 bytes of printable text, without `|`.
 - A path is 1 m to 1,000 km long, climbs up to 100 km each way, and can be walked in both directions. It joins two different junctions, which other paths may join too.
 - Walking times follow DIN 33466, for each path by itself and up to a whole second, and are then rounded up for the plate. So a level kilometre is 15 min, but 20 min if it's entered as 333, 333 and 334 m.
 - An arm has room for four names, unless the cartographer sets another number from 1 to 20. Adding a name, steering, unsteering, splitting a path or confirming a closure may overfill it, since only approval is refused.

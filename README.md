@@ -66,6 +66,28 @@ Times follow DIN 33466: 4 km an hour on the level, 300 m up and 500 m down. On e
 
 A network holds up to 2,000 junctions, 5,000 paths, 500 places, 20,000 added names and 20,000 steers. At worst, with every name steered and on every post, a trial takes about 4 seconds and 1.6 GB.
 
+## Names
+A place can't be given a name that has only spaces and invisible characters, or that reads the same as another place's. Two names read the same if they differ only in:
+- case, or the dot on an i, with or without accents, as in `í` and a dotless `ı` with an acute
+- the form of a character, by Unicode's NFKC, as with a full-width letter, or an accent that's typed apart from its letter
+- invisible characters
+- the kind of dash or quotation mark, or the kind or number of spaces between words
+
+What shows depends on the font, so exactly these characters count, by their hexadecimal codes in Unicode 17:
+
+| As | Characters |
+|-|-|
+| Invisible | 00AD, 034F, 115F-1160, 17B4-17B5, 180B-180F, 200B-200D, 2060-2065, 206A-206F, 3164, FE00-FE0F, FEFF, FFA0, FFF0-FFFC, 1BCA0-1BCA3, 1D159, 1D173-1D17A, E0000-E0FFF |
+| Spaces | 0020, 00A0, 1680, 2000-200A, 202F, 205F, 2800, 3000 |
+| Dashes | 002D, 058A, 05BE, 1400, 1806, 2010-2015, 2053, 207B, 208B, 2212, 2E17, 2E1A, 2E3A-2E3B, 2E40, 2E5D, 301C, 3030, 30A0, FE31-FE32, FE58, FE63, FF0D, 10D6E, 10EAD |
+| Quotation marks, single or double | 0022, 0027, 0060, 00AB, 00B4, 00BB, 02BB-02BC, 0384, 1FEF, 1FFD, 2018-201F, 2032, 2039-203A, 2E42, 300C-300F, 301D-301F, FE41-FE44, FF02, FF07, FF40, FF62-FF63 |
+
+A tab or a line separator between words is stored as a space. No name can hold another control character, or a mark that changes the direction of text (061C, 200E-200F, 202A-202E, 2066-2069).
+
+Accents make a difference, and so do all other look-alikes, such as a Cyrillic `а` for a Latin `a`, or `″` for `"`. By NFKC, `″` is two `′`, so it reads as two quotation marks.
+
+A name is kept as it was typed. A saved network whose names break these rules still opens, and keeps them.
+
 ## Steering
 To sign a scenic route, or to move a name off an overfull arm, visit a post and give the paths to walk from there. With the network above, before its closure:
 

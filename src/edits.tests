@@ -68,7 +68,7 @@ const dashes = """
   """
 
 const quotation_marks = """
-  0022 0027 0060 00AB 00B4 00BB 02BB-02BC 1FEF 1FFD 2018-201F 2032 2039-203A 2E42 300C-300F
+  0022 0027 0060 00AB 00B4 00BB 02BB-02BC 0384 1FEF 1FFD 2018-201F 2032 2039-203A 2E42 300C-300F
   301D-301F FE41-FE44 FF02 FF07 FF40 FF62-FF63
   """
 

@@ -13,13 +13,28 @@ const dot_above = '\u{307}'
 // of a letter, or in the kind of space, dash or quotation mark.
 pub fn reading(name: Str) -> Text {
   // NFKC makes a lone ´ into a space with an accent.
-  letters = unicode.nfkc(unicode.name_key(name)).replace(" \u{301}", "'")
+  letters = unicode.nfkc(visible_words(unicode.name_key(name))).replace(" \u{301}", "'")
+  var plain = ""
+  for c in letters.chars { plain.push_char(plain_form(c)) }
+  with_plain_i(unicode.name_key(unicode.words(plain).join(" ")))
+}
+
+// This comes before any step that looks at a character's neighbours.
+fn visible_words(name: Str) -> Text {
   var visible = ""
-  for c in letters.chars {
-    if not unicode.is_default_ignorable(c) { visible.push_char(plain_form(c)) }
+  for c in name.chars {
+    if not is_invisible(c) {
+      visible.push_char(if c == braille_blank { ' ' } else { c })
+    }
   }
 
-  with_plain_i(unicode.name_key(unicode.words(visible).join(" ")))
+  unicode.words(visible).join(" ")
+}
+
+// The extra ones are the marks around an annotation, the placeholder for an embedded object and the
+// musical null notehead, which many fonts draw as nothing.
+fn is_invisible(c: Char) -> Bool {
+  unicode.is_default_ignorable(c) or c is '\u{fff9}'..='\u{fffc}' | '\u{1d159}'
 }
 
 // Turkish pairs I with ı and İ with i, so to ignore case is to ignore the dot. Each letter is taken
@@ -40,8 +55,7 @@ fn is_mark(c: Char) -> Bool {
 
 fn plain_form(c: Char) -> Char {
   if dashes.has(c) { return '-' }
-  if quotation_marks.has(c) { return '"' }
-  if c == braille_blank { ' ' } else { c }
+  if quotation_marks.has(c) { '"' } else { c }
 }
 
 fn chars_with(property: Str) -> List<Char> {
