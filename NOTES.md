@@ -1,7 +1,7 @@
 # Notes
 
 ## Open questions
-- Should the new part of a closed path be closed too? The ticket enters it "as if I'd entered it with `path`", which would make it open. That would reopen part of a closed path with no trial, and could sign hikers onto it, against rules 2 and 7. So for now both parts are closed.
+None.
 
 ## What must always hold
 1. Once a destination appears, it appears at every later junction on the way there.
@@ -10,7 +10,7 @@
 4. An overfull arm is reported, and a schedule that has one is never approved.
 5. Trying a closure changes nothing, and confirming it changes exactly the plates that were listed.
 6. An edit that was answered with OK is never lost.
-7. A closed path stays in the network, and stays closed, until someone confirms a trial of reopening it.
+7. A closed path stays in the network, and stays closed, until someone confirms a trial of reopening it. If it's split, that holds for each part.
 8. After an unknown command, that connection edits no post until it visits one again, and confirms nothing until it makes a new trial.
 9. A post shows a steered name on no other arm, unless that steer is reported as set aside.
 10. Steers never lose a name: it's on each post where it was added, whenever any open route leads from there to its place.
@@ -43,9 +43,9 @@
 - A name stays on the posts beyond a closure only if it's still carried there from a post where it was added. So closing a route's first path can take down all of its plates, even where the place can still be reached.
 - A junction can't be deleted while a path or a place is at it. Deleting a junction or a place forgets the names added for it.
 - A closed path can't be deleted, though its length and climb can be corrected. A path whose closure is only being tried is still open, and one whose reopening is only being tried is still closed.
-- A closed path can be split. Both parts are then closed, and each stays so until a trial of reopening that part is confirmed.
+- A closed path can be split. Both parts are then closed, and a trial of reopening one says nothing of the other.
 - A split's first part gets the same share of the ascent and of the descent as of the length, each rounded down, and the new path gets the rest. Each is timed by itself, so a split can lengthen a signed time, and move a name that isn't steered to a route that was about as quick.
-- A room or a steer for a split path at its old TO end passes to the new path, even a steer that's set aside. The new post has the standard room, whatever the rooms at the ends.
+- A room or a steer for a split path at its old TO end passes to the new path, even a steer that's set aside. The new post has the standard room, whatever the rooms at the ends, and no steers. So the new path can be deleted even if a steered route takes it.
 - Corrections, splits, deletions, steering and unsteering change the working schedule at once, with no trial. Only `approve` changes the approved one, and a confirmed closure doesn't.
 - If a path is entered again with its approved id and ends while a part that was split from it still has one of its plates, the plate stays on that part until the part is deleted. A part that's deleted and entered again is a new path, unless it has an approved id and ends.
 - If a split gives an arm with an approved plate the very name of an approved arm that was deleted, `changes` may list that name twice. The deleted arm's plate is taken down first.
@@ -53,6 +53,7 @@
 - A schedule may be approved while a closure cuts a place off, with a warning. The name returns when the path reopens.
 - A trial compares with the working schedule. It ends with a note that this isn't approved yet exactly when `changes` would list something.
 - The visit and the trial belong to one connection. Any `visit` ends the last visit, and any `close` or `reopen` the last trial, even if it's refused.
+- A visit is to a junction's id. If that junction is deleted and its id is used again, the visit goes on at the new post.
 - A line whose first word isn't a command, even one that's in capitals or isn't UTF-8, ends both. Before its ERR line, the reply says `left post ID` if there was a visit, and then `canceled the trial` if there was a trial, stale or not.
 - Any saved edit to the network, by anyone, makes a trial stale. An approval, a refused edit or another trial doesn't.
-- A connection is closed if its first line doesn't begin with a command, if a line is over 4,096 bytes or takes five minutes to arrive, or after two idle hours. Blank lines are ignored, and so is a last line that has no line ending.
+- A connection is closed if its first line doesn't begin with a command, if a line is over 4,096 bytes or takes five minutes to arrive, if a reply is left unread for a minute, or after two idle hours. Blank lines are ignored, and so is a last line that has no line ending.

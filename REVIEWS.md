@@ -1,5 +1,7 @@
 # Reviews
 
+Nothing below is still open. The bugs are fixed, and so are the first review's question 1, the second's question 1, and the invisible characters in their questions 7 and 4. The owner has settled the other questions as built.
+
 ## 2027-01-09, of 8c61db7
 One minor bug, in names. None was found in routes, times, steers, splits, trials, approval or saving.
 
