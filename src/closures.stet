@@ -1,7 +1,7 @@
 // Closing or reopening paths takes two steps: a trial, which saves nothing, and its confirmation.
 import ./describe
 import ./network { Closure, Network }
-import ./plates { Replacement }
+import ./plates { Arm, Replacement }
 import ./refusal { Refusal }
 import ./reply { Reply }
 import ./state { State }
@@ -35,7 +35,10 @@ pub fn try_out(state: State, closure: Closure) -> (Trial, Reply) {
 
   // Unless it warns her, the plates that it starts from are the approved ones.
   claim if succeeds and result.1.lines.last() != unapproved_note {
-    state.changes_to(state.network.schedule().plates).is_empty()
+    every arm: Arm {
+      plates.lines_on(state.network.schedule().plates, arm) == state.wording_on(arm)
+        and state.displaced_wording(arm).is_empty()
+    }
   }
 
   tried = state.network.after(closure)
