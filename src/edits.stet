@@ -8,6 +8,8 @@ import ./state { State }
 import ./values { Id }
 
 pub fn apply(edit state: State, command: Edit) -> Reply {
+  claim if succeeds and (old state).is_in_step() { state.is_in_step() }
+
   match command {
     :split(split) => state.follow_split(split)
     :delete(:path, id) => state.follow_deletion(id)

@@ -1,6 +1,25 @@
 // Follows the approved plates, which stand outside, through later edits to the paths.
 part of state
 
+// Whether each renamed arm is in the network, with an approved plate from its own post that's on no
+// other, and each part is a path.
+pub spec fn State.is_in_step(self) -> Bool {
+  (every arm: Arm {
+    if @renamed.row(arm) is some(plate) {
+      @network.paths.row(arm.path) is some(path)
+        and joins(path, arm)
+        and plate.post == arm.post
+        and @approved.row(plate) is not none
+        and every other: Arm { other == arm or @renamed.row(other) != plate }
+    }
+  }) and every id: Id { @parts.row(id) is none or @network.paths.row(id) is not none }
+}
+
+spec fn joins(path: TrailPath, arm: Arm) -> Bool {
+  (arm.post == path.from and arm.toward == path.to)
+    or (arm.post == path.to and arm.toward == path.from)
+}
+
 // Call this just before the split is made.
 pub fn State.follow_split(edit self, split: Split) {
   whole = @network.path(split.path)
@@ -37,6 +56,10 @@ fn State.rename_arm(edit self, arm: Arm, to: Arm) {
 
 // The approved name of the plate that's on an arm, if it has one.
 fn State.plate_on(self, arm: Arm) -> Arm? {
+  claim result
+    == (@renamed.row(arm)
+      else if @approved.row(arm) is none or @has_moved(arm) { none } else { arm })
+
   if @renamed.get(arm) is some(plate) { return plate }
   if @approved.has(arm) and not @renamed.all().values().has(arm) { arm } else { none }
 }
@@ -124,9 +147,7 @@ pub fn State.changes_to(self, working: Plates) -> List<Replacement> {
 // Whether a path is an approved plate's own, by its id and ends, or was split from that.
 pub spec fn State.leads_onto(self, plate: Arm, id: Id) -> Bool {
   path = @network.paths.row(id) else return false
-  has_ends = (plate.post, plate.toward) == (path.from, path.to)
-    or (plate.post, plate.toward) == (path.to, path.from)
-  (@approved.row(plate) is not none and plate.path == id and has_ends)
+  (@approved.row(plate) is not none and plate.path == id and joins(path, plate))
     or (@parts.row(id) is some(leading) and leading.has(plate))
 }
 

@@ -30,6 +30,9 @@ pub State is saved_state.Stored {
     // So a new junction has no steers, which the claims about a split rely on.
     proved require if before.network.has_no_loose_ends() { after.network.has_no_loose_ends() }
 
+    // No edit renames or deletes an arm without the approved plates being followed through it.
+    proved require if before.is_in_step() { after.is_in_step() }
+
     // The same revision always means the same network, which is how a trial is known to be fresh.
     proved require after.revision > before.revision
       or (after.revision == before.revision and identical(after.network, before.network))
@@ -50,6 +53,8 @@ pub State is saved_state.Stored {
 pub proof fn new_state_has_distinct_names() { claim State {}.network.has_distinct_names() }
 
 pub proof fn new_state_has_no_loose_ends() { claim State {}.network.has_no_loose_ends() }
+
+pub proof fn new_state_is_in_step() { claim State {}.is_in_step() }
 
 pub const database = saved_state.Database<State>.new()
 
