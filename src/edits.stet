@@ -10,6 +10,35 @@ import ./values { Id }
 pub fn apply(edit state: State, command: Edit) -> Reply {
   claim if succeeds and (old state).is_in_step() { state.is_in_step() }
 
+  // An arm keeps its approved plate until its path is deleted, whatever a split calls it.
+  claim if succeeds and (old state).is_in_step() {
+    every arm: Arm {
+      if (old state).has_arm(arm)
+          and not (old state).wording_on(arm).is_empty()
+          and command != :delete(:path, arm.path) {
+        today = if command is :split(split) {
+          (old state).network.arm_after(split, arm)
+        } else {
+          arm
+        }
+
+        state.has_arm(today) and state.wording_on(today) == (old state).wording_on(arm)
+      }
+    }
+  }
+
+  // A plate leads onto a path until that's deleted, and onto both parts if it's split. It comes to
+  // lead onto no other path, except one with its approved id and ends.
+  claim if succeeds and (old state).is_in_step() {
+    every plate: Arm {
+      every id: Id {
+        whole = if command is :split(split) and id == split.new_path { split.path } else { id }
+        is_kept = (old state).leads_onto(plate, whole) and command != :delete(:path, id)
+        state.leads_onto(plate, id) == (is_kept or state.was_approved_on(plate, id))
+      }
+    }
+  }
+
   match command {
     :split(split) => state.follow_split(split)
     :delete(:path, id) => state.follow_deletion(id)

@@ -55,6 +55,13 @@ pub spec fn Network.room_after(self, split: Split, arm: Arm) -> Room? {
   @own_room(arm)
 }
 
+// What an arm is called once this network is split.
+pub spec fn Network.arm_after(self, split: Split, arm: Arm) -> Arm {
+  if arm.path != split.path { return arm }
+  path = if @is_far_end(arm.post, split) { split.new_path } else { split.path }
+  Arm { post: arm.post, path, toward: split.junction }
+}
+
 // Whether this is `was` with that split made, and with no steers at the new post.
 pub spec fn Network.is_split_of(self, was: Network, split: Split) -> Bool {
   @has_split_path(was, split)

@@ -6,8 +6,7 @@ part of state
 pub spec fn State.is_in_step(self) -> Bool {
   (every arm: Arm {
     if @renamed.row(arm) is some(plate) {
-      @network.paths.row(arm.path) is some(path)
-        and joins(path, arm)
+      @has_arm(arm)
         and plate.post == arm.post
         and @approved.row(plate) is not none
         and every other: Arm { other == arm or @renamed.row(other) != plate }
@@ -15,9 +14,9 @@ pub spec fn State.is_in_step(self) -> Bool {
   }) and every id: Id { @parts.row(id) is none or @network.paths.row(id) is not none }
 }
 
-spec fn joins(path: TrailPath, arm: Arm) -> Bool {
-  (arm.post == path.from and arm.toward == path.to)
-    or (arm.post == path.to and arm.toward == path.from)
+pub spec fn State.has_arm(self, arm: Arm) -> Bool {
+  path = @network.paths.row(arm.path) else return false
+  (arm.post, arm.toward) == (path.from, path.to) or (arm.post, arm.toward) == (path.to, path.from)
 }
 
 // Call this just before the split is made.
@@ -144,11 +143,14 @@ pub fn State.changes_to(self, working: Plates) -> List<Replacement> {
   changed.sorted_by(listed => listed.arm)
 }
 
-// Whether a path is an approved plate's own, by its id and ends, or was split from that.
+// Whether a path has the id and the ends that a plate was approved with.
+pub spec fn State.was_approved_on(self, plate: Arm, id: Id) -> Bool {
+  @approved.row(plate) is not none and plate.path == id and @has_arm(plate)
+}
+
+// Whether a path is an approved plate's own, or was split from that.
 pub spec fn State.leads_onto(self, plate: Arm, id: Id) -> Bool {
-  path = @network.paths.row(id) else return false
-  (@approved.row(plate) is not none and plate.path == id and joins(path, plate))
-    or (@parts.row(id) is some(leading) and leading.has(plate))
+  @was_approved_on(plate, id) or (@parts.row(id) is some(leading) and leading.has(plate))
 }
 
 // The approved plates whose own path this is, or was split from.

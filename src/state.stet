@@ -85,6 +85,15 @@ pub fn State.approve(edit self) -> (Schedule, List<Overfull>) {
   claim if result.1.is_empty() { @has_approved(result.0) } else { identical(self, old self) }
   claim identical(self, State { ..old self, approved: @approved, renamed: @renamed, parts: @parts })
 
+  // Each plate is then on the arm that it names, and leads onto just that arm's path.
+  claim if result.1.is_empty() {
+    every arm: Arm {
+      @wording_on(arm) == plates.lines_on(result.0.plates, arm)
+        and @displaced_wording(arm).is_empty()
+        and every id: Id { @leads_onto(arm, id) == @was_approved_on(arm, id) }
+    }
+  }
+
   working = @network.schedule()
   overfull = @network.overfull_arms(working.plates)
   if overfull.is_empty() {
