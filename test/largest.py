@@ -22,11 +22,14 @@ class Console:
         self.stream = socket.create_connection(address, timeout=120).makefile("rwb")
 
     def say(self, command, expected="OK"):
+        """Returns the reply's last indented line."""
+        last = b""
         self.stream.write(command.encode() + b"\n")
         self.stream.flush()
         while (line := self.stream.readline()).startswith(b" "):
-            pass
+            last = line
         assert line.decode().startswith(expected), f"{command[:80]} gave {line[:200]}"
+        return last.decode().strip()
 
     def timed(self, command, expected="OK"):
         start = time.monotonic()
@@ -160,6 +163,31 @@ def approve_what_fits(console):
     console.timed("approved", "OK 2,121 approved plates")
 
 
+def split_after_approval(console):
+    """Deletes the chain's first 900 posts, and puts them along one approved path instead."""
+    count, link = 900, 1_500
+    for place in range(4, 20):
+        console.say(f"unsteer {code(place)} all")
+    console.say(f"unsteer {code(0)} all")
+    enter_all([f"delete path {code(n)}" for n in range(PATHS) if n % (JUNCTIONS - 1) < count])
+    enter_all([f"delete junction {code(n)}" for n in range(count)])
+    enter([[f"visit {code(count)}"] + [f"add {code(place)}" for place in range(20)]])
+
+    last_part = code(link)
+    for n in range(count):
+        console.say(f"split {last_part} 1000 {code(n)} {code(n)}")
+        last_part = code(n)
+
+    console.timed("changes")
+    console.timed(f"close {last_part}")
+    console.timed("confirm")
+    console.timed("approved", "OK 2,121 approved plates")
+    arm = f"{code(link)}/{code(link)} to {code(link + 1)}"
+    assert console.say("approved") == f"leads onto a closed path: {arm}"
+    console.timed(f"delete path {code(link)}")
+    console.timed("approve")
+
+
 server = subprocess.Popen(
     [os.environ["PROGRAM"], "--port", os.environ["PORT"]], stdout=subprocess.PIPE
 )
@@ -170,6 +198,7 @@ try:
     run_commands(cartographer)
     run_steered_commands(cartographer)
     approve_what_fits(cartographer)
+    split_after_approval(cartographer)
 finally:
     server.terminate()
 assert server.wait(30) == 0
