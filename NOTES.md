@@ -1,7 +1,7 @@
 # Notes
 
 ## Open questions
-None.
+- Which arm has the plate if an approved path is entered again while a part that was split from it is still there? After `split lane 1000 bridge meadow`, `delete path lane` and `path lane village fork 2000`, both fork/meadow and fork/lane count as the approved arm. For now the plate stays on fork/meadow, where it hangs, until that path is deleted.
 
 ## What must always hold
 1. Once a destination appears, it appears at every later junction on the way there.
@@ -47,7 +47,7 @@ None.
 - A split's first part gets the same share of the ascent and of the descent as of the length, each rounded down, and the new path gets the rest. Each is timed by itself, so a split can lengthen a signed time, and move a name that isn't steered to a route that was about as quick.
 - A room or a steer for a split path at its old TO end passes to the new path, even a steer that's set aside. The new post has the standard room, whatever the rooms at the ends, and no steers. So the new path can be deleted even if a steered route takes it.
 - Corrections, splits, deletions, steering and unsteering change the working schedule at once, with no trial. Only `approve` changes the approved one, and a confirmed closure doesn't.
-- If a path is entered again with its approved id and ends while a part that was split from it still has one of its plates, the plate stays on that part until the part is deleted. A part that's deleted and entered again is a new path, unless it has an approved id and ends.
+- A part of a split path that's deleted and entered again is a new path, unless it has an approved id and ends.
 - If a split gives an arm with an approved plate the very name of an approved arm that was deleted, `changes` may list that name twice. The deleted arm's plate is taken down first.
 - `approve` approves the schedule as it is by then, with any edits that another connection has made since she last looked.
 - A schedule may be approved while a closure cuts a place off, with a warning. The name returns when the path reopens.

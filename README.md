@@ -125,7 +125,7 @@ A split is refused if PATH is unknown, if either part would be under 1 m, if JUN
 ## After an approval
 `changes` lists the work that would bring the approved plates up to date. At both ends of a split path, an arm stays the same arm, through any number of splits. It's left out if its wording is as approved, and otherwise listed once, under the name that it has today. `approved` still names each arm as it was approved.
 
-If an arm's path is deleted, its plate is taken down under its approved name. A path that's entered again with its approved id and ends, in either order, counts as the same path.
+If an arm's path is deleted, its plate is taken down under its approved name. A path that's entered again with its approved id and ends, in either order, counts as the same path. But a plate that's still on a part of the old path stays there.
 
 A confirmed closure leaves the approved wording alone, so `approved` warns of each plate whose own path, or any part split from it since the approval, is now closed. The warnings follow the plates, in the same order. After the first session above:
 
@@ -135,7 +135,7 @@ A confirmed closure leaves the approved wording alone, so `approved` warns of ea
       leads onto a closed path: fork/ridge to top
     OK 2 approved plates
 
-Earlier versions of the server kept no record of a split. If one of them split a path after the last approval, then until you approve again, `changes` takes down the plates at that path's ends and puts them up under their new names, and `approved` doesn't warn that its parts are closed.
+Earlier versions of the server kept no record of a split. If one of them split a path after the last approval, then until you approve again, `changes` takes down the plates at that path's ends and puts them up under their new names, and `approved` gives no warning if one of its parts is closed.
 
 ## What's proved
 These rules are proved of what the server works out and hands to its store. Two jobs around them are only tested: getting each typed command to the proved code, and writing that code's plates and warnings into the reply. The proofs trust the store library, and don't cover a command that stops on an internal error.
@@ -177,9 +177,16 @@ Some of these rely on each path ending at junctions, and each steer naming a pat
 - The approved wording only ever changes to the working schedule, and only when no arm is overfull. That each `approve` that gets OK does update it is only tested.
 - `approve` leaves the network as it was.
 
+**The approved plates, after later edits**
+- An approval puts each plate on the arm that it names. That arm keeps it until its path is deleted or you approve again, whatever a split calls the arm. No plate is ever on two arms, or at another post.
+- `changes` finds every arm whose approved plate differs from the working schedule, with both wordings, and every plate of a deleted arm that has to come down. It finds nothing else.
+- `approved` finds each plate whose own path is closed, and no other. Its own path is the one with its approved id and ends, and every part that's been split from that since the approval and not deleted.
+
+These don't cover a split that an earlier version saved. That a deleted arm's plate goes back to its approved name, and that `changes` lists each plate only once, are only tested.
+
 **Closures**
 - You can try closing any open paths, or reopening any closed ones, and no others. The trial finds every plate whose wording would differ, and no other.
-- A trial starts from the working schedule, and says so if that differs from the approved wording. Reading the approved wording back to compare it is only tested.
+- A trial starts from the working schedule, and says so if that differs from the approved plates. That it doesn't say so otherwise is only tested.
 - `confirm` is refused if the network has changed since the trial. It's accepted if no edit has been saved since then, unless it can't be saved itself.
 - Confirming changes just the plates that the trial found, in the way that it found. It closes or reopens the paths that were named, and leaves the rest of the network and the approved wording as they were.
 
@@ -195,9 +202,9 @@ Each step of a route is checked against the search's times as it's taken, and a 
 - That each command reaches the code that's proved for it, with that connection's own post and trial, and isn't refused on the way there or back.
 - That junctions, paths, places, steers and corrections are stored as they were typed, and when an edit other than a split is refused.
 - That a split's new post has the standard room and no added names, even if a deleted post had its id.
-- Which names count as reading the same, such as in capitals or with an invisible character.
+- Which names count as reading the same, such as in capitals or with an invisible character. Every character of Unicode is checked against a copy of the lists above.
 - Which of two equally quick routes is signed.
-- That each reply lists all that it should, in order. That includes the plates of `schedule`, `approved` and a trial, and every warning of an overfull arm, a cut-off name or a set-aside steer.
+- That each reply lists all that it should, in order. That includes the plates of `schedule`, `changes`, `approved` and a trial, and every warning of an overfull arm, a cut-off name, a set-aside steer or a closed path.
 - That what the store has saved survives, and that an edit such as a split is saved whole or not at all. In simulation, each kind of edit is read back after a kill, a power cut and a shutdown, and is tried with a crash or a disk fault at each write. Clients that act at once are simulated too.
 
 Besides examples, random sessions with every kind of edit, and with restarts, are compared with a slow model in src/model.tests.
