@@ -62,7 +62,9 @@ Type the lines marked `>`, without the mark. A reply is any number of indented l
 | Try a closure or a reopening | `close PATH...` or `reopen PATH...`, and then `confirm` or `cancel` |
 | Get help, or finish | `help`, `quit` |
 
-Times follow DIN 33466: 4 km an hour on the level, 300 m up and 500 m down. On each path the longer of the level and the vertical time counts in full, and the shorter by half. A plate shows the route's total, rounded up to five minutes.
+Every edit changes the *working schedule* at once, except that a closure or a reopening is tried first. Only `approve` changes the *approved* one.
+
+Times follow DIN 33466: 4 km an hour on the level, 300 m up and 500 m down. On each path the longer of the level and the vertical time counts in full, and the shorter by half, and the sum is rounded up to a second. A plate shows the route's total, rounded up to five minutes.
 
 A network holds up to 2,000 junctions, 5,000 paths, 500 places, 20,000 added names and 20,000 steers. At worst, with every name steered and on every post, a trial takes about 4 seconds and 1.6 GB.
 
@@ -104,7 +106,7 @@ Each post that the walk leaves gets a steer: that place leaves that post by that
 
 From every post, a name follows the quickest open walk that obeys its steers in force. So later posts don't send hikers back, and an earlier post may now prefer a route that misses yours. To hold it to yours, steer from that post. `visit` and `show` mark a name `steered` where its steer is in force.
 
-A steer is in force if some open walk from its post reaches its place and obeys every steer for that place. If a closure ends that, the steer is *set aside*: it's kept, but ignored until there's such a walk again. `steers`, `check`, `approve`, trials and that post's view all say so. A new steer that would be set aside at once is refused.
+A walk obeys a steer if it only ever leaves that post by that path. A steer is in force if some open walk from its post reaches its place and obeys every steer for that place. If a closure ends that, the steer is *set aside*: it's kept, but ignored until there's such a walk again. `steers`, `check`, `approve`, trials and that post's view all say so. A new steer that would be set aside at once is refused.
 
 `unsteer PLACE` removes the place's steer at this post, and `unsteer PLACE all` removes its steers everywhere. A path can't be deleted while a steer names it.
 
@@ -125,7 +127,7 @@ A split is refused if PATH is unknown, if either part would be under 1 m, if JUN
 ## After an approval
 `changes` lists the work that would bring the approved plates up to date. At both ends of a split path, an arm stays the same arm, through any number of splits. It's left out if its wording is as approved, and otherwise listed once, under the name that it has today. `approved` still names each arm as it was approved.
 
-If an arm's path is deleted, its plate is taken down under its approved name. A path that's entered again with its approved id and ends, in either order, counts as the same path. But a plate that's still on a part of the old path stays there.
+If an arm's path is deleted, its plate is taken down under its approved name. A path that's entered again with its approved id and ends, in either order, counts as the same path. But a plate that's still on a part of the old path stays there, until that part is deleted.
 
 A confirmed closure leaves the approved wording alone, so `approved` warns of each plate whose own path, or any part split from it since the approval, is now closed. The warnings follow the plates, in the same order. After the first session above:
 
