@@ -209,4 +209,4 @@ Each step of a route is checked against the search's times as it's taken, and a 
 - That each reply lists all that it should, in order. That includes the plates of `schedule`, `changes`, `approved` and a trial, and every warning of an overfull arm, a cut-off name, a set-aside steer or a closed path.
 - That what the store has saved survives, and that an edit such as a split is saved whole or not at all. In simulation, each kind of edit is read back after a kill, a power cut and a shutdown, and is tried with a crash or a disk fault at each write. Clients that act at once are simulated too.
 
-Besides examples, random sessions with every kind of edit, and with restarts, are compared with a slow model in src/model.tests.
+Besides examples, random sessions with every kind of edit, and with restarts, are compared with a slow model in src/scenes/model.tests.

@@ -3,70 +3,17 @@ import tasks
 import server/scenarios {
   checkpoint, close, kill, power_loss, send_sigterm, set_disk_fault, start, wait, write_bytes,
 }
-import ./model { Model }
+import ./scenes/console {
+  Stop, indented_lines, read_back, restart, say, say_all, send, with_server,
+}
+import ./scenes/networks {
+  with_four_plates, with_hill_and_inn, with_lakeside, with_signed_hill, with_valley,
+}
+import ./scenes/model { Model }
 import ./protocol { Verb }
-import ./random_commands { Commands }
+import ./scenes/random_commands { Commands }
 
 with scenarios
-
-fn with_server(scenario: fn()) { scenarios.run(main, settings: ["--port", "8090"], scenario) }
-
-// Sends a line on the named connection, which stays open. The reply is empty if there wasn't one.
-fn send(connection: Str, line: Str) -> Text {
-  write_bytes(connection, "{line}\n", 10s).bytes().utf8_lossy().trim_end()
-}
-
-fn say(line: Str) -> Text { send("cartographer", line) }
-
-fn say_all(lines: [Str]) {
-  for line in lines {
-    expect say(line).lines().last() is some(last) and last.starts_with("OK ")
-  }
-}
-
-// The quickest way to the hut is by the ridge, and the next is by the shore.
-//
-//     village --lane-- fork --ridge-- saddle --steps-- top (Eagle Hut)
-//                        \             /
-//                       meadow     scree
-//                          \       /
-//                        shore (Blue Lake)
-fn with_valley(scenario: fn()) {
-  with_server(() => {
-    for id in ["village", "fork", "saddle", "top", "shore"] { say_all(["junction {id}"]) }
-    say_all([
-      "path lane village fork 2000",
-      "path ridge fork saddle 2000 300 0",
-      "path steps saddle top 1000 150 0",
-      "path meadow fork shore 2000",
-      "path scree shore saddle 2000 300 0",
-      "place hut top Eagle Hut",
-      "place lake shore Blue Lake",
-      "place bus village Bus Stop",
-    ])
-    scenario()
-  })
-}
-
-// The ridge is the quicker of two paths from the fork to the top. The hut is signed from the
-// village, where the cartographer still stands, and that's approved.
-fn with_signed_hill(scenario: fn()) {
-  with_server(() => {
-    say_all([
-      "junction village",
-      "junction fork",
-      "junction top",
-      "path lane village fork 2000",
-      "path ridge fork top 2000 300 0",
-      "path forest fork top 4000 300 0",
-      "place hut top Eagle Hut",
-      "visit village",
-      "add hut",
-      "approve",
-    ])
-    scenario()
-  })
-}
 
 // ## The connection
 
@@ -572,33 +519,6 @@ test "when a deletion races a closure of the same path, only one succeeds" {
 
 // ## Steering
 
-// The hut is signed from the village by the lane and the ridge, and that's approved. The
-// cartographer still stands at the village.
-//
-//     village --lane-- fork --shore-- lake --jetty-- cove
-//         \             |             /
-//         road        ridge       forest
-//           \           |           /
-//            `--- top (Eagle Hut) -'
-fn with_lakeside(scenario: fn()) {
-  with_server(() => {
-    for id in ["village", "fork", "lake", "cove", "top"] { say_all(["junction {id}"]) }
-    say_all([
-      "path lane village fork 2000",
-      "path ridge fork top 2000 300 0",
-      "path shore fork lake 1000",
-      "path forest lake top 6000 300 0",
-      "path jetty lake cove 500",
-      "path road village top 8000 300 0",
-      "place hut top Eagle Hut",
-      "visit village",
-      "add hut",
-      "approve",
-    ])
-    scenario()
-  })
-}
-
 const both_steers = "  hut at fork by shore\n  hut at village by lane\nOK 2 steers"
 
 const signed_by_the_lake = """
@@ -879,26 +799,6 @@ test "when two clients steer a name toward each other at once, one is refused" {
 
 // ## Splitting a path
 
-// As in `with_signed_hill`, but the forest path goes down as well as up, and there's an inn.
-fn with_hill_and_inn(scenario: fn()) {
-  with_server(() => {
-    say_all([
-      "junction village",
-      "junction fork",
-      "junction top",
-      "path lane village fork 2000",
-      "path ridge fork top 2000 300 0",
-      "path forest fork top 4000 350 50",
-      "place hut top Eagle Hut",
-      "place inn village Old Inn",
-      "visit village",
-      "add hut",
-      "approve",
-    ])
-    scenario()
-  })
-}
-
 test "a split needs no visit, signs the new post, and leaves the approved wording alone" {
   with_hill_and_inn(() => {
     approved = say("approved")
@@ -1107,14 +1007,6 @@ test "help explains splitting" {
 }
 
 // ## The approved plates, after later edits
-
-// The inn is signed from the top too, so the lane and the ridge have an approved plate at each end.
-fn with_four_plates(scenario: fn()) {
-  with_hill_and_inn(() => {
-    say_all(["visit top", "add inn", "visit village", "approve"])
-    scenario()
-  })
-}
 
 const four_plates = """
     fork/lane to village: Old Inn 30 min
@@ -1476,10 +1368,6 @@ test "whatever fails, an approval is saved whole or not at all, and a confirmed 
 
 // ## Against a plain model
 
-fn indented_lines(reply: Str) -> List<Text> {
-  reply.lines().filter_map(line => line.strip_prefix("  ").map(rest => "{rest}"))
-}
-
 fn is_trial(line: Str) -> Bool { line.cut(' ').0 is "close" | "reopen" }
 
 fn say_to_both(edit expected: Model, line: Str) {
@@ -1500,35 +1388,9 @@ fn say_to_both(edit expected: Model, line: Str) {
   }
 }
 
-// Reads all that the server holds, from a new connection.
-fn read_back() -> List<Text> {
-  visits = indented_lines(send("reader", "junctions")).map(post => "visit {post}")
-  lines = (model.queries + visits).flat_map(query => {
-    reply = send("reader", query)
-    expect reply.lines().last()?.starts_with("OK ") == true or query == "check"
-    [query] + indented_lines(reply)
-  })
-
-  close("reader")
-  lines
-}
-
 fn expect_listings(expected: Model) {
   expect read_back() == expected.everything()
   expect say("schedule").ends_with("OK {expected.listing("schedule").size.with_noun("plate")}")
-}
-
-type Stop = kill | power_loss | sigterm
-
-fn restart(stop: Stop) {
-  match stop {
-    :kill => kill()
-    :power_loss => power_loss()
-    :sigterm => send_sigterm()
-  }
-
-  close("cartographer")
-  start([])
 }
 
 test "random sessions agree with the model, across restarts" {
