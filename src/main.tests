@@ -6,9 +6,7 @@ import server/scenarios {
 import ./scenes/console {
   Stop, indented_lines, read_back, restart, say, say_all, send, with_server,
 }
-import ./scenes/networks {
-  with_four_plates, with_hill_and_inn, with_lakeside, with_signed_hill, with_valley,
-}
+import ./scenes/networks { with_four_plates, with_hill, with_lakeside, with_valley }
 import ./scenes/model { Model }
 import ./protocol { Verb }
 import ./scenes/random_commands { Commands }
@@ -467,12 +465,12 @@ test "when two clients confirm different closures at once, one has to try again"
 const ridge_is_closed = "ERR path ridge is closed; reopen it before you delete it"
 
 test "a closed path can be corrected but not deleted, even after a restart" {
-  with_signed_hill(() => {
+  with_hill(() => {
     say_all(["close ridge", "confirm"])
     expect say("delete path ridge") == ridge_is_closed
     expect say("schedule") == """
-        fork/forest to top: Eagle Hut 1 h 30 min
-        village/lane to fork: Eagle Hut 2 h
+        fork/forest to top: Eagle Hut 1 h 50 min
+        village/lane to fork: Eagle Hut 2 h 20 min
       OK 2 plates
       """
 
@@ -485,7 +483,7 @@ test "a closed path can be corrected but not deleted, even after a restart" {
 }
 
 test "a path can't be deleted until its reopening is confirmed" {
-  with_signed_hill(() => {
+  with_hill(() => {
     say_all(["close ridge", "confirm", "reopen ridge"])
     expect say("delete path ridge") == ridge_is_closed
     expect say("confirm") == "OK confirmed reopening ridge"
@@ -494,7 +492,7 @@ test "a path can't be deleted until its reopening is confirmed" {
 }
 
 test "a path can be deleted while its closure is only being tried" {
-  with_signed_hill(() => {
+  with_hill(() => {
     say_all(["close ridge"])
     expect say("delete path ridge") == "OK deleted path ridge"
     expect say("confirm") == "ERR the network has changed since the trial; try it again"
@@ -502,7 +500,7 @@ test "a path can be deleted while its closure is only being tried" {
 }
 
 test "when a deletion races a closure of the same path, only one succeeds" {
-  with_signed_hill(() => {
+  with_hill(() => {
     say_all(["close ridge"])
     replies = simulate(
       only: [],
@@ -800,7 +798,7 @@ test "when two clients steer a name toward each other at once, one is refused" {
 // ## Splitting a path
 
 test "a split needs no visit, signs the new post, and leaves the approved wording alone" {
-  with_hill_and_inn(() => {
+  with_hill(() => {
     approved = say("approved")
     say_all(["leave"])
     expect say("split ridge 500 bench crest") == """
@@ -820,7 +818,7 @@ test "a split needs no visit, signs the new post, and leaves the approved wordin
 }
 
 test "a split shares out the climb, and each part is timed by itself" {
-  with_hill_and_inn(() => {
+  with_hill(() => {
     expect say("split forest 1333 glade pines") == """
         forest: fork to glade, 1333 m, up 116, down 16; 36 min out, 29 min back
         pines: glade to top, 2667 m, up 234, down 34; 1 h 11 min out, 58 min back
@@ -835,7 +833,7 @@ test "a split shares out the climb, and each part is timed by itself" {
 }
 
 test "a split passes the far end's room to the new path, and the new post has the standard" {
-  with_hill_and_inn(() => {
+  with_hill(() => {
     say_all(["visit fork", "room ridge 2", "visit top", "room ridge 6"])
     say_all(["split ridge 500 bench crest"])
     expect say("show") == """
@@ -855,7 +853,7 @@ test "a split passes the far end's room to the new path, and the new post has th
 }
 
 test "a split passes the far end's steers to the new path" {
-  with_hill_and_inn(() => {
+  with_hill(() => {
     say_all(["steer hut lane forest", "visit top", "add inn", "steer inn forest"])
     say_all(["split forest 2000 glade pines"])
     expect say("steers") == """
@@ -873,7 +871,7 @@ test "a split passes the far end's steers to the new path" {
 }
 
 test "a split that's refused says why, and changes nothing" {
-  with_hill_and_inn(() => {
+  with_hill(() => {
     say_all(["close lane"])
     before = read_back()
     for (line, why) in [
@@ -905,7 +903,7 @@ test "a split that's refused says why, and changes nothing" {
 }
 
 test "a split makes a trial stale" {
-  with_hill_and_inn(() => {
+  with_hill(() => {
     say_all(["close ridge", "split lane 1000 bridge meadow"])
     expect say("confirm") == "ERR the network has changed since the trial; try it again"
     expect say("schedule") == """
@@ -918,7 +916,7 @@ test "a split makes a trial stale" {
 }
 
 test "another path can join a split one at its new junction" {
-  with_hill_and_inn(() => {
+  with_hill(() => {
     say_all(["split ridge 500 bench crest", "path stairs village bench 1000 75 0"])
     expect say("schedule") == """
         bench/crest to top: Eagle Hut 1 h
@@ -929,7 +927,7 @@ test "another path can join a split one at its new junction" {
 }
 
 test "both parts of a closed path stay closed, until each is reopened" {
-  with_hill_and_inn(() => {
+  with_hill(() => {
     say_all(["visit top", "steer inn ridge", "close ridge", "confirm"])
     expect say("split ridge 500 bench crest") == """
         ridge: fork to bench, 500 m, up 75, down 0; 19 min out, 13 min back; closed
@@ -949,7 +947,7 @@ test "both parts of a closed path stay closed, until each is reopened" {
 }
 
 test "a new post gets nothing from a deleted one that had its id" {
-  with_hill_and_inn(() => {
+  with_hill(() => {
     say_all(["visit top", "room ridge 6", "add inn", "split ridge 1500 bench crest"])
     say_all(["delete path crest", "delete path forest", "delete place hut", "delete junction top"])
     say_all(["split ridge 500 top crest"])
@@ -959,7 +957,7 @@ test "a new post gets nothing from a deleted one that had its id" {
 }
 
 test "the new post's standard room may be overfull, which stops the approval" {
-  with_hill_and_inn(() => {
+  with_hill(() => {
     say_all(["place cross top Summit Cross", "add cross", "room lane 2", "standard 1"])
     say_all(["visit fork", "room ridge 2", "approve", "split ridge 500 bench crest"])
     expect say("approve") == """
@@ -970,7 +968,7 @@ test "the new post's standard room may be overfull, which stops the approval" {
 }
 
 test "when two clients split a path at once, it's split twice or the later is refused" {
-  with_hill_and_inn(() => {
+  with_hill(() => {
     (near, far) = simulate(
       only: [],
       () => tasks.all(
@@ -989,7 +987,7 @@ test "when two clients split a path at once, it's split twice or the later is re
 }
 
 test "when a split races a closure of the same path, both parts are closed or neither is" {
-  with_hill_and_inn(() => {
+  with_hill(() => {
     say_all(["close ridge"])
     (closure, split) = simulate(
       only: [],
@@ -1132,7 +1130,7 @@ test "if a split gives an arm a deleted arm's name, that one's plate comes down 
 }
 
 test "a trial has no note if a split has only renamed an arm" {
-  with_hill_and_inn(() => {
+  with_hill(() => {
     say_all(["remove hut", "place well fork Well", "add well", "approve"])
     say_all(["split lane 1999 gate step", "delete place well", "place well gate Well", "add well"])
     expect say("schedule") == "  village/lane to gate: Well 30 min\nOK 1 plate"
@@ -1227,7 +1225,7 @@ test "when an approval races a split, the plates are followed from whichever it 
 const unknown_command = "ERR unknown command; try help"
 
 test "after a misspelled visit, no name is added at the post before" {
-  with_signed_hill(() => {
+  with_hill(() => {
     say_all(["remove hut"])
     expect say("vist fork") == "  left post village\n{unknown_command}"
     expect say("add hut") == "ERR visit a post first"
@@ -1238,7 +1236,7 @@ test "after a misspelled visit, no name is added at the post before" {
 }
 
 test "after a misspelled closure, the trial before can't be confirmed" {
-  with_signed_hill(() => {
+  with_hill(() => {
     say_all(["close lane"])
     expect say("clos ridge") == "  left post village\n  canceled the trial\n{unknown_command}"
     expect say("clos ridge") == unknown_command
@@ -1248,7 +1246,7 @@ test "after a misspelled closure, the trial before can't be confirmed" {
 }
 
 test "a first word that's in capitals, or isn't UTF-8, ends the visit or the trial" {
-  with_signed_hill(() => {
+  with_hill(() => {
     say_all(["leave", "close ridge"])
     expect say("Confirm") == "  canceled the trial\n{unknown_command}"
     say_all(["visit fork"])
@@ -1274,7 +1272,7 @@ test "any misspelling of any command ends the visit and the trial, and says whic
   is_visiting = each(true, false)
   trial = each("", "close ridge", "reopen forest")
   is_stale = each(true, false)
-  with_signed_hill(() => {
+  with_hill(() => {
     say_all(["close forest", "confirm", "leave"])
     before = read_back()
     for word in Verb.all.flat_map(verb => misspellings(verb.name)) {
@@ -1305,7 +1303,7 @@ test "any misspelling of any command ends the visit and the trial, and says whic
 }
 
 test "a blank line, a refused command or another client's typo ends nothing" {
-  with_signed_hill(() => {
+  with_hill(() => {
     say_all(["close ridge"])
     expect say("\n \t\r\nadd nobody") == "ERR there is no place nobody"
     expect say("path x") == "ERR usage: path ID FROM TO METRES [UP DOWN]"

@@ -54,26 +54,10 @@ pub fn with_lakeside(scenario: fn()) {
 
 // The ridge is the quicker of two paths from the fork to the top. The hut is signed from the
 // village, where the cartographer still stands, and that's approved.
-pub fn with_signed_hill(scenario: fn()) {
-  with_server(() => {
-    say_all([
-      "junction village",
-      "junction fork",
-      "junction top",
-      "path lane village fork 2000",
-      "path ridge fork top 2000 300 0",
-      "path forest fork top 4000 300 0",
-      "place hut top Eagle Hut",
-      "visit village",
-      "add hut",
-      "approve",
-    ])
-    scenario()
-  })
-}
-
-// As in `with_signed_hill`, but the forest path goes down as well as up, and there's an inn.
-pub fn with_hill_and_inn(scenario: fn()) {
+//
+//     village (Old Inn) --lane-- fork --ridge-- top (Eagle Hut)
+//                                   `--forest--'
+pub fn with_hill(scenario: fn()) {
   with_server(() => {
     say_all([
       "junction village",
@@ -92,9 +76,10 @@ pub fn with_hill_and_inn(scenario: fn()) {
   })
 }
 
-// The inn is signed from the top too, so the lane and the ridge have an approved plate at each end.
+// The hill, with the inn signed from the top too. So the lane and the ridge have an approved plate
+// at each end.
 pub fn with_four_plates(scenario: fn()) {
-  with_hill_and_inn(() => {
+  with_hill(() => {
     say_all(["visit top", "add inn", "visit village", "approve"])
     scenario()
   })
