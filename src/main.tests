@@ -10,6 +10,10 @@ import ./scenes/networks { with_four_plates, with_hill, with_lakeside, with_vall
 import ./scenes/model { Model }
 import ./protocol { Verb }
 import ./scenes/random_commands { Commands }
+import ./scenes/replies {
+  bad_id, bad_name, name_taken, no_changes, no_trial, not_saved, not_utf8, not_visiting,
+  one_overfull_arm, stale_trial, still_closed, unapproved_note, unknown_command,
+}
 
 with scenarios
 
@@ -18,7 +22,7 @@ with scenarios
 test "a bad first line closes the connection, and the lines after it aren't run" {
   with_server(() => {
     reply = write_bytes("stranger", "HELO\njunction a\n", 1s)
-    expect reply.bytes() == "ERR unknown command; try help\n" and reply.is_closed()
+    expect reply.bytes() == "{unknown_command}\n" and reply.is_closed()
     expect say("junctions") == "OK 0 junctions"
   })
 }
@@ -26,10 +30,10 @@ test "a bad first line closes the connection, and the lines after it aren't run"
 test "later typing mistakes are explained, and blank lines are ignored" {
   with_server(() => {
     expect say("\n help \r").contains("  junction ID ")
-    expect say("juncton a") == "ERR unknown command; try help"
+    expect say("juncton a") == unknown_command
     expect say("junction") == "ERR usage: junction ID"
-    expect say("junction A") == "ERR an id is 1 to 32 of a-z, 0-9 and -"
-    expect write_bytes("cartographer", [0xff, '\n'], 1s).bytes() == "ERR a command is UTF-8 text\n"
+    expect say("junction A") == bad_id
+    expect write_bytes("cartographer", [0xff, '\n'], 1s).bytes() == "{not_utf8}\n"
 
     goodbye = write_bytes("cartographer", "quit\n", 1s)
     expect goodbye.bytes() == "OK goodbye\n" and goodbye.is_closed()
@@ -95,9 +99,8 @@ test "a place is at a junction, and can be renamed or deleted" {
     say_all(["junction a"])
     expect say("place hut a  Eagle \u{a0}Hut ") == "OK place hut: Eagle Hut, at a"
     expect say("place hut a Other Hut") == "ERR there is already a place hut"
-    expect say("rename hut \u{1b}[2J")
-      == "ERR a name is 1 to 120 bytes of printable text, without |"
-    expect say("rename hut Hut | Lake").starts_with("ERR a name is")
+    expect say("rename hut \u{1b}[2J") == bad_name
+    expect say("rename hut Hut | Lake") == bad_name
     say_all(["rename hut Adlerhütte"])
     expect say("places") == "  hut: Adlerhütte, at a\nOK 1 place"
     expect say("delete junction a") == "ERR place hut is still at that junction"
@@ -108,16 +111,15 @@ test "a place is at a junction, and can be renamed or deleted" {
 test "a name that shows nothing is refused" {
   with_server(() => {
     say_all(["junction a", "place hut a Hut"])
-    expect say(each("place lake a \u{200b}", "rename hut \u{feff}"))
-      == "ERR a name is 1 to 120 bytes of printable text, without |"
+    expect say(each("place lake a \u{200b}", "rename hut \u{feff}")) == bad_name
   })
 }
 
 test "two places can't have names that a hiker would take for the same" {
   with_server(() => {
     say_all(["junction a", "place hut a Hütte", "place lake a Lake"])
-    expect say("place other a HU\u{308}TTE") == "ERR place hut already has that name"
-    expect say("rename lake hütte") == "ERR place hut already has that name"
+    expect say("place other a HU\u{308}TTE") == name_taken("hut")
+    expect say("rename lake hütte") == name_taken("hut")
     say_all(["rename hut HÜTTE"])
   })
 }
@@ -132,8 +134,8 @@ test "a pasted or capitalized copy of a name is refused, though its characters d
 
   with_server(() => {
     say_all(["junction a", "junction b", "place hut a {first}", "place lake b Lake"])
-    expect say("place other b {second}") == "ERR place hut already has that name"
-    expect say("rename lake {second}") == "ERR place hut already has that name"
+    expect say("place other b {second}") == name_taken("hut")
+    expect say("rename lake {second}") == name_taken("hut")
     expect say("rename hut {second}") == "OK place hut: {second}, at a"
   })
 }
@@ -142,9 +144,9 @@ test "a copy of a name is refused if it spells an accented i with a dotless one"
   with_four_plates(() => {
     pasted = "Rı\u{301}o Frı\u{301}o"
     say_all(["place rio top Río Frío", "place isle top Île"])
-    expect say("place twin fork {pasted}") == "ERR place rio already has that name"
-    expect say("rename inn {pasted}") == "ERR place rio already has that name"
-    expect say("place twin fork ı\u{302}le") == "ERR place isle already has that name"
+    expect say("place twin fork {pasted}") == name_taken("rio")
+    expect say("rename inn {pasted}") == name_taken("rio")
+    expect say("place twin fork ı\u{302}le") == name_taken("isle")
     say_all(["place plain fork Rio Frio"])
   })
 }
@@ -152,9 +154,9 @@ test "a copy of a name is refused if it spells an accented i with a dotless one"
 test "a null notehead, an annotation mark or an object's placeholder is invisible in a name" {
   c = each("\u{1d159}", "\u{fff9}", "\u{fffa}", "\u{fffb}", "\u{fffc}")
   with_four_plates(() => {
-    expect say("place blank top {c}") == "ERR a name is 1 to 120 bytes of printable text, without |"
-    expect say("place twin fork Eagle Hut{c}") == "ERR place hut already has that name"
-    expect say("rename inn Eagle{c} Hut") == "ERR place hut already has that name"
+    expect say("place blank top {c}") == bad_name
+    expect say("place twin fork Eagle Hut{c}") == name_taken("hut")
+    expect say("rename inn Eagle{c} Hut") == name_taken("hut")
     expect say("places").ends_with("OK 2 places")
   })
 }
@@ -236,7 +238,7 @@ test "leaving a post ends the visit, and so does any attempt to visit another" {
     for line in ["leave", "visit nowhere", "visit Top", "visit"] {
       say_all(["visit fork"])
       _ = say(line)
-      expect say("add hut") == "ERR visit a post first"
+      expect say("add hut") == not_visiting
     }
   })
 }
@@ -283,7 +285,7 @@ test "an arm holds four names, and a fifth is reported and stops the approval" {
     say_all(["place e fork e", "add e"])
     expect say(each("check", "approve")) == """
         village/lane to fork, 5 of 4, overfull: a 30 min | b 30 min | c 30 min | d 30 min | e 30 min
-      ERR can't be approved with 1 overfull arm
+      {one_overfull_arm}
       """
     expect say("approved") == approved
   })
@@ -320,7 +322,7 @@ test "the approved wording stays until the next approval replaces all of it" {
 test "the changes are the plates whose wording differs from the approved one" {
   with_valley(() => {
     say_all(["visit saddle", "add hut", "add lake", "approve", "length steps 990"])
-    expect say("changes") == "OK 0 plates changed since the last approval"
+    expect say("changes") == no_changes
 
     say_all(["length steps 2000", "remove lake", "visit fork", "add bus"])
     expect say("changes") == """
@@ -366,13 +368,13 @@ test "a trial lists the plates to change, and only its confirmation changes them
       OK
       """
     expect say("close ridge") == "{listed} closing ridge would change 4 plates; confirm or cancel"
-    expect say("changes") == "OK 0 plates changed since the last approval"
-    expect send("other", "confirm") == "ERR there is no trial; use close or reopen first"
+    expect say("changes") == no_changes
+    expect send("other", "confirm") == no_trial
 
     expect say("confirm") == "OK confirmed closing ridge"
     expect say("changes") == "{listed} 4 plates changed since the last approval"
     expect say("paths").contains("51 min back; closed\n  scree:")
-    expect say("reopen ridge").contains("  note: this compares with wording that isn't approved")
+    expect say("reopen ridge").contains(unapproved_note)
   })
 }
 
@@ -381,7 +383,7 @@ test "a closure that overfills an arm can be confirmed, but not approved" {
     say_all(["standard 1", "visit fork", "add hut", "add lake"])
     expect say("close ridge").contains("  fork/meadow to shore, 2 of 1, overfull: Blue Lake")
     say_all(["confirm"])
-    expect say("approve").ends_with("ERR can't be approved with 1 overfull arm")
+    expect say("approve").ends_with(one_overfull_arm)
   })
 }
 
@@ -390,9 +392,8 @@ test "a name that's cut off is reported, and returns when the paths reopen" {
     say_all(["visit village", "add hut"])
     signed = say("schedule")
     warning = "  cut off: no open route from village to Eagle Hut"
-    note = "  note: this compares with wording that isn't approved yet; see changes"
     expect say("close ridge scree ridge")
-      .contains("{warning}\n{note}\nOK closing ridge, scree would change 3")
+      .contains("{warning}\n{unapproved_note}\nOK closing ridge, scree would change 3")
     say_all(["confirm"])
     expect say("approve") == "{warning}\nOK 0 plates approved"
     say_all(["reopen scree ridge", "confirm"])
@@ -406,7 +407,7 @@ test "a trial warns of unapproved wording even if the last approval had no plate
     expect say("approve").ends_with("OK 0 plates approved")
     say_all(["reopen lane", "confirm"])
     expect say("changes").ends_with("OK 3 plates changed since the last approval")
-    expect say("close ridge").contains("  note: this compares with wording that isn't approved")
+    expect say("close ridge").contains(unapproved_note)
   })
 }
 
@@ -416,7 +417,7 @@ test "a trial can't be confirmed once anyone has edited the network" {
     for line in ["add hut", "climb scree 900 0", "room lane 1", "delete path ridge"] {
       say_all(["close ridge"])
       _ = send("other", line)
-      expect say("confirm") == "ERR the network has changed since the trial; try it again"
+      expect say("confirm") == stale_trial
       expect not say("paths").contains("closed")
     }
   })
@@ -429,7 +430,7 @@ test "a trial can still be confirmed after an approval, a refused edit or a fail
     expect send("other", "junction top") == "ERR there is already a junction top"
     expect send("other", "close scree").ends_with("confirm or cancel")
     set_disk_fault(:full)
-    expect say("confirm") == "ERR not saved; try again later"
+    expect say("confirm") == not_saved
     set_disk_fault(:ok)
     wait(1m)
     expect say("confirm") == "OK confirmed closing ridge"
@@ -443,8 +444,8 @@ test "a trial ends when it's canceled or confirmed, or another is attempted" {
     for line in ["cancel", "close lane nowhere", "close Lane", "reopen lane", "confirm"] {
       say_all(["close ridge"])
       _ = say(line)
-      expect say("confirm") == "ERR there is no trial; use close or reopen first"
-      expect say("cancel") == "ERR there is no trial; use close or reopen first"
+      expect say("confirm") == no_trial
+      expect say("cancel") == no_trial
     }
 
     expect say("paths").count("closed") == 1
@@ -457,17 +458,15 @@ test "when two clients confirm different closures at once, one has to try again"
     for path in paths { _ = send(path, "close {path}") }
     replies = simulate(only: [], () => tasks.map(paths, path => send(path, "confirm")))
     expect replies.count(reply => reply.starts_with("OK confirmed")) == 1
-    expect replies.count(reply => reply.starts_with("ERR the network has changed")) == 1
+    expect replies.count(reply => reply == stale_trial) == 1
     expect say("paths").count("closed") == 1
   })
 }
 
-const ridge_is_closed = "ERR path ridge is closed; reopen it before you delete it"
-
 test "a closed path can be corrected but not deleted, even after a restart" {
   with_hill(() => {
     say_all(["close ridge", "confirm"])
-    expect say("delete path ridge") == ridge_is_closed
+    expect say("delete path ridge") == still_closed("ridge")
     expect say("schedule") == """
         fork/forest to top: Eagle Hut 1 h 50 min
         village/lane to fork: Eagle Hut 2 h 20 min
@@ -475,7 +474,7 @@ test "a closed path can be corrected but not deleted, even after a restart" {
       """
 
     restart(each(Stop.all))
-    expect say("delete path ridge") == ridge_is_closed
+    expect say("delete path ridge") == still_closed("ridge")
     expect say("length ridge 2000")
       == "OK path ridge: fork to top, 2000 m, up 300, down 0; 1 h 15 min out, 51 min back; closed"
     expect say("climb ridge 0 0").ends_with("up 0, down 0; 30 min out, 30 min back; closed")
@@ -485,7 +484,7 @@ test "a closed path can be corrected but not deleted, even after a restart" {
 test "a path can't be deleted until its reopening is confirmed" {
   with_hill(() => {
     say_all(["close ridge", "confirm", "reopen ridge"])
-    expect say("delete path ridge") == ridge_is_closed
+    expect say("delete path ridge") == still_closed("ridge")
     expect say("confirm") == "OK confirmed reopening ridge"
     expect say("delete path ridge") == "OK deleted path ridge"
   })
@@ -495,7 +494,7 @@ test "a path can be deleted while its closure is only being tried" {
   with_hill(() => {
     say_all(["close ridge"])
     expect say("delete path ridge") == "OK deleted path ridge"
-    expect say("confirm") == "ERR the network has changed since the trial; try it again"
+    expect say("confirm") == stale_trial
   })
 }
 
@@ -507,10 +506,9 @@ test "when a deletion races a closure of the same path, only one succeeds" {
       () => tasks.all(() => say("confirm"), () => send("other", "delete path ridge")),
     )
     if say("paths").contains("ridge") {
-      expect replies == ("OK confirmed closing ridge", ridge_is_closed)
+      expect replies == ("OK confirmed closing ridge", still_closed("ridge"))
     } else {
-      expect replies
-        == ("ERR the network has changed since the trial; try it again", "OK deleted path ridge")
+      expect replies == (stale_trial, "OK deleted path ridge")
     }
   })
 }
@@ -581,7 +579,7 @@ test "a steer that can't be followed is refused whole, and says why" {
     say_all(["visit top"])
     expect say("steer hut ridge") == "ERR place hut is at top, so the walk can't go on"
     say_all(["leave"])
-    expect say("steer hut road") == "ERR visit a post first"
+    expect say("steer hut road") == not_visiting
     expect say("steers") == "OK 0 steers"
     expect read_back() == before
     say_all(["confirm"])
@@ -601,14 +599,14 @@ test "a steer can't send hikers back to another, but can replace it" {
     expect say("steer hut ridge")
       .ends_with("OK Eagle Hut is 1 h 15 min from fork; the quickest way is 1 h 15 min")
     expect say("steers") == "  hut at fork by ridge\n  hut at village by lane\nOK 2 steers"
-    expect say("changes") == "OK 0 plates changed since the last approval"
+    expect say("changes") == no_changes
   })
 }
 
 test "steering one name relieves an overfull arm, and leaves the others where they were" {
   with_lakeside(() => {
     say_all(["place cross top Summit Cross", "add cross", "room lane 1"])
-    expect say("check").ends_with("ERR can't be approved with 1 overfull arm")
+    expect say("check").ends_with(one_overfull_arm)
     say_all(["steer cross road"])
     expect say("approve") == "OK 3 plates approved"
     expect say("schedule") == """
@@ -619,7 +617,7 @@ test "steering one name relieves an overfull arm, and leaves the others where th
       """
 
     say_all(["steer cross lane"])
-    expect say("approve").ends_with("ERR can't be approved with 1 overfull arm")
+    expect say("approve").ends_with(one_overfull_arm)
   })
 }
 
@@ -667,8 +665,7 @@ test "a steer beyond a closure stays in force" {
     say_all(["steer hut lane shore", "visit lake"])
     expect say("steer hut forest")
       .ends_with("OK Eagle Hut is 2 h from lake; the quickest way is 1 h 30 min")
-    expect say("close shore")
-      .contains("{fork_warning}\n{village_warning}\n  note: this compares with wording")
+    expect say("close shore").contains("{fork_warning}\n{village_warning}\n{unapproved_note}")
     say_all(["confirm"])
     expect say("steers") == """
         hut at fork by shore, set aside
@@ -737,7 +734,7 @@ test "a path's deletion is refused for its closure, and then for the first steer
   with_lakeside(() => {
     say_all(["place bus village Bus Stop", "steer hut lane shore", "visit lake", "steer bus shore"])
     say_all(["close shore", "confirm"])
-    expect say("delete path shore") == "ERR path shore is closed; reopen it before you delete it"
+    expect say("delete path shore") == still_closed("shore")
     expect say("delete path lane")
       == "ERR path lane has a steer for hut at village; unsteer it first"
     say_all(["reopen shore", "confirm"])
@@ -752,11 +749,11 @@ test "steering and unsteering make a trial stale, and an unknown command ends th
       "steer hut lane", "unsteer hut", "steer hut lane", "unsteer hut all", "steer hut road",
     ] {
       say_all(["close ridge", line])
-      expect say("confirm") == "ERR the network has changed since the trial; try it again"
+      expect say("confirm") == stale_trial
     }
 
     expect say("stere hut lane").ends_with(unknown_command)
-    expect say("unsteer hut") == "ERR visit a post first"
+    expect say("unsteer hut") == not_visiting
     expect say("steers") == "  hut at village by road\nOK 1 steer"
   })
 }
@@ -897,7 +894,7 @@ test "a split that's refused says why, and changes nothing" {
     }
 
     expect read_back() == before
-    expect say("changes") == "OK 0 plates changed since the last approval"
+    expect say("changes") == no_changes
     say_all(["confirm"])
   })
 }
@@ -905,7 +902,7 @@ test "a split that's refused says why, and changes nothing" {
 test "a split makes a trial stale" {
   with_hill(() => {
     say_all(["close ridge", "split lane 1000 bridge meadow"])
-    expect say("confirm") == "ERR the network has changed since the trial; try it again"
+    expect say("confirm") == stale_trial
     expect say("schedule") == """
         bridge/meadow to fork: Eagle Hut 1 h 30 min
         fork/ridge to top: Eagle Hut 1 h 15 min
@@ -936,7 +933,7 @@ test "both parts of a closed path stay closed, until each is reopened" {
       """
     say_all(["path stairs village bench 1000 75 0"])
     expect not say("schedule").contains("crest")
-    expect say("delete path crest") == "ERR path crest is closed; reopen it before you delete it"
+    expect say("delete path crest") == still_closed("crest")
 
     say_all(["reopen ridge", "confirm"])
     expect say("steers") == "  inn at top by crest, set aside\nOK 1 steer"
@@ -962,7 +959,7 @@ test "the new post's standard room may be overfull, which stops the approval" {
     say_all(["visit fork", "room ridge 2", "approve", "split ridge 500 bench crest"])
     expect say("approve") == """
         bench/crest to top, 2 of 1, overfull: Eagle Hut 1 h | Summit Cross 1 h
-      ERR can't be approved with 1 overfull arm
+      {one_overfull_arm}
       """
   })
 }
@@ -1013,8 +1010,6 @@ const four_plates = """
     village/lane to fork: Eagle Hut 1 h 45 min
   OK 4 approved plates
   """
-
-const no_changes = "OK 0 plates changed since the last approval"
 
 test "after a split, the changes leave out the plates at its ends that are still right" {
   with_four_plates(() => {
@@ -1222,13 +1217,11 @@ test "when an approval races a split, the plates are followed from whichever it 
 
 // ## Unknown commands
 
-const unknown_command = "ERR unknown command; try help"
-
 test "after a misspelled visit, no name is added at the post before" {
   with_hill(() => {
     say_all(["remove hut"])
     expect say("vist fork") == "  left post village\n{unknown_command}"
-    expect say("add hut") == "ERR visit a post first"
+    expect say("add hut") == not_visiting
     expect say("schedule") == "OK 0 plates"
     say_all(["visit fork"])
     expect say("add hut") == "OK Eagle Hut is 1 h 15 min from fork, signed at 1 post"
@@ -1240,7 +1233,7 @@ test "after a misspelled closure, the trial before can't be confirmed" {
     say_all(["close lane"])
     expect say("clos ridge") == "  left post village\n  canceled the trial\n{unknown_command}"
     expect say("clos ridge") == unknown_command
-    expect say("confirm") == "ERR there is no trial; use close or reopen first"
+    expect say("confirm") == no_trial
     expect not say("paths").contains("closed")
   })
 }
@@ -1251,7 +1244,7 @@ test "a first word that's in capitals, or isn't UTF-8, ends the visit or the tri
     expect say("Confirm") == "  canceled the trial\n{unknown_command}"
     say_all(["visit fork"])
     expect write_bytes("cartographer", [0xff, 0xfe, '\n'], 1s).bytes()
-      == "  left post fork\nERR a command is UTF-8 text\n"
+      == "  left post fork\n{not_utf8}\n"
   })
 }
 
@@ -1288,14 +1281,14 @@ test "any misspelling of any command ends the visit and the trial, and says whic
       }
 
       if is_stale { say_all(["standard 4"]) }
-      refusal = if word.utf8() is none { "ERR a command is UTF-8 text" } else { unknown_command }
+      refusal = if word.utf8() is none { not_utf8 } else { unknown_command }
       expect write_bytes("cartographer", concat([" ", word, " ridge\n"]), 1s).bytes()
         == "{ended}{refusal}\n"
       for line in ["add hut", "remove hut", "room ridge 1", "steer hut ridge", "unsteer hut all"] {
-        expect say(line) == "ERR visit a post first"
+        expect say(line) == not_visiting
       }
 
-      expect say("confirm") == "ERR there is no trial; use close or reopen first"
+      expect say("confirm") == no_trial
     }
 
     expect read_back() == before
@@ -1307,8 +1300,7 @@ test "a blank line, a refused command or another client's typo ends nothing" {
     say_all(["close ridge"])
     expect say("\n \t\r\nadd nobody") == "ERR there is no place nobody"
     expect say("path x") == "ERR usage: path ID FROM TO METRES [UP DOWN]"
-    expect write_bytes("cartographer", concat(["add ", [0xff, '\n']]), 1s).bytes()
-      == "ERR a command is UTF-8 text\n"
+    expect write_bytes("cartographer", concat(["add ", [0xff, '\n']]), 1s).bytes() == "{not_utf8}\n"
     expect send("other", "help").ends_with("OK help")
     expect send("other", "clos lane") == unknown_command
     expect say("show").ends_with("OK at post village")
@@ -1330,7 +1322,7 @@ test "a junction survives a power failure" {
 test "an edit that can't be saved is refused, and nobody sees it" {
   with_server(() => {
     set_disk_fault(:full)
-    expect say("junction a") == "ERR not saved; try again later"
+    expect say("junction a") == not_saved
     expect say("junctions") == "OK 0 junctions"
   })
 }
@@ -1554,7 +1546,7 @@ test "each kind of edit is read back after the server stops" {
 test "each kind of edit leaves no trace if it can't be saved" {
   with_edit(each(saved_edits), (line, before, _) => {
     set_disk_fault(:full)
-    expect say(line) == "ERR not saved; try again later"
+    expect say(line) == not_saved
     expect read_back() == before.everything()
     set_disk_fault(:ok)
     restart(:kill)
@@ -1567,7 +1559,7 @@ test "whatever fails, each kind of edit is saved whole or not at all, as its rep
     reply = simulate(() => say(line))
     restart(:power_loss)
     if reply.lines().last()?.starts_with("OK ") == true { return after }
-    if reply == "ERR not saved; try again later" { return before }
+    if reply == not_saved { return before }
     if read_back() == after.everything() { after } else { before }
   })
 }
