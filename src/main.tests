@@ -3,13 +3,13 @@ import tasks
 import server/scenarios {
   checkpoint, close, kill, power_loss, send_sigterm, set_disk_fault, start, wait, write_bytes,
 }
+import ./scenes/comparing { expect_listings, is_trial, say_to_both }
 import ./scenes/console {
   Stop, indented_lines, read_back, restart, say, say_all, send, with_server,
 }
 import ./scenes/networks { with_four_plates, with_hill, with_lakeside, with_valley }
 import ./scenes/model { Model }
 import ./protocol { Verb }
-import ./scenes/random_commands { Commands }
 import ./scenes/replies {
   bad_id, bad_name, name_taken, no_changes, no_trial, not_saved, not_utf8, not_visiting,
   one_overfull_arm, stale_trial, still_closed, unapproved_note, unknown_command,
@@ -1353,94 +1353,6 @@ test "whatever fails, an approval is saved whole or not at all, and a confirmed 
     listing = send("later", "approved")
     expect listing.ends_with("OK 3 approved plates")
       or (listing.ends_with("OK 1 approved plate") and not reply.starts_with("OK"))
-  })
-}
-
-// ## Against a plain model
-
-fn is_trial(line: Str) -> Bool { line.cut(' ').0 is "close" | "reopen" }
-
-fn say_to_both(edit expected: Model, line: Str) {
-  before = copy expected
-  is_accepted = expected.run(line)
-  reply = say(line)
-  expect reply.lines().last()?.starts_with(if is_accepted { "OK " } else { "ERR " }) == true
-  if is_accepted and line.words().list() is ["steer", place, ..] {
-    expect reply == expected.steered_reply("{place}")
-  }
-
-  if is_accepted and is_trial(line) {
-    (lines, count) = before.trial(expected)
-    expect indented_lines(reply) == lines
-    expect reply.contains("would change {count.with_noun("plate")};")
-    expect_listings(before)
-    say_all(["confirm"])
-  }
-}
-
-fn expect_listings(expected: Model) {
-  expect read_back() == expected.everything()
-  expect say("schedule").ends_with("OK {expected.listing("schedule").size.with_noun("plate")}")
-}
-
-test "random sessions agree with the model, across restarts" {
-  var commands = Commands.new(seed: each(0..25), has_ties: each(true, false)), expected = Model {}
-  with_server(() => {
-    for line in commands.opening() { say_to_both(edit expected, line) }
-    for step in 1..=80 {
-      for line in commands.next(expected) { say_to_both(edit expected, line) }
-      if step % 7 == 0 { restart(Stop.all[step % 3]) }
-      expect_listings(expected)
-      say_to_both(edit expected, "approve")
-      expect indented_lines(say("approved")) == expected.listing("approved")
-    }
-  })
-}
-
-test "random steers and closures agree with the model" {
-  var commands = Commands.new(seed: each(0..20), has_ties: each(true, false)), expected = Model {}
-  with_server(() => {
-    for line in commands.opening_for_steering() { say_to_both(edit expected, line) }
-    for _ in 0..60 {
-      for line in commands.next_steering(expected) { say_to_both(edit expected, line) }
-      expect_listings(expected)
-    }
-  })
-}
-
-// The warnings of cut-off names and set-aside steers, without the path that a steer names.
-fn lost_names_and_steers() -> List<Text> {
-  warnings = indented_lines(say("check")).filter(line => not line.contains("overfull"))
-  warnings.map(line => "{line.cut_text(" by ").0}")
-}
-
-test "random splits agree with the model, and cut off no name and set aside no steer" {
-  var commands = Commands.new(seed: each(0..15), has_ties: each(true, false)), expected = Model {}
-  with_server(() => {
-    for line in commands.opening_for_steering() { say_to_both(edit expected, line) }
-    for _ in 0..40 {
-      for line in commands.next_splitting(expected) {
-        lost = lost_names_and_steers()
-        say_to_both(edit expected, line)
-        if line.starts_with("split ") { expect lost_names_and_steers() == lost }
-      }
-
-      expect_listings(expected)
-    }
-  })
-}
-
-test "the approved plates are followed through random edits and restarts, as in the model" {
-  var commands = Commands.new(seed: each(0..30), has_ties: each(true, false)), expected = Model {}
-  with_server(() => {
-    for line in commands.opening_with_approval() { say_to_both(edit expected, line) }
-    for step in 1..=40 {
-      for line in commands.next_after_approval(expected) { say_to_both(edit expected, line) }
-      if step % 13 == 0 { restart(Stop.all[step % 3]) }
-      for query in ["changes", "approved"] {
-        expect indented_lines(say(query)) == expected.listing(query)
-      }
-    }
   })
 }
 
