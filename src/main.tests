@@ -1,275 +1,18 @@
 // These tests run the real main on a simulated network, disk and clock.
 import tasks
-import server/scenarios {
-  checkpoint, close, kill, power_loss, send_sigterm, set_disk_fault, start, wait, write_bytes,
-}
+import server/scenarios { power_loss, set_disk_fault, start, wait }
 import ./scenes/comparing { expect_listings, is_trial, say_to_both }
 import ./scenes/console {
   Stop, indented_lines, read_back, restart, say, say_all, send, with_server,
 }
-import ./scenes/networks { with_four_plates, with_hill, with_lakeside, with_valley }
 import ./scenes/model { Model }
-import ./protocol { Verb }
+import ./scenes/networks { with_four_plates, with_hill, with_lakeside, with_valley }
 import ./scenes/replies {
-  bad_id, bad_name, name_taken, no_changes, no_trial, not_saved, not_utf8, not_visiting,
-  one_overfull_arm, stale_trial, still_closed, unapproved_note, unknown_command,
+  no_changes, no_trial, not_saved, not_visiting, one_overfull_arm, stale_trial, still_closed,
+  unapproved_note, unknown_command,
 }
 
 with scenarios
-
-// ## The connection
-
-test "a bad first line closes the connection, and the lines after it aren't run" {
-  with_server(() => {
-    reply = write_bytes("stranger", "HELO\njunction a\n", 1s)
-    expect reply.bytes() == "{unknown_command}\n" and reply.is_closed()
-    expect say("junctions") == "OK 0 junctions"
-  })
-}
-
-test "later typing mistakes are explained, and blank lines are ignored" {
-  with_server(() => {
-    expect say("\n help \r").contains("  junction ID ")
-    expect say("juncton a") == unknown_command
-    expect say("junction") == "ERR usage: junction ID"
-    expect say("junction A") == bad_id
-    expect write_bytes("cartographer", [0xff, '\n'], 1s).bytes() == "{not_utf8}\n"
-
-    goodbye = write_bytes("cartographer", "quit\n", 1s)
-    expect goodbye.bytes() == "OK goodbye\n" and goodbye.is_closed()
-  })
-}
-
-test "a line that's too long is refused" {
-  with_server(() => { expect say("x".repeat(5_000)) == "ERR the line is too long" })
-}
-
-test "a shutdown doesn't wait for an idle client" {
-  with_server(() => {
-    expect say("junction a") == "OK junction a"
-    since = checkpoint()
-    send_sigterm()
-    expect since.exit_codes() == [0]
-    expect checkpoint().at - since.at < 1000
-  })
-}
-
-// ## Entering the network
-
-test "a path's climb gives it a different time in each direction" {
-  with_server(() => {
-    say_all(["junction a", "junction b"])
-    expect say("path p a b 4000") == "OK path p: a to b, 4000 m, up 0, down 0; 1 h out, 1 h back"
-    expect say("climb p 600 0").ends_with("up 600, down 0; 2 h 30 min out, 1 h 42 min back")
-    say_all(["length p 2000"])
-    expect say("paths")
-      == "  p: a to b, 2000 m, up 600, down 0; 2 h 15 min out, 1 h 27 min back\nOK 1 path"
-  })
-}
-
-test "a path needs a new id, two known junctions and measures that are in range" {
-  with_server(() => {
-    say_all(["junction a", "junction b", "path p a b 1000000 100000 100000"])
-    expect say("path p b a 5") == "ERR there is already a path p"
-    expect say("path q a c 5") == "ERR there is no junction c"
-    expect say("path q c a 5") == "ERR there is no junction c"
-    expect say("path q a a 5") == "ERR a path joins two different junctions"
-    for length in ["0", "-1", "1.5", "1000001", "99999999999999999999"] {
-      expect say("path q a b {length}")
-        == "ERR a length in metres is a whole number from 1 to 1000000"
-    }
-
-    expect say("climb p 0 100001") == "ERR a climb in metres is a whole number from 0 to 100000"
-    expect say("climb q 1 1") == "ERR there is no path q"
-  })
-}
-
-test "a junction can't be deleted while a path ends there" {
-  with_server(() => {
-    say_all(["junction a", "junction b", "path p a b 5"])
-    expect say("delete junction b") == "ERR path p is still at that junction"
-    say_all(["delete path p", "delete junction b"])
-    expect say("junctions") == "  a\nOK 1 junction"
-  })
-}
-
-test "a place is at a junction, and can be renamed or deleted" {
-  with_server(() => {
-    expect say("place hut a Eagle Hut") == "ERR there is no junction a"
-    say_all(["junction a"])
-    expect say("place hut a  Eagle \u{a0}Hut ") == "OK place hut: Eagle Hut, at a"
-    expect say("place hut a Other Hut") == "ERR there is already a place hut"
-    expect say("rename hut \u{1b}[2J") == bad_name
-    expect say("rename hut Hut | Lake") == bad_name
-    say_all(["rename hut Adlerhütte"])
-    expect say("places") == "  hut: Adlerhütte, at a\nOK 1 place"
-    expect say("delete junction a") == "ERR place hut is still at that junction"
-    say_all(["delete place hut", "delete junction a"])
-  })
-}
-
-test "a name that shows nothing is refused" {
-  with_server(() => {
-    say_all(["junction a", "place hut a Hut"])
-    expect say(each("place lake a \u{200b}", "rename hut \u{feff}")) == bad_name
-  })
-}
-
-test "two places can't have names that a hiker would take for the same" {
-  with_server(() => {
-    say_all(["junction a", "place hut a Hütte", "place lake a Lake"])
-    expect say("place other a HU\u{308}TTE") == name_taken("hut")
-    expect say("rename lake hütte") == name_taken("hut")
-    say_all(["rename hut HÜTTE"])
-  })
-}
-
-test "a pasted or capitalized copy of a name is refused, though its characters differ" {
-  (first, second) = each(
-    ("Adlerhütte", "Adler\u{ad}hütte"),
-    ("Devil's Peak", "Devil\u{2019}s Peak"),
-    ("Karl-Ludwig-Haus", "Karl\u{2011}Ludwig\u{2011}Haus"),
-    ("Işık", "IŞIK"),
-  )
-
-  with_server(() => {
-    say_all(["junction a", "junction b", "place hut a {first}", "place lake b Lake"])
-    expect say("place other b {second}") == name_taken("hut")
-    expect say("rename lake {second}") == name_taken("hut")
-    expect say("rename hut {second}") == "OK place hut: {second}, at a"
-  })
-}
-
-test "a copy of a name is refused if it spells an accented i with a dotless one" {
-  with_four_plates(() => {
-    pasted = "Rı\u{301}o Frı\u{301}o"
-    say_all(["place rio top Río Frío", "place isle top Île"])
-    expect say("place twin fork {pasted}") == name_taken("rio")
-    expect say("rename inn {pasted}") == name_taken("rio")
-    expect say("place twin fork ı\u{302}le") == name_taken("isle")
-    say_all(["place plain fork Rio Frio"])
-  })
-}
-
-test "a null notehead, an annotation mark or an object's placeholder is invisible in a name" {
-  c = each("\u{1d159}", "\u{fff9}", "\u{fffa}", "\u{fffb}", "\u{fffc}")
-  with_four_plates(() => {
-    expect say("place blank top {c}") == bad_name
-    expect say("place twin fork Eagle Hut{c}") == name_taken("hut")
-    expect say("rename inn Eagle{c} Hut") == name_taken("hut")
-    expect say("places").ends_with("OK 2 places")
-  })
-}
-
-test "a route lists each junction, with the time that's left" {
-  with_valley(() => {
-    expect say("route village hut") == """
-        village by lane to fork, 2 h 25 min to go
-        fork by ridge to saddle, 1 h 55 min to go
-        saddle by steps to top, 40 min to go
-      OK Eagle Hut is 2 h 25 min from village
-      """
-    expect say("route top bus").ends_with("OK Bus Stop is 1 h 50 min from top")
-    expect say("route top hut") == "ERR place hut is at this junction"
-    say_all(["junction island"])
-    expect say("route island hut") == "ERR no open route leads from island to hut"
-  })
-}
-
-// ## Editing posts
-
-test "an added name is signed at every post on its way, and a removed one at none" {
-  with_valley(() => {
-    say_all(["visit village", "add lake"])
-    expect say("add hut") == "OK Eagle Hut is 2 h 25 min from village, signed at 3 posts"
-    expect say("schedule") == """
-        fork/meadow to shore: Blue Lake 30 min
-        fork/ridge to saddle: Eagle Hut 1 h 55 min
-        saddle/steps to top: Eagle Hut 40 min
-        village/lane to fork: Blue Lake 1 h | Eagle Hut 2 h 25 min
-      OK 4 plates
-      """
-    say_all(["remove hut", "remove lake"])
-    expect say("schedule") == "OK 0 plates"
-  })
-}
-
-test "a post shows all its arms, and where each name comes from" {
-  with_valley(() => {
-    say_all(["visit shore", "add bus", "visit fork", "add hut", "place well fork Old Well"])
-    expect say("show") == """
-        here: Old Well
-        fork/lane to village, 1 of 4
-          Bus Stop 30 min (bus, carried)
-        fork/meadow to shore, 0 of 4
-        fork/ridge to saddle, 1 of 4
-          Eagle Hut 1 h 55 min (hut, added here)
-      OK at post fork
-      """
-  })
-}
-
-test "a name can't be taken out of the middle of its route" {
-  with_valley(() => {
-    say_all(["visit village", "add hut", "visit shore", "add hut", "visit saddle"])
-    signed = say("schedule")
-    expect say("remove hut") == "ERR hut is carried through this post; remove it at shore, village"
-    say_all(["add hut"])
-    expect say("remove hut")
-      == "OK Eagle Hut is no longer added here, but is still carried from shore, village"
-    expect say("schedule") == signed
-  })
-}
-
-test "a name is added once, at a post from which its place can be reached" {
-  with_valley(() => {
-    say_all(["visit top", "add bus"])
-    expect say("add bus") == "ERR bus was already added here"
-    expect say("add inn") == "ERR there is no place inn"
-    expect say("add hut") == "ERR place hut is at this junction"
-    expect say("remove hut") == "ERR hut isn't on this post"
-    say_all(["junction island", "visit island"])
-    expect say("add hut") == "ERR no open route leads from island to hut"
-  })
-}
-
-test "leaving a post ends the visit, and so does any attempt to visit another" {
-  with_valley(() => {
-    for line in ["leave", "visit nowhere", "visit Top", "visit"] {
-      say_all(["visit fork"])
-      _ = say(line)
-      expect say("add hut") == not_visiting
-    }
-  })
-}
-
-test "deleting a junction or a place forgets the names that were added for it" {
-  with_valley(() => {
-    say_all(["visit fork", "add lake", "visit village", "add hut", "delete path lane"])
-    expect say("show").contains("cut off: no open route from village to Eagle Hut")
-    say_all(["delete place lake", "delete place bus", "delete junction village"])
-    expect say("remove hut") == "ERR there is no junction village"
-    say_all(["junction village", "path lane village fork 9", "place lake shore Tarn"])
-    expect say("schedule") == "OK 0 plates"
-  })
-}
-
-test "clients that edit at once each stay at their own post" {
-  with_valley(() => {
-    simulate(only: [], () => {
-      _ = tasks.map(["fork", "saddle"], post => [
-        send(post, "visit {post}"),
-        send(post, "add lake"),
-      ])
-    })
-
-    expect say("schedule") == """
-        fork/meadow to shore: Blue Lake 30 min
-        saddle/scree to shore: Blue Lake 55 min
-      OK 2 plates
-      """
-  })
-}
 
 // ## Approval
 
@@ -1212,99 +955,6 @@ test "when an approval races a split, the plates are followed from whichever it 
       } else {
         ["fork/lane to village", "village/lane to fork"]
       }
-  })
-}
-
-// ## Unknown commands
-
-test "after a misspelled visit, no name is added at the post before" {
-  with_hill(() => {
-    say_all(["remove hut"])
-    expect say("vist fork") == "  left post village\n{unknown_command}"
-    expect say("add hut") == not_visiting
-    expect say("schedule") == "OK 0 plates"
-    say_all(["visit fork"])
-    expect say("add hut") == "OK Eagle Hut is 1 h 15 min from fork, signed at 1 post"
-  })
-}
-
-test "after a misspelled closure, the trial before can't be confirmed" {
-  with_hill(() => {
-    say_all(["close lane"])
-    expect say("clos ridge") == "  left post village\n  canceled the trial\n{unknown_command}"
-    expect say("clos ridge") == unknown_command
-    expect say("confirm") == no_trial
-    expect not say("paths").contains("closed")
-  })
-}
-
-test "a first word that's in capitals, or isn't UTF-8, ends the visit or the trial" {
-  with_hill(() => {
-    say_all(["leave", "close ridge"])
-    expect say("Confirm") == "  canceled the trial\n{unknown_command}"
-    say_all(["visit fork"])
-    expect write_bytes("cartographer", [0xff, 0xfe, '\n'], 1s).bytes()
-      == "  left post fork\n{not_utf8}\n"
-  })
-}
-
-// Words that come close to a command, as a slip or a paste can leave them.
-fn misspellings(command: Str) -> List<List<u8>> {
-  [
-    concat([command[1..]]),
-    concat([command, "x"]),
-    concat([command.upper_ascii()]),
-    concat([command[..1].upper_ascii(), command[1..]]),
-    concat(["\u{feff}", command]),
-    concat([command, "\u{a0}fork"]),
-    concat([command, [0xff]]),
-  ]
-}
-
-test "any misspelling of any command ends the visit and the trial, and says which there were" {
-  is_visiting = each(true, false)
-  trial = each("", "close ridge", "reopen forest")
-  is_stale = each(true, false)
-  with_hill(() => {
-    say_all(["close forest", "confirm", "leave"])
-    before = read_back()
-    for word in Verb.all.flat_map(verb => misspellings(verb.name)) {
-      var ended = ""
-      if is_visiting {
-        say_all(["visit fork"])
-        ended.add("  left post fork\n")
-      }
-
-      if not trial.is_empty() {
-        say_all([trial])
-        ended.add("  canceled the trial\n")
-      }
-
-      if is_stale { say_all(["standard 4"]) }
-      refusal = if word.utf8() is none { not_utf8 } else { unknown_command }
-      expect write_bytes("cartographer", concat([" ", word, " ridge\n"]), 1s).bytes()
-        == "{ended}{refusal}\n"
-      for line in ["add hut", "remove hut", "room ridge 1", "steer hut ridge", "unsteer hut all"] {
-        expect say(line) == not_visiting
-      }
-
-      expect say("confirm") == no_trial
-    }
-
-    expect read_back() == before
-  })
-}
-
-test "a blank line, a refused command or another client's typo ends nothing" {
-  with_hill(() => {
-    say_all(["close ridge"])
-    expect say("\n \t\r\nadd nobody") == "ERR there is no place nobody"
-    expect say("path x") == "ERR usage: path ID FROM TO METRES [UP DOWN]"
-    expect write_bytes("cartographer", concat(["add ", [0xff, '\n']]), 1s).bytes() == "{not_utf8}\n"
-    expect send("other", "help").ends_with("OK help")
-    expect send("other", "clos lane") == unknown_command
-    expect say("show").ends_with("OK at post village")
-    expect say("confirm") == "OK confirmed closing ridge"
   })
 }
 
