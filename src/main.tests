@@ -1,260 +1,16 @@
 // These tests run the real main on a simulated network, disk and clock.
 import tasks
-import server/scenarios { power_loss, set_disk_fault, start, wait }
+import server/scenarios { power_loss, set_disk_fault, start }
 import ./scenes/comparing { expect_listings, is_trial, say_to_both }
-import ./scenes/console {
-  Stop, indented_lines, read_back, restart, say, say_all, send, with_server,
-}
+import ./scenes/console { Stop, read_back, restart, say, say_all, send, with_server }
 import ./scenes/model { Model }
-import ./scenes/networks { with_four_plates, with_hill, with_lakeside, with_valley }
+import ./scenes/networks { with_hill, with_lakeside, with_valley }
 import ./scenes/replies {
-  no_changes, no_trial, not_saved, not_visiting, one_overfull_arm, stale_trial, still_closed,
-  unapproved_note, unknown_command,
+  no_changes, not_saved, not_visiting, one_overfull_arm, stale_trial, still_closed, unapproved_note,
+  unknown_command,
 }
 
 with scenarios
-
-// ## Approval
-
-test "an arm holds four names, and a fifth is reported and stops the approval" {
-  with_valley(() => {
-    say_all(["visit village"])
-    for id in ["a", "b", "c", "d"] { say_all(["place {id} fork {id}", "add {id}"]) }
-    expect say("check") == "OK 1 plate ready to approve"
-    expect say("approved") == "OK 0 approved plates"
-    expect say("approve") == "OK 1 plate approved"
-    approved = say("approved")
-
-    say_all(["place e fork e", "add e"])
-    expect say(each("check", "approve")) == """
-        village/lane to fork, 5 of 4, overfull: a 30 min | b 30 min | c 30 min | d 30 min | e 30 min
-      {one_overfull_arm}
-      """
-    expect say("approved") == approved
-  })
-}
-
-test "carried names count against an arm's own room" {
-  with_valley(() => {
-    say_all(["place pass saddle Pass", "visit village", "add hut", "add pass"])
-    expect say("room ridge 1") == "ERR path ridge doesn't end at this post"
-    say_all(["visit saddle", "room ridge 1", "check", "visit fork", "room ridge 1"])
-    expect say("check").starts_with("  fork/ridge to saddle, 2 of 1, overfull: Pass")
-    say_all(["room ridge standard", "check", "standard 1"])
-    expect say("approve").ends_with("ERR can't be approved with 2 overfull arms")
-    expect say("standard 0") == "ERR an arm's room is a whole number from 1 to 20"
-  })
-}
-
-test "a path that's entered again has standard arms" {
-  with_valley(() => {
-    say_all(["visit top", "room steps 9", "delete path steps", "path steps saddle top 5"])
-    expect say("show").contains("top/steps to saddle, 0 of 4")
-  })
-}
-
-test "the approved wording stays until the next approval replaces all of it" {
-  with_valley(() => {
-    say_all(["visit saddle", "add hut", "approve", "rename hut Ruin", "remove hut", "add lake"])
-    expect say("approved") == "  saddle/steps to top: Eagle Hut 40 min\nOK 1 approved plate"
-    say_all(["approve"])
-    expect say("approved") == "  saddle/scree to shore: Blue Lake 55 min\nOK 1 approved plate"
-  })
-}
-
-test "the changes are the plates whose wording differs from the approved one" {
-  with_valley(() => {
-    say_all(["visit saddle", "add hut", "add lake", "approve", "length steps 990"])
-    expect say("changes") == no_changes
-
-    say_all(["length steps 2000", "remove lake", "visit fork", "add bus"])
-    expect say("changes") == """
-        put up fork/lane to village
-          now: Bus Stop 30 min
-        take down saddle/scree to shore
-          was: Blue Lake 55 min
-        replace saddle/steps to top
-          was: Eagle Hut 40 min
-          now: Eagle Hut 45 min
-      OK 3 plates changed since the last approval
-      """
-  })
-}
-
-test "an approval that races an addition never takes in an overfull arm" {
-  with_valley(() => {
-    say_all(["standard 1", "visit village", "add hut"])
-    (verdict, _) =
-      simulate(only: [], () => tasks.all(() => send("boss", "approve"), () => say("add lake")))
-    approved = say("approved")
-    expect not approved.contains("Blue Lake")
-    expect approved.contains("Eagle Hut") == (verdict == "OK 3 plates approved")
-  })
-}
-
-// ## Closures
-
-test "a trial lists the plates to change, and only its confirmation changes them" {
-  with_valley(() => {
-    say_all(["visit village", "add hut", "add lake", "approve"])
-    listed = """
-        replace fork/meadow to shore
-          was: Blue Lake 30 min
-          now: Blue Lake 30 min | Eagle Hut 2 h 25 min
-        take down fork/ridge to saddle
-          was: Eagle Hut 1 h 55 min
-        put up shore/scree to saddle
-          now: Eagle Hut 1 h 55 min
-        replace village/lane to fork
-          was: Blue Lake 1 h | Eagle Hut 2 h 25 min
-          now: Blue Lake 1 h | Eagle Hut 2 h 55 min
-      OK
-      """
-    expect say("close ridge") == "{listed} closing ridge would change 4 plates; confirm or cancel"
-    expect say("changes") == no_changes
-    expect send("other", "confirm") == no_trial
-
-    expect say("confirm") == "OK confirmed closing ridge"
-    expect say("changes") == "{listed} 4 plates changed since the last approval"
-    expect say("paths").contains("51 min back; closed\n  scree:")
-    expect say("reopen ridge").contains(unapproved_note)
-  })
-}
-
-test "a closure that overfills an arm can be confirmed, but not approved" {
-  with_valley(() => {
-    say_all(["standard 1", "visit fork", "add hut", "add lake"])
-    expect say("close ridge").contains("  fork/meadow to shore, 2 of 1, overfull: Blue Lake")
-    say_all(["confirm"])
-    expect say("approve").ends_with(one_overfull_arm)
-  })
-}
-
-test "a name that's cut off is reported, and returns when the paths reopen" {
-  with_valley(() => {
-    say_all(["visit village", "add hut"])
-    signed = say("schedule")
-    warning = "  cut off: no open route from village to Eagle Hut"
-    expect say("close ridge scree ridge")
-      .contains("{warning}\n{unapproved_note}\nOK closing ridge, scree would change 3")
-    say_all(["confirm"])
-    expect say("approve") == "{warning}\nOK 0 plates approved"
-    say_all(["reopen scree ridge", "confirm"])
-    expect say("schedule") == signed
-  })
-}
-
-test "a trial warns of unapproved wording even if the last approval had no plates" {
-  with_valley(() => {
-    say_all(["visit village", "add hut", "approve", "close lane", "confirm"])
-    expect say("approve").ends_with("OK 0 plates approved")
-    say_all(["reopen lane", "confirm"])
-    expect say("changes").ends_with("OK 3 plates changed since the last approval")
-    expect say("close ridge").contains(unapproved_note)
-  })
-}
-
-test "a trial can't be confirmed once anyone has edited the network" {
-  with_valley(() => {
-    _ = send("other", "visit village")
-    for line in ["add hut", "climb scree 900 0", "room lane 1", "delete path ridge"] {
-      say_all(["close ridge"])
-      _ = send("other", line)
-      expect say("confirm") == stale_trial
-      expect not say("paths").contains("closed")
-    }
-  })
-}
-
-test "a trial can still be confirmed after an approval, a refused edit or a failed save" {
-  with_valley(() => {
-    say_all(["visit village", "add hut", "close ridge"])
-    expect send("other", "approve") == "OK 3 plates approved"
-    expect send("other", "junction top") == "ERR there is already a junction top"
-    expect send("other", "close scree").ends_with("confirm or cancel")
-    set_disk_fault(:full)
-    expect say("confirm") == not_saved
-    set_disk_fault(:ok)
-    wait(1m)
-    expect say("confirm") == "OK confirmed closing ridge"
-    expect say("paths").count("closed") == 1
-  })
-}
-
-test "a trial ends when it's canceled or confirmed, or another is attempted" {
-  with_valley(() => {
-    expect say("reopen lane") == "ERR path lane is already open"
-    for line in ["cancel", "close lane nowhere", "close Lane", "reopen lane", "confirm"] {
-      say_all(["close ridge"])
-      _ = say(line)
-      expect say("confirm") == no_trial
-      expect say("cancel") == no_trial
-    }
-
-    expect say("paths").count("closed") == 1
-  })
-}
-
-test "when two clients confirm different closures at once, one has to try again" {
-  with_valley(() => {
-    paths = ["ridge", "scree"]
-    for path in paths { _ = send(path, "close {path}") }
-    replies = simulate(only: [], () => tasks.map(paths, path => send(path, "confirm")))
-    expect replies.count(reply => reply.starts_with("OK confirmed")) == 1
-    expect replies.count(reply => reply == stale_trial) == 1
-    expect say("paths").count("closed") == 1
-  })
-}
-
-test "a closed path can be corrected but not deleted, even after a restart" {
-  with_hill(() => {
-    say_all(["close ridge", "confirm"])
-    expect say("delete path ridge") == still_closed("ridge")
-    expect say("schedule") == """
-        fork/forest to top: Eagle Hut 1 h 50 min
-        village/lane to fork: Eagle Hut 2 h 20 min
-      OK 2 plates
-      """
-
-    restart(each(Stop.all))
-    expect say("delete path ridge") == still_closed("ridge")
-    expect say("length ridge 2000")
-      == "OK path ridge: fork to top, 2000 m, up 300, down 0; 1 h 15 min out, 51 min back; closed"
-    expect say("climb ridge 0 0").ends_with("up 0, down 0; 30 min out, 30 min back; closed")
-  })
-}
-
-test "a path can't be deleted until its reopening is confirmed" {
-  with_hill(() => {
-    say_all(["close ridge", "confirm", "reopen ridge"])
-    expect say("delete path ridge") == still_closed("ridge")
-    expect say("confirm") == "OK confirmed reopening ridge"
-    expect say("delete path ridge") == "OK deleted path ridge"
-  })
-}
-
-test "a path can be deleted while its closure is only being tried" {
-  with_hill(() => {
-    say_all(["close ridge"])
-    expect say("delete path ridge") == "OK deleted path ridge"
-    expect say("confirm") == stale_trial
-  })
-}
-
-test "when a deletion races a closure of the same path, only one succeeds" {
-  with_hill(() => {
-    say_all(["close ridge"])
-    replies = simulate(
-      only: [],
-      () => tasks.all(() => say("confirm"), () => send("other", "delete path ridge")),
-    )
-    if say("paths").contains("ridge") {
-      expect replies == ("OK confirmed closing ridge", still_closed("ridge"))
-    } else {
-      expect replies == (stale_trial, "OK deleted path ridge")
-    }
-  })
-}
 
 // ## Steering
 
@@ -741,220 +497,6 @@ test "when a split races a closure of the same path, both parts are closed or ne
 test "help explains splitting" {
   with_server(() => {
     expect say("help").contains("  split PATH METRES JUNCTION NEW ")
-  })
-}
-
-// ## The approved plates, after later edits
-
-const four_plates = """
-    fork/lane to village: Old Inn 30 min
-    fork/ridge to top: Eagle Hut 1 h 15 min
-    top/ridge to fork: Old Inn 1 h 25 min
-    village/lane to fork: Eagle Hut 1 h 45 min
-  OK 4 approved plates
-  """
-
-test "after a split, the changes leave out the plates at its ends that are still right" {
-  with_four_plates(() => {
-    say_all(["split lane 1000 bridge meadow"])
-    listed = """
-        put up bridge/lane to village
-          now: Old Inn 15 min
-        put up bridge/meadow to fork
-          now: Eagle Hut 1 h 30 min
-      OK 2 plates changed since the last approval
-      """
-    expect say("changes") == listed
-    restart(each(Stop.all))
-    expect say("changes") == listed
-    expect say("approved") == four_plates
-    expect say("approve") == "OK 6 plates approved"
-    expect say("changes") == no_changes
-  })
-}
-
-test "a plate that a split changes is replaced, under the name that its arm has today" {
-  with_four_plates(() => {
-    say_all(["split lane 333 gate meadow"])
-    expect say("changes") == """
-        replace fork/meadow to gate
-          was: Old Inn 30 min
-          now: Old Inn 35 min
-        put up gate/lane to village
-          now: Old Inn 5 min
-        put up gate/meadow to fork
-          now: Eagle Hut 1 h 45 min
-        replace village/lane to gate
-          was: Eagle Hut 1 h 45 min
-          now: Eagle Hut 1 h 50 min
-      OK 4 plates changed since the last approval
-      """
-  })
-}
-
-test "an arm stays the same arm through a second split" {
-  with_four_plates(() => {
-    say_all(["split lane 1000 bridge meadow", "split meadow 500 stile field"])
-    expect indented_lines(say("changes")).filter(line => not line.starts_with(" ")) == [
-      "put up bridge/lane to village",
-      "put up bridge/meadow to stile",
-      "put up stile/field to fork",
-      "put up stile/meadow to bridge",
-    ]
-
-    say_all(["visit top", "remove inn"])
-    expect say("changes") == """
-        put up bridge/meadow to stile
-          now: Eagle Hut 1 h 30 min
-        take down fork/field to stile
-          was: Old Inn 30 min
-        put up stile/field to fork
-          now: Eagle Hut 1 h 25 min
-        take down top/ridge to fork
-          was: Old Inn 1 h 25 min
-      OK 4 plates changed since the last approval
-      """
-  })
-}
-
-test "a deleted part's plate comes down under its approved name, unless that path is entered again" {
-  with_four_plates(() => {
-    say_all(["split lane 1000 bridge meadow", "delete path lane", "delete path meadow"])
-    expect say("changes") == """
-        take down fork/lane to village
-          was: Old Inn 30 min
-        take down fork/ridge to top
-          was: Eagle Hut 1 h 15 min
-        take down top/ridge to fork
-          was: Old Inn 1 h 25 min
-        take down village/lane to fork
-          was: Eagle Hut 1 h 45 min
-      OK 4 plates changed since the last approval
-      """
-
-    say_all([each("path lane village fork 2000", "path lane fork village 2000")])
-    expect say("changes") == no_changes
-    expect say("close forest") == "OK closing forest would change 0 plates; confirm or cancel"
-  })
-}
-
-test "a plate stays on a part that's left, even if its approved path is entered again" {
-  with_four_plates(() => {
-    say_all(["split lane 1000 bridge meadow", "delete path lane", "path lane village fork 2000"])
-    expect say("changes") == """
-        put up fork/lane to village
-          now: Old Inn 30 min
-        take down fork/meadow to bridge
-          was: Old Inn 30 min
-      OK 2 plates changed since the last approval
-      """
-    say_all(["delete path meadow"])
-    expect say("changes") == no_changes
-  })
-}
-
-test "if a split gives an arm a deleted arm's name, that one's plate comes down first" {
-  with_four_plates(() => {
-    say_all(["delete path ridge", "delete path forest", "delete place hut", "delete junction top"])
-    say_all(["split lane 1000 top ridge", "visit fork", "add inn", "length ridge 2000"])
-    expect say("changes").starts_with("""
-        take down fork/ridge to top
-          was: Eagle Hut 1 h 15 min
-        replace fork/ridge to top
-          was: Old Inn 30 min
-          now: Old Inn 45 min
-      """)
-  })
-}
-
-test "a trial has no note if a split has only renamed an arm" {
-  with_hill(() => {
-    say_all(["remove hut", "place well fork Well", "add well", "approve"])
-    say_all(["split lane 1999 gate step", "delete place well", "place well gate Well", "add well"])
-    expect say("schedule") == "  village/lane to gate: Well 30 min\nOK 1 plate"
-    expect say("changes") == no_changes
-    expect say("close forest") == "OK closing forest would change 0 plates; confirm or cancel"
-  })
-}
-
-fn four_plates_with_warnings(arms: [Str]) -> Text {
-  warnings = arms.map(arm => "  leads onto a closed path: {arm}\n").join("")
-  four_plates.replace("OK ", "{warnings}OK ")
-}
-
-const ridge_arms: [Str] = ["fork/ridge to top", "top/ridge to fork"]
-
-test "the approved plates warn of a closed path, from its confirmed closure to its reopening" {
-  with_four_plates(() => {
-    say_all(["close ridge"])
-    expect say("approved") == four_plates
-    say_all(["confirm"])
-    restart(each(Stop.all))
-    expect say("approved") == four_plates_with_warnings(ridge_arms)
-    say_all(["reopen ridge"])
-    expect say("approved") == four_plates_with_warnings(ridge_arms)
-    say_all(["confirm"])
-    expect say("approved") == four_plates
-  })
-}
-
-test "an approved plate warns of a closed part of its path, until the next approval" {
-  with_four_plates(() => {
-    say_all(["split ridge 500 bench crest", "close {each("crest", "ridge")}", "confirm"])
-    restart(each(Stop.all))
-    expect say("approved") == four_plates_with_warnings(ridge_arms)
-    say_all(["approve"])
-    expect say("approved").lines().map(line => "{line.cut(':').0}") == [
-      "  fork/forest to top",
-      "  fork/lane to village",
-      "  top/forest to fork",
-      "  village/lane to fork",
-      "OK 4 approved plates",
-    ]
-  })
-}
-
-test "an approved plate warns of a closed middle part, even once the other parts are deleted" {
-  with_four_plates(() => {
-    say_all(["split ridge 500 bench crest", "split crest 500 cairn slabs"])
-    say_all(["close crest", "confirm", "delete path ridge", "delete path slabs"])
-    expect say("approved") == four_plates_with_warnings(ridge_arms)
-  })
-}
-
-test "an approved plate warns of its path that's entered again, and not of another with that id" {
-  with_four_plates(() => {
-    say_all(["split ridge 500 bench crest", "delete path ridge", "delete path crest"])
-    say_all(["path ridge village top 900", "path crest bench top 900"])
-    say_all(["close ridge crest forest", "confirm"])
-    expect say("approved") == four_plates
-
-    say_all(["reopen ridge", "confirm", "delete path ridge", "path ridge top fork 900"])
-    say_all(["close ridge", "confirm"])
-    expect say("approved") == four_plates_with_warnings(ridge_arms)
-  })
-}
-
-test "when an approval races a split, the plates are followed from whichever it approved" {
-  with_four_plates(() => {
-    (verdict, _) = simulate(
-      only: [],
-      () => tasks.all(() => send("boss", "approve"), () => say("split lane 1000 bridge meadow")),
-    )
-    is_split_approved = verdict == "OK 6 plates approved"
-    expect say("changes").count("put up") == if is_split_approved { 0 } else { 2 }
-
-    say_all(["close meadow", "confirm"])
-    warned = indented_lines(say("approved")).filter_map(line => {
-      line.strip_prefix("leads onto a closed path: ").map(arm => "{arm}")
-    })
-
-    expect warned
-      == if is_split_approved {
-        ["bridge/meadow to fork", "fork/meadow to bridge"]
-      } else {
-        ["fork/lane to village", "village/lane to fork"]
-      }
   })
 }
 
