@@ -53,6 +53,14 @@ test "the approved wording stays until the next approval replaces all of it" {
   })
 }
 
+test "an approval takes in what another client has edited since the check" {
+  with_four_plates(() => {
+    expect say("check") == "OK 4 plates ready to approve"
+    expect send("other", "delete place inn") == "OK deleted place inn"
+    expect say("approve") == "OK 2 plates approved"
+  })
+}
+
 test "the changes are the plates whose wording differs from the approved one" {
   with_valley(() => {
     say_all(["visit saddle", "add hut", "add lake", "approve", "length steps 990"])
@@ -271,6 +279,19 @@ test "an approved plate warns of its path that's entered again, and not of anoth
     say_all(["reopen ridge", "confirm", "delete path ridge", "path ridge top fork 900"])
     say_all(["close ridge", "confirm"])
     expect say("approved") == four_plates_with_warnings(ridge_arms)
+  })
+}
+
+test "a closed path that's a part of one approved path, and also another, is warned of for both" {
+  with_four_plates(() => {
+    say_all(["delete path ridge", "delete path forest", "delete place hut", "delete junction top"])
+    say_all(["split lane 1000 top ridge", "close ridge", "confirm"])
+    expect say("approved") == four_plates_with_warnings([
+      "fork/lane to village",
+      "fork/ridge to top",
+      "top/ridge to fork",
+      "village/lane to fork",
+    ])
   })
 }
 

@@ -1,8 +1,8 @@
 // What a connection does with good, bad and unknown lines.
-import server/scenarios { checkpoint, send_sigterm, write_bytes }
+import server/scenarios { checkpoint, close, send_sigterm, wait, write_bytes }
 import ../protocol { Verb }
 import ./console { read_back, say, say_all, send, with_server }
-import ./networks { with_hill }
+import ./networks { with_four_plates, with_hill }
 import ./replies { bad_id, no_trial, not_utf8, not_visiting, unknown_command }
 
 with scenarios
@@ -30,6 +30,15 @@ test "later typing mistakes are explained, and blank lines are ignored" {
 
 test "a line that's too long is refused" {
   with_server(() => { expect say("x".repeat(5_000)) == "ERR the line is too long" })
+}
+
+test "a last line that has no line ending isn't run" {
+  with_four_plates(() => {
+    _ = write_bytes("other", "junction last", 1s)
+    close("other")
+    wait(1s)
+    expect say("junctions").ends_with("OK 3 junctions")
+  })
 }
 
 test "a shutdown doesn't wait for an idle client" {

@@ -13,6 +13,16 @@ test "a name that shows nothing is refused" {
   })
 }
 
+test "a name is up to 120 bytes, with no mark of direction, and a line separator is a space" {
+  with_four_plates(() => {
+    longest = "\u{e9}".repeat(60)
+    expect say("rename inn {longest}") == "OK place inn: {longest}, at village"
+    expect say("rename inn {longest}x") == bad_name
+    expect say("rename inn Old\u{200f}Inn") == bad_name
+    expect say("rename inn Old\u{2028}Mill") == "OK place inn: Old Mill, at village"
+  })
+}
+
 test "two places can't have names that a hiker would take for the same" {
   with_server(() => {
     say_all(["junction a", "place hut a Hütte", "place lake a Lake"])

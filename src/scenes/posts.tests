@@ -2,7 +2,7 @@
 import tasks
 import server/scenarios
 import ./console { Stop, say, say_all, send }
-import ./networks { with_valley }
+import ./networks { with_four_plates, with_valley }
 import ./replies { not_visiting }
 
 with scenarios
@@ -38,6 +38,15 @@ test "a post shows all its arms, and where each name comes from" {
   })
 }
 
+test "a plate lists equal times by name, in Unicode's order" {
+  with_four_plates(() => {
+    say_all(["place alp top Älpli", "place zinne top Zinne", "add alp", "add zinne"])
+    expect say("schedule").contains(
+      "village/lane to fork: Eagle Hut 1 h 45 min | Zinne 1 h 45 min | Älpli 1 h 45 min\n"
+    )
+  })
+}
+
 test "a name can't be taken out of the middle of its route" {
   with_valley(() => {
     say_all(["visit village", "add hut", "visit shore", "add hut", "visit saddle"])
@@ -69,6 +78,16 @@ test "leaving a post ends the visit, and so does any attempt to visit another" {
       _ = say(line)
       expect say("add hut") == not_visiting
     }
+  })
+}
+
+test "a visit outlasts its junction, and goes on at a new post with that id" {
+  with_four_plates(() => {
+    say_all(["junction spur", "visit spur"])
+    expect send("other", "delete junction spur") == "OK deleted junction spur"
+    expect say("add hut") == "ERR there is no junction spur"
+    expect send("other", "split ridge 500 spur crest").ends_with("OK split ridge at spur")
+    expect say("add hut") == "OK Eagle Hut is 1 h from spur, signed at 1 post"
   })
 }
 

@@ -2,7 +2,7 @@
 import tasks
 import server/scenarios
 import ./console { Stop, read_back, restart, say, say_all, send, with_server }
-import ./networks { with_hill }
+import ./networks { with_four_plates, with_hill }
 import ./replies { no_changes, one_overfull_arm, stale_trial, still_closed }
 
 with scenarios
@@ -77,6 +77,19 @@ test "a split passes the far end's steers to the new path" {
     expect schedule.contains("  glade/pines to top: Eagle Hut 55 min\n")
     expect schedule.contains("  top/pines to glade: Old Inn 2 h\n")
     expect schedule.ends_with("OK 6 plates")
+  })
+}
+
+test "the new path can be deleted though a steered route takes it, which sets the steers aside" {
+  with_four_plates(() => {
+    say_all(["steer hut lane forest", "split forest 2000 glade pines"])
+    expect say("delete path pines") == "OK deleted path pines"
+    expect say("steers") == """
+        hut at fork by forest, set aside
+        hut at village by lane, set aside
+      OK 2 steers
+      """
+    expect say("changes") == no_changes
   })
 }
 
