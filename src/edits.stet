@@ -13,7 +13,7 @@ pub fn apply(edit state: State, command: Edit) -> Reply {
   // An arm keeps its approved plate until its path is deleted, whatever a split calls it.
   claim if succeeds and (old state).is_in_step() {
     every arm: Arm {
-      if (old state).has_arm(arm)
+      if (old state).network.has_arm(arm)
           and not (old state).wording_on(arm).is_empty()
           and command != :delete(:path, arm.path) {
         today = if command is :split(split) {
@@ -22,7 +22,7 @@ pub fn apply(edit state: State, command: Edit) -> Reply {
           arm
         }
 
-        state.has_arm(today) and state.wording_on(today) == (old state).wording_on(arm)
+        state.network.has_arm(today) and state.wording_on(today) == (old state).wording_on(arm)
       }
     }
   }

@@ -67,12 +67,18 @@ pub spec fn Network.has_no_loose_ends(self) -> Bool {
     }
   })
     and every key: (Id, Id) {
-      if @steers.row(key) is some(id) { @has_arm(key.1, id) }
+      if @steers.row(key) is some(id) { @path_ends_at(id, key.1) }
     }
 }
 
-spec fn Network.has_arm(self, post: Id, id: Id) -> Bool {
-  @paths.row(id) is some(path) and (path.from == post or path.to == post)
+spec fn Network.path_ends_at(self, id: Id, junction: Id) -> Bool {
+  @paths.row(id) is some(path) and (path.from == junction or path.to == junction)
+}
+
+// Whether an arm's path joins its post to the junction that it points to.
+pub spec fn Network.has_arm(self, arm: Arm) -> Bool {
+  path = @paths.row(arm.path) else return false
+  (arm.post, arm.toward) == (path.from, path.to) or (arm.post, arm.toward) == (path.to, path.from)
 }
 
 fn check_quota(kind: Kind, count: Size) {

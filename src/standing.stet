@@ -6,17 +6,12 @@ part of state
 pub spec fn State.is_in_step(self) -> Bool {
   (every arm: Arm {
     if @renamed.row(arm) is some(plate) {
-      @has_arm(arm)
+      @network.has_arm(arm)
         and plate.post == arm.post
         and @approved.row(plate) is not none
         and every other: Arm { other == arm or @renamed.row(other) != plate }
     }
   }) and every id: Id { @parts.row(id) is none or @network.paths.row(id) is not none }
-}
-
-pub spec fn State.has_arm(self, arm: Arm) -> Bool {
-  path = @network.paths.row(arm.path) else return false
-  (arm.post, arm.toward) == (path.from, path.to) or (arm.post, arm.toward) == (path.to, path.from)
 }
 
 // Call this just before the split is made.
@@ -145,7 +140,7 @@ pub fn State.changes_to(self, working: Plates) -> List<Replacement> {
 
 // Whether a path has the id and the ends that a plate was approved with.
 pub spec fn State.was_approved_on(self, plate: Arm, id: Id) -> Bool {
-  @approved.row(plate) is not none and plate.path == id and @has_arm(plate)
+  @approved.row(plate) is not none and plate.path == id and @network.has_arm(plate)
 }
 
 // Whether a path is an approved plate's own, or was split from that.

@@ -79,7 +79,7 @@ pub fn Network.steer(edit self, from: Id, place: Id, paths: [Id]) -> List<Step> 
 // A steer for each post that a hiker leaves, if she walks these paths in order.
 fn Network.steers_along(self, from: Id, place: Id, paths: [Id]) -> Steers {
   claim if succeeds {
-    every post, id in result { @has_arm(post, id) }
+    every post, id in result { @path_ends_at(id, post) }
   }
 
   goal = @place(place).junction
