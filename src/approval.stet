@@ -30,14 +30,15 @@ pub fn approve(edit state: State) -> Reply {
 
 // Lists the plates as they were approved, and then warns of those that lead onto a closed path.
 pub fn approved(state: State) -> Reply {
-  lines = describe.all_plates(state.approved_plates())
-  warnings = state.plates_onto_closed_paths().map(arm => describe.onto_closed_path(arm))
+  lines = describe.all_plates(state.approved.as_approved())
+  warnings =
+    state.approved.onto_closed_paths(state.network).map(plate => describe.onto_closed_path(plate))
   reply.ok(lines.size.with_noun("approved plate"), lines + warnings)
 }
 
 // Lists the work that would bring the approved plates up to date.
 pub fn changes(state: State) -> Reply {
-  changed = state.changes_to(state.network.schedule().plates)
+  changed = state.approved.changes_to(state.network.schedule().plates)
   lines = describe.replacements(changed)
   reply.ok("{changed.size.with_noun("plate")} changed since the last approval", lines)
 }

@@ -36,8 +36,8 @@ pub fn try_out(state: State, closure: Closure) -> (Trial, Reply) {
   // Unless it warns her, the plates that it starts from are the approved ones.
   claim if succeeds and result.1.lines.last() != unapproved_note {
     every arm: Arm {
-      plates.lines_on(state.network.schedule().plates, arm) == state.wording_on(arm)
-        and state.displaced_wording(arm).is_empty()
+      plates.lines_on(state.network.schedule().plates, arm) == state.approved.wording_on(arm)
+        and state.approved.wording_displaced_by(arm).is_empty()
     }
   }
 
@@ -47,7 +47,7 @@ pub fn try_out(state: State, closure: Closure) -> (Trial, Reply) {
 
   var lines = describe.replacements(changed)
   lines += describe.problems(tried.overfull_arms(after.plates), after)
-  if not state.changes_to(before.plates).is_empty() { lines.push(unapproved_note) }
+  if not state.approved.changes_to(before.plates).is_empty() { lines.push(unapproved_note) }
 
   summary = "{describe.closure(closure)} would change {changed.size.with_noun("plate")}"
   trial = Trial {
@@ -75,7 +75,7 @@ pub fn confirm(edit state: State, trial: Trial) -> Reply {
     state.network.differs_by(old state.network, trial.closure.paths, trial.closure.status)
   }
 
-  claim state.has_same_approval(old state)
+  claim state.approved.has_same_wording(old state.approved)
 
   if state.revision != trial.revision { fail Refusal.stale_trial }
   state.edit_network(network => {

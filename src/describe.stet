@@ -1,4 +1,5 @@
 // The lines that replies are made of.
+import ./approved_plates { PlateId }
 import ./network { Closure, Overfull, Place, TrailPath }
 import ./plates { Arm, Line, Plates, Replacement }
 import ./routes { Step }
@@ -44,7 +45,9 @@ pub fn all_plates(all: Plates) -> List<Text> {
   all.keys().sorted().map(which => "{arm(which)}: {wording(all[which])}")
 }
 
-pub fn onto_closed_path(which: Arm) -> Text { "leads onto a closed path: {arm(which)}" }
+pub fn onto_closed_path(plate: PlateId) -> Text {
+  "leads onto a closed path: {arm(plate.approved_name())}"
+}
 
 pub fn replacements(all: [Replacement]) -> List<Text> {
   all.flat_map(changed => replacement(changed))

@@ -1,4 +1,5 @@
 // The commands that edit the network. Each runs on a draft, which is discarded if it's refused.
+import ./approved_plates { PlateId }
 import ./describe
 import ./network { Network }
 import ./plates { Arm }
@@ -14,7 +15,7 @@ pub fn apply(edit state: State, command: Edit) -> Reply {
   claim if succeeds and (old state).is_in_step() {
     every arm: Arm {
       if (old state).network.has_arm(arm)
-          and not (old state).wording_on(arm).is_empty()
+          and not (old state).approved.wording_on(arm).is_empty()
           and command != :delete(:path, arm.path) {
         today = if command is :split(split) {
           (old state).network.arm_after(split, arm)
@@ -22,7 +23,8 @@ pub fn apply(edit state: State, command: Edit) -> Reply {
           arm
         }
 
-        state.network.has_arm(today) and state.wording_on(today) == (old state).wording_on(arm)
+        state.network.has_arm(today)
+          and state.approved.wording_on(today) == (old state).approved.wording_on(arm)
       }
     }
   }
@@ -30,11 +32,13 @@ pub fn apply(edit state: State, command: Edit) -> Reply {
   // A plate leads onto a path until that's deleted, and onto both parts if it's split. It comes to
   // lead onto no other path, except one with its approved id and ends.
   claim if succeeds and (old state).is_in_step() {
-    every plate: Arm {
+    every plate: PlateId {
       every id: Id {
         whole = if command is :split(split) and id == split.new_path { split.path } else { id }
-        is_kept = (old state).leads_onto(plate, whole) and command != :delete(:path, id)
-        state.leads_onto(plate, id) == (is_kept or state.was_approved_on(plate, id))
+        is_kept = (old state).approved.leads_onto(old state.network, plate, whole)
+          and command != :delete(:path, id)
+        state.approved.leads_onto(state.network, plate, id)
+          == (is_kept or state.approved.was_approved_on(state.network, plate, id))
       }
     }
   }

@@ -1,25 +1,19 @@
 // All that the server saves.
-part standing
-
 import server/saved_state
 import server/store
-import ./network { Network, Overfull, Split, TrailPath }
-import ./plates { Arm, Line, Plates, Replacement }
+import ./approved_plates { ApprovedPlates, PlateId }
+import ./network { Network, Overfull, Split }
+import ./plates { Arm }
 import ./schedule { Schedule }
 import ./values { Id }
 
 pub type State {
   pub readonly network: Network = Network.new(),
   pub readonly revision: Int = 0,
-  // The wording as it was last approved. Later edits to the network leave it alone.
-  approved: store.Table<Arm, List<Line>> = store.Table(),
-  // The approved name of each plate whose arm a split has renamed since, by the arm's name today.
-  renamed: store.Table<Arm, Arm> = store.Table(),
-  // For each part of a path that's been split since, the approved plates that lead onto it.
-  parts: store.Table<Id, List<Arm>> = store.Table(),
+  pub readonly approved: ApprovedPlates = ApprovedPlates.new(),
 }
 
-pub State is store.Tables
+pub State is store.Tables { approved as store.flat }
 
 pub State is saved_state.Stored {
   // These are proved of every change that's saved, whichever command makes it.
@@ -43,12 +37,14 @@ pub State is saved_state.Stored {
     }
 
     // The approved wording only ever changes to the network's own schedule, and only if that fits.
-    proved require after.has_same_approval(before)
+    proved require after.approved.has_same_wording(before.approved)
       or if after.network.schedule() returns made {
-        after.has_approved(made) and after.network.has_room_for(made.plates)
+        after.approved.has_wording(made.plates) and after.network.has_room_for(made.plates)
       }
   }
 }
+
+pub spec fn State.is_in_step(self) -> Bool { @approved.is_in_step_with(@network) }
 
 pub proof fn new_state_has_distinct_names() { claim State {}.network.has_distinct_names() }
 
@@ -66,42 +62,41 @@ pub fn State.edit_network<R: Owned, E>(edit self, make_edit: fn(edit Network) ->
   make_edit(edit @network)
 }
 
-pub fn State.approved_plates(self) -> Plates { @approved.all().to_map() }
-
-pub spec fn State.has_same_approval(self, other: State) -> Bool {
-  identical(@approved, other.approved)
+pub fn State.follow_split(edit self, split: Split) {
+  @approved.follow_split(split, whole: @network.path(split.path))
 }
 
-// Whether the approved wording is just that of this schedule.
-spec fn State.has_approved(self, made: Schedule) -> Bool {
-  every arm: Arm { @approved.row(arm) == made.plates.get(arm) }
-}
+pub fn State.follow_deletion(edit self, id: Id) { @approved.follow_deletion(id, @network.path(id)) }
 
 // Approves the working schedule, unless it has overfull arms. Returns the schedule, and those arms.
 pub fn State.approve(edit self) -> (Schedule, List<Overfull>) {
   claim identical(result.0, (old @network).schedule())
   claim result.1 == (old @network).overfull_arms(result.0.plates)
   claim result.1.is_empty() == @network.has_room_for(result.0.plates)
-  claim if result.1.is_empty() { @has_approved(result.0) } else { identical(self, old self) }
-  claim identical(self, State { ..old self, approved: @approved, renamed: @renamed, parts: @parts })
+  claim if result.1.is_empty() {
+    @approved.has_wording(result.0.plates)
+  } else {
+    identical(self, old self)
+  }
+
+  claim identical(self, State { ..old self, approved: @approved })
 
   // Each plate is then on the arm that it names, and leads onto just that arm's path.
   claim if result.1.is_empty() {
-    every arm: Arm {
-      @wording_on(arm) == plates.lines_on(result.0.plates, arm)
-        and @displaced_wording(arm).is_empty()
-        and every id: Id { @leads_onto(arm, id) == @was_approved_on(arm, id) }
-    }
+    (every arm: Arm {
+      @approved.wording_on(arm) == plates.lines_on(result.0.plates, arm)
+        and @approved.wording_displaced_by(arm).is_empty()
+    })
+      and every plate: PlateId {
+        every id: Id {
+          @approved.leads_onto(@network, plate, id)
+            == @approved.was_approved_on(@network, plate, id)
+        }
+      }
   }
 
   working = @network.schedule()
   overfull = @network.overfull_arms(working.plates)
-  if overfull.is_empty() {
-    @approved.clear()
-    @renamed.clear()
-    @parts.clear()
-    for arm, lines in working.plates { @approved.put(arm, lines) }
-  }
-
+  if overfull.is_empty() { @approved.replace_with(working.plates) }
   (working, overfull)
 }
