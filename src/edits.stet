@@ -14,17 +14,17 @@ pub fn apply(edit state: State, command: Edit) -> Reply {
   // An arm keeps its approved plate until its path is deleted, whatever a split calls it.
   claim if succeeds and (old state).is_in_step() {
     every arm: Arm {
-      if (old state).network.has_arm(arm)
-          and not (old state).approved.wording_on(arm).is_empty()
+      if (old state.network).has_arm(arm)
+          and not (old state.approved).wording_on(arm).is_empty()
           and command != :delete(:path, arm.path) {
         today = if command is :split(split) {
-          (old state).network.arm_after(split, arm)
+          (old state.network).arm_after(split, arm)
         } else {
           arm
         }
 
         state.network.has_arm(today)
-          and state.approved.wording_on(today) == (old state).approved.wording_on(arm)
+          and state.approved.wording_on(today) == (old state.approved).wording_on(arm)
       }
     }
   }
@@ -35,7 +35,7 @@ pub fn apply(edit state: State, command: Edit) -> Reply {
     every plate: PlateId {
       every id: Id {
         whole = if command is :split(split) and id == split.new_path { split.path } else { id }
-        is_kept = (old state).approved.leads_onto(old state.network, plate, whole)
+        is_kept = (old state.approved).leads_onto(old state.network, plate, whole)
           and command != :delete(:path, id)
         state.approved.leads_onto(state.network, plate, id)
           == (is_kept or state.approved.was_approved_on(state.network, plate, id))
@@ -43,35 +43,25 @@ pub fn apply(edit state: State, command: Edit) -> Reply {
     }
   }
 
-  match command {
-    :split(split) => state.follow_split(split)
-    :delete(:path, id) => state.follow_deletion(id)
-    else => {}
-  }
-
-  state.edit_network(network => run(edit network, command))
-}
-
-fn run(edit network: Network, command: Edit) -> Reply {
   // An arm keeps its own room until its path is deleted, or a split passes it to the new path.
   // Only `standard` changes the others'.
   claim every arm: Arm {
     command == :delete(:path, arm.path)
-      or network.own_room(arm) == match command {
-        :split(split) if succeeds => (old network).room_after(split, arm)
-        else => (old network).own_room(arm)
+      or state.network.own_room(arm) == match command {
+        :split(split) if succeeds => (old state.network).room_after(split, arm)
+        else => (old state.network).own_room(arm)
       }
   }
 
-  claim network.standard_room
-    == if command is :set_standard_room(room) { room } else { old network.standard_room }
+  claim state.network.standard_room
+    == if command is :set_standard_room(room) { room } else { old state.network.standard_room }
 
   // An added name stays until its place or its post is deleted.
   claim every post: Id {
     every place: Id {
       command == :delete(:place, place)
         or command == :delete(:junction, post)
-        or network.has_addition(post, place) == (old network).has_addition(post, place)
+        or state.network.has_addition(post, place) == (old state.network).has_addition(post, place)
     }
   }
 
@@ -79,79 +69,83 @@ fn run(edit network: Network, command: Edit) -> Reply {
   // path from being deleted.
   claim every post: Id {
     every place: Id {
-      network.steer_at(post, place) == match command {
+      state.network.steer_at(post, place) == match command {
         :delete(:place, deleted) if succeeds and deleted == place => none
-        :split(split) if succeeds => (old network).steer_after(split, post, place)
-        else => (old network).steer_at(post, place)
+        :split(split) if succeeds => (old state.network).steer_after(split, post, place)
+        else => (old state.network).steer_at(post, place)
       }
     }
   }
 
   claim every id: Id {
-    if (old network).has_steer_by(id) and (old network).paths.row(id) is not none {
-      network.paths.row(id) is not none
+    if (old state.network).has_steer_by(id) and (old state.network).paths.row(id) is not none {
+      state.network.paths.row(id) is not none
     }
   }
 
   // A correction never closes or reopens a path, which takes a trial.
   claim every id: Id {
-    if (old network).paths.row(id) is some(was) and network.paths.row(id) is some(now) {
+    if (old state.network).paths.row(id) is some(was) and state.network.paths.row(id) is some(now) {
       now.status == was.status
     }
   }
 
   // Nor does a split, for either part. The parts add up to the old path.
-  claim if succeeds and command is :split(split) { network.has_split_path(old network, split) }
+  claim if succeeds and command is :split(split) {
+    state.network.has_split_path(old state.network, split)
+  }
 
-  claim if succeeds and (old network).has_no_loose_ends() { network.has_no_loose_ends() }
+  claim if succeeds and (old state.network).has_no_loose_ends() {
+    state.network.has_no_loose_ends()
+  }
 
   // This is what the proofs that a split loses no name and no steer start from.
-  claim if succeeds and command is :split(split) and (old network).has_no_loose_ends() {
-    network.is_split_of(old network, split)
+  claim if succeeds and command is :split(split) and (old state.network).has_no_loose_ends() {
+    state.network.is_split_of(old state.network, split)
   }
 
   // No place is given a name that a hiker would take for another's.
-  claim if succeeds { network.has_no_new_namesakes(old network) }
+  claim if succeeds { state.network.has_no_new_namesakes(old state.network) }
 
   match command {
     :add_junction(id) => {
-      network.add_junction(id)
+      state.edit_network(network => network.add_junction(id))
       reply.ok("junction {id}")
     }
     :add_path(id, path) => {
-      network.add_path(id, path)
-      path_reply(network, id)
+      state.edit_network(network => network.add_path(id, path))
+      path_reply(state.network, id)
     }
     :set_length(id, length) => {
-      network.set_length(id, length)
-      path_reply(network, id)
+      state.edit_network(network => network.set_length(id, length))
+      path_reply(state.network, id)
     }
     :set_climb(id, climb) => {
-      network.set_climb(id, climb)
-      path_reply(network, id)
+      state.edit_network(network => network.set_climb(id, climb))
+      path_reply(state.network, id)
     }
     :split(split) => {
-      network.split_path(split)
-      parts = [split.path, split.new_path].map(id => describe.path(id, network.path(id)))
+      state.split_path(split)
+      parts = [split.path, split.new_path].map(id => describe.path(id, state.network.path(id)))
       reply.ok("split {split.path} at {split.junction}", parts)
     }
     :add_place(id, place) => {
-      network.add_place(id, place)
-      place_reply(network, id)
+      state.edit_network(network => network.add_place(id, place))
+      place_reply(state.network, id)
     }
     :rename_place(id, name) => {
-      network.rename_place(id, name)
-      place_reply(network, id)
+      state.edit_network(network => network.rename_place(id, name))
+      place_reply(state.network, id)
     }
     :set_standard_room(room) => {
-      network.set_standard_room(room)
+      state.edit_network(network => network.set_standard_room(room))
       reply.ok("a standard arm has room for {room}")
     }
     :delete(kind, id) => {
       match kind {
-        :junction => network.delete_junction(id)
-        :path => network.delete_path(id)
-        :place => network.delete_place(id)
+        :junction => state.edit_network(network => network.delete_junction(id))
+        :path => state.delete_path(id)
+        :place => state.edit_network(network => network.delete_place(id))
       }
 
       reply.ok("deleted {kind.name} {id}")

@@ -4,10 +4,10 @@ import ./names
 import ./refusal { Refusal }
 
 // Returns why the line was refused, if it was.
-fn refusal_of(edit network: Network, line: Str) -> Refusal? {
+fn refusal_of(edit state: State, line: Str) -> Refusal? {
   {
     :change(command) = protocol.parse(line) else panic("these tests only send edits")
-    _ = run(edit network, command)
+    _ = apply(edit state, command)
   } catch refusal {
     return refusal
   }
@@ -15,20 +15,20 @@ fn refusal_of(edit network: Network, line: Str) -> Refusal? {
   none
 }
 
-fn two_places() -> Network {
-  var network = Network.new()
+fn two_places() -> State {
+  var state = State.new()
   for line in ["junction j", "place first j First", "place second j Second"] {
-    expect refusal_of(edit network, line) is none
+    expect refusal_of(edit state, line) is none
   }
 
-  network
+  state
 }
 
 fn expect_same_name(taken: Str, wanted: Str) {
-  var network = two_places()
-  expect refusal_of(edit network, "rename first {taken}") is none
-  expect refusal_of(edit network, "place third j {wanted}") == Refusal.name_taken("first")
-  expect refusal_of(edit network, "rename second {wanted}") == Refusal.name_taken("first")
+  var state = two_places()
+  expect refusal_of(edit state, "rename first {taken}") is none
+  expect refusal_of(edit state, "place third j {wanted}") == Refusal.name_taken("first")
+  expect refusal_of(edit state, "rename second {wanted}") == Refusal.name_taken("first")
 }
 
 // The characters in some ranges, apart from those that no name may hold.
@@ -87,10 +87,10 @@ test "just the listed characters count as invisible, as spaces, as dashes and as
 }
 
 test "a name needs more than invisible characters and spaces" {
-  var network = two_places()
+  var state = two_places()
   for c in listed(invisible) + listed(spaces) {
     for line in ["place third j {c}\u{a0}{c}", "rename second {c}\u{a0}{c}"] {
-      expect refusal_of(edit network, line) is some(:bad_value(_))
+      expect refusal_of(edit state, line) is some(:bad_value(_))
     }
   }
 }
@@ -155,9 +155,9 @@ test "names that a hiker can tell apart are allowed, and kept as they were typed
     "葛\u{e0100}城山",
   ]
 
-  var network = two_places()
+  var state = two_places()
   for at, name in distinct {
-    expect refusal_of(edit network, "place p{at} j {name}") is none
-    expect network.place("p{at}").name == name
+    expect refusal_of(edit state, "place p{at} j {name}") is none
+    expect state.network.place("p{at}").name == name
   }
 }

@@ -44,6 +44,8 @@ pub State is saved_state.Stored {
   }
 }
 
+pub fn State.new() -> State { State {} }
+
 pub spec fn State.is_in_step(self) -> Bool { @approved.is_in_step_with(@network) }
 
 pub proof fn new_state_has_distinct_names() { claim State {}.network.has_distinct_names() }
@@ -62,11 +64,19 @@ pub fn State.edit_network<R: Owned, E>(edit self, make_edit: fn(edit Network) ->
   make_edit(edit @network)
 }
 
-pub fn State.follow_split(edit self, split: Split) {
-  @approved.follow_split(split, whole: @network.path(split.path))
+// A split renames arms and a deletion removes them, so the approved plates have to follow these
+// two.
+pub fn State.split_path(edit self, split: Split) {
+  whole = @network.path(split.path)
+  @edit_network(network => network.split_path(split))
+  @approved.follow_split(split, whole)
 }
 
-pub fn State.follow_deletion(edit self, id: Id) { @approved.follow_deletion(id, @network.path(id)) }
+pub fn State.delete_path(edit self, id: Id) {
+  deleted = @network.path(id)
+  @edit_network(network => network.delete_path(id))
+  @approved.follow_deletion(id, deleted)
+}
 
 // Approves the working schedule, unless it has overfull arms. Returns the schedule, and those arms.
 pub fn State.approve(edit self) -> (Schedule, List<Overfull>) {
