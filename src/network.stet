@@ -1,5 +1,5 @@
 // The trail network as the cartographer entered it. Only this module edits it.
-part signing, splitting, steers
+part network/schedule_proofs, network/splits, network/steers
 
 import unicode
 import server/store

@@ -1,5 +1,5 @@
 // Finds the quickest routes to a junction, within the steers for the place that's there.
-part quickest, steering
+part routes/quickest_proofs, routes/steers_in_force
 
 import graph
 import ./values { Id }

@@ -1,5 +1,5 @@
 // Carries each destination along its routes, and gathers the names into plates.
-part promises
+part schedule/hiker_proofs
 
 import ./plates { Arm, Line, Plates, shows }
 import ./routes { Routes, Steers, Step, Trails, is_on_the_way }

@@ -2,13 +2,13 @@
 import cores
 import server/rules
 import server/saved_state
-import ./approval
-import ./closures { Trial }
-import ./edits
+import ./commands/approval
+import ./commands/closures { Trial }
+import ./commands/edits
+import ./commands/posts
+import ./commands/queries
 import ./network { Network }
-import ./posts
 import ./protocol { Request, Verb }
-import ./queries
 import ./refusal { Refusal }
 import ./reply { Reply }
 import ./state { State, database }

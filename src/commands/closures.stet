@@ -1,10 +1,10 @@
 // Closing or reopening paths takes two steps: a trial, which saves nothing, and its confirmation.
-import ./describe
-import ./network { Closure, Network }
-import ./plates { Arm, Replacement }
-import ./refusal { Refusal }
-import ./reply { Reply }
-import ./state { State }
+import ../describe
+import ../network { Closure, Network }
+import ../plates { Arm, Replacement }
+import ../refusal { Refusal }
+import ../reply { Reply }
+import ../state { State }
 
 const unapproved_note = "note: this compares with wording that isn't approved yet; see changes"
 

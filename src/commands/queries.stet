@@ -1,11 +1,11 @@
 // The commands that only read.
+import ../describe
+import ../network { Network }
+import ../protocol { Query }
+import ../reply { Reply }
+import ../schedule { SetAside }
+import ../state { State }
 import ./approval
-import ./describe
-import ./network { Network }
-import ./protocol { Query }
-import ./reply { Reply }
-import ./schedule { SetAside }
-import ./state { State }
 
 pub fn run(state: State, query: Query) -> Reply {
   network = state.network

@@ -1,7 +1,7 @@
 // Which names a place may have. The cases are drawn from README.md's lists and Unicode's tables.
 import unicode
-import ./names
-import ./refusal { Refusal }
+import ../names
+import ../refusal { Refusal }
 
 // Returns why the line was refused, if it was.
 fn refusal_of(edit state: State, line: Str) -> Refusal? {

@@ -1,9 +1,9 @@
 // The commands that check the working schedule and approve it.
-import ./describe
-import ./network { Network, Overfull }
-import ./reply { Reply }
-import ./schedule { Schedule }
-import ./state { State }
+import ../describe
+import ../network { Network, Overfull }
+import ../reply { Reply }
+import ../schedule { Schedule }
+import ../state { State }
 
 // The lines that report the schedule's overfull arms, cut-off names and set-aside steers.
 fn problems_of(network: Network) -> List<Text> {

@@ -1,12 +1,12 @@
 // The commands that edit the network. Each runs on a draft, which is discarded if it's refused.
-import ./approved_plates { PlateId }
-import ./describe
-import ./network { Network }
-import ./plates { Arm }
-import ./protocol { Edit }
-import ./reply { Reply }
-import ./state { State }
-import ./values { Id }
+import ../approved_plates { PlateId }
+import ../describe
+import ../network { Network }
+import ../plates { Arm }
+import ../protocol { Edit }
+import ../reply { Reply }
+import ../state { State }
+import ../values { Id }
 
 pub fn apply(edit state: State, command: Edit) -> Reply {
   claim if succeeds and (old state).is_in_step() { state.is_in_step() }

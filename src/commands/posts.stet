@@ -1,12 +1,12 @@
 // The editing mode, in which the cartographer stands at one post.
-import ./describe
-import ./network { Network }
-import ./plates { Arm, Line }
-import ./protocol { PostEdit }
-import ./refusal { Refusal }
-import ./reply { Reply }
-import ./schedule { SetAside }
-import ./values { Id }
+import ../describe
+import ../network { Network }
+import ../plates { Arm, Line }
+import ../protocol { PostEdit }
+import ../refusal { Refusal }
+import ../reply { Reply }
+import ../schedule { SetAside }
+import ../values { Id }
 
 pub fn run(edit network: Network, post: Id, command: PostEdit) -> Reply {
   // Only the arm that's named, at this post, gets another room.
