@@ -1,13 +1,15 @@
 // Which names a place may have. The cases are drawn from README.md's lists and Unicode's tables.
 import unicode
-import ../names
-import ../refusal { Refusal }
+import ./commands/edits
+import ./protocol
+import ./refusal { Refusal }
+import ./state { State }
 
 // Returns why the line was refused, if it was.
 fn refusal_of(edit state: State, line: Str) -> Refusal? {
   {
     :change(command) = protocol.parse(line) else panic("these tests only send edits")
-    _ = apply(edit state, command)
+    _ = edits.apply(edit state, command)
   } catch refusal {
     return refusal
   }
@@ -55,40 +57,40 @@ fn listed(codes: Str) -> List<Char> {
   }))
 }
 
-const invisible = """
+const invisible_codes = """
   00AD 034F 115F-1160 17B4-17B5 180B-180F 200B-200D 2060-2065 206A-206F 3164 FE00-FE0F FEFF FFA0
   FFF0-FFFC 1BCA0-1BCA3 1D159 1D173-1D17A E0000-E0FFF
   """
 
-const spaces = "0020 00A0 1680 2000-200A 202F 205F 2800 3000"
+const space_codes = "0020 00A0 1680 2000-200A 202F 205F 2800 3000"
 
-const dashes = """
+const dash_codes = """
   002D 058A 05BE 1400 1806 2010-2015 2053 207B 208B 2212 2E17 2E1A 2E3A-2E3B 2E40 2E5D 301C 3030
   30A0 FE31-FE32 FE58 FE63 FF0D 10D6E 10EAD
   """
 
-const quotation_marks = """
+const quotation_mark_codes = """
   0022 0027 0060 00AB 00B4 00BB 02BB-02BC 0384 1FEF 1FFD 2018-201F 2032 2039-203A 2E42 300C-300F
   301D-301F FE41-FE44 FF02 FF07 FF40 FF62-FF63
   """
 
 test "just the listed characters count as invisible, as spaces, as dashes and as quotation marks" {
   set_time_limit(120s)
-  readings = Map.of(chars_that_are("Any"), c => (c, names.reading("a{c}b")))
+  readings = Map.of(chars_that_are("Any"), c => (c, reading("a{c}b")))
   for (plain, codes) in [
-    ("ab", invisible),
-    ("a b", spaces),
-    ("a-b", dashes),
-    ("a'b", quotation_marks),
+    ("ab", invisible_codes),
+    ("a b", space_codes),
+    ("a-b", dash_codes),
+    ("a'b", quotation_mark_codes),
   ] {
-    wanted = names.reading(plain)
+    wanted = reading(plain)
     expect readings.filter((_, found) => found == wanted).keys() == listed(codes)
   }
 }
 
 test "a name needs more than invisible characters and spaces" {
   var state = two_places()
-  for c in listed(invisible) + listed(spaces) {
+  for c in listed(invisible_codes) + listed(space_codes) {
     for line in ["place third j {c}\u{a0}{c}", "rename second {c}\u{a0}{c}"] {
       expect refusal_of(edit state, line) is some(:bad_value(_))
     }
@@ -96,7 +98,7 @@ test "a name needs more than invisible characters and spaces" {
 }
 
 test "no invisible character makes a name another name, wherever it is" {
-  for c in listed(invisible) {
+  for c in listed(invisible_codes) {
     expect_same_name("Alte Hütte", "{c}Alte {c} Hu{c}\u{308}t{c}te {c}")
     for name in ["Rı\u{301}o", "Devil \u{301}s", "Devil´s"] {
       expect_same_name(name, name.char_list().map(it => "{c}{it}").join(""))
