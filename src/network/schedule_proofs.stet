@@ -1,4 +1,4 @@
-// What a schedule has to do with the places, the added names and the steers that were entered.
+// Proves that the schedule signs the places, the added names and the steers that were entered.
 part of network
 
 pub spec fn Network.has_distinct_names(self) -> Bool {

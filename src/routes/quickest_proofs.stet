@@ -1,4 +1,4 @@
-// Why the search's times are those of the quickest walks.
+// Proves that the search's times are those of the quickest walks.
 part of routes
 
 spec fn Trails.is_search_from(self, goal: Id, steers: Steers, times: graph.ShortestPaths) -> Bool {

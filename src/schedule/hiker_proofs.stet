@@ -1,4 +1,4 @@
-// What a hiker can rely on, going only by what the plates show. Each holds for every Schedule.
+// Proves of every Schedule what a hiker can rely on, going only by what the plates show.
 part of schedule
 
 pub spec fn Schedule.points_to(self, name: Name, arm: Arm) -> Bool {

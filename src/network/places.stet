@@ -1,0 +1,91 @@
+// Enters, renames and deletes places.
+part of network
+
+pub fn Network.place(self, id: Id) -> Place {
+  @places.get(id) else fail Refusal.missing(:place, id)
+}
+
+pub fn Network.place_named(self, name: Name) -> Id? {
+  (id, _) = try @places.find(it => it.name, unicode.name_key(name))
+  id
+}
+
+// Hikers go by the name, so two places whose names read the same could send them back and forth.
+spec fn Network.is_name_free(self, id: Id, name: Name) -> Bool {
+  every other: Id {
+    if other != id and @places.row(other) is some(place) {
+      names.reading(place.name) != names.reading(name)
+    }
+  }
+}
+
+// Whether each place that's been entered or renamed since `was` has a name of its own.
+pub spec fn Network.has_no_new_namesakes(self, was: Network) -> Bool {
+  every id: Id {
+    if @places.row(id) is some(place) and was.places.row(id)?.name != place.name {
+      @is_name_free(id, place.name)
+    }
+  }
+}
+
+fn Network.check_name_is_free(self, id: Id, name: Name) {
+  claim succeeds == @is_name_free(id, name)
+
+  wanted = names.reading(name)
+  for other, place in @places.all().to_map() {
+    if other != id and names.reading(place.name) == wanted { fail Refusal.name_taken(other) }
+  }
+}
+
+pub fn Network.add_place(edit self, id: Id, place: Place) {
+  if @places.has(id) { fail Refusal.exists(:place, id) }
+  @check_junction(place.junction)
+  @check_name_is_free(id, place.name)
+  check_quota(:place, @places.size())
+  @places.insert(id, place)
+}
+
+pub fn Network.rename_place(edit self, id: Id, name: Name) {
+  place = @place(id)
+  @check_name_is_free(id, name)
+  @places.put(id, Place { ..place, name })
+}
+
+pub fn Network.delete_place(edit self, id: Id) {
+  claim identical(self, Network {
+    ..old self,
+    places: @places,
+    additions: @additions,
+    steers: @steers,
+  })
+
+  claim if succeeds {
+    @places.row(id) is none and @places.differs_only_at(old @places, id)
+  } else {
+    identical(self, old self)
+  }
+
+  claim every post: Id {
+    every place: Id {
+      is_forgotten = succeeds and place == id
+      @has_addition(post, place) == ((old self).has_addition(post, place) and not is_forgotten)
+    }
+  }
+
+  claim every key: (Id, Id) {
+    @steers.row(key) == if succeeds and key.0 == id { none } else { (old @steers).row(key) }
+  }
+
+  _ = @place(id)
+  added = @additions.all().under(id).keys()
+  for done, addition in added {
+    invariant every key: (Id, Id) {
+      @additions.row(key) == if added[..done].has(key) { none } else { (old @additions).row(key) }
+    }
+
+    @additions.remove(addition)
+  }
+
+  _ = @unsteer_everywhere(id)
+  @places.remove(id)
+}
