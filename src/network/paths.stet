@@ -34,15 +34,7 @@ pub fn Network.delete_path(edit self, id: Id) {
 
   if @path(id).status is :closed { fail Refusal.still_closed(id) }
   @check_no_steer_names(id)
-  arms = @rooms.all().under(id).keys()
-  for done, arm in arms {
-    invariant every key: (Id, Id) {
-      @rooms.row(key) == if arms[..done].has(key) { none } else { (old @rooms).row(key) }
-    }
-
-    @rooms.remove(arm)
-  }
-
+  _ = @rooms.remove_range(:under(id))
   @paths.remove(id)
 }
 

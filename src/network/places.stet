@@ -77,15 +77,7 @@ pub fn Network.delete_place(edit self, id: Id) {
   }
 
   _ = @place(id)
-  added = @additions.all().under(id).keys()
-  for done, addition in added {
-    invariant every key: (Id, Id) {
-      @additions.row(key) == if added[..done].has(key) { none } else { (old @additions).row(key) }
-    }
-
-    @additions.remove(addition)
-  }
-
+  _ = @additions.remove_range(:under(id))
   _ = @unsteer_everywhere(id)
   @places.remove(id)
 }

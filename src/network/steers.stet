@@ -109,16 +109,7 @@ pub fn Network.unsteer_everywhere(edit self, place: Id) -> Size {
     @steers.row(key) == if key.0 == place { none } else { (old @steers).row(key) }
   }
 
-  steered = @steers.all().under(place).keys()
-  for done, steer in steered {
-    invariant every key: (Id, Id) {
-      @steers.row(key) == if steered[..done].has(key) { none } else { (old @steers).row(key) }
-    }
-
-    @steers.remove(steer)
-  }
-
-  steered.size
+  @steers.remove_range(:under(place)).size
 }
 
 pub spec fn Network.has_steer_by(self, path: Id) -> Bool {
