@@ -3,7 +3,7 @@ import unicode
 import ./names
 import ./network { Climb, Closure, Place, Split, Status, TrailPath }
 import ./refusal { Refusal }
-import ./values { Height, Id, Kind, Length, Name, Room }
+import ./values { Height, Id, Item, Length, Name, Room }
 
 pub type Request =
   | change(Edit)
@@ -28,7 +28,7 @@ pub type Edit =
   | add_place(id: Id, place: Place)
   | rename_place(id: Id, name: Name)
   | set_standard_room(room: Room)
-  | delete(kind: Kind, id: Id)
+  | delete(Item)
 
 pub type PostEdit =
   | add(place: Id)
@@ -116,8 +116,9 @@ pub fn parse(line: [u8]) -> Request {
       :change(:add_place(parse_id(id), place))
     }
     (:rename, [id, _, ..]) => :change(:rename_place(parse_id(id), parse_name(words[2..])))
-    (:delete, [word, id]) if Kind.from_name(word) is some(kind) =>
-      :change(:delete(kind, parse_id(id)))
+    (:delete, ["junction", id]) => :change(:delete(:junction(parse_id(id))))
+    (:delete, ["path", id]) => :change(:delete(:path(parse_id(id))))
+    (:delete, ["place", id]) => :change(:delete(:place(parse_id(id))))
     (:junctions, []) => :query(:junctions)
     (:paths, []) => :query(:paths)
     (:places, []) => :query(:places)

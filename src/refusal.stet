@@ -1,17 +1,17 @@
-import ./values { Id, Kind, Length }
+import ./values { Id, Item, Kind, Length }
 
 // Why a command was refused. A refused command changes nothing.
 pub type Refusal =
   | unknown_command
   | usage(form: Text)
   | bad_value(rule: Text)
-  | missing(kind: Kind, id: Id)
-  | exists(kind: Kind, id: Id)
+  | missing(Item)
+  | exists(Item)
   | over_quota(kind: Kind)
   | same_ends
   | nothing_left(path: Id, length: Length)
   | name_taken(place: Id)
-  | in_use(kind: Kind, id: Id)
+  | in_use(Item)
   | still_closed(path: Id)
   | still_steered(path: Id, place: Id, post: Id)
   | already_there(place: Id)
@@ -40,14 +40,14 @@ pub fn Refusal.message(self) -> Text {
     :unknown_command => "unknown command; try help"
     :usage(form) => "usage: {form}"
     :bad_value(rule) => rule
-    :missing(kind, id) => "there is no {kind.name} {id}"
-    :exists(kind, id) => "there is already a {kind.name} {id}"
+    :missing(item) => "there is no {item.label()}"
+    :exists(item) => "there is already a {item.label()}"
     :over_quota(kind) => "a network holds at most {kind.quota.with_noun(kind.name)}"
     :same_ends => "a path joins two different junctions"
     :nothing_left(path, length) =>
       "path {path} is {length} m long, and each part needs at least 1 m"
     :name_taken(place) => "place {place} already has that name"
-    :in_use(kind, id) => "{kind.name} {id} is still at that junction"
+    :in_use(item) => "{item.label()} is still at that junction"
     :still_closed(path) => "path {path} is closed; reopen it before you delete it"
     :still_steered(path, place, post) =>
       "path {path} has a steer for {place} at {post}; unsteer it first"

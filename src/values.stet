@@ -16,6 +16,17 @@ fn is_id(text: Str) -> Bool {
   1 <= text.size <= max_id_size and text.bytes.all(c => c is 'a'..='z' | '0'..='9' | '-')
 }
 
+// Something in the network, as a command or a refusal names it.
+pub type Item = junction(Id) | path(Id) | place(Id)
+
+pub fn Item.label(self) -> Text {
+  match self {
+    :junction(id) => "junction {id}"
+    :path(id) => "path {id}"
+    :place(id) => "place {id}"
+  }
+}
+
 // A place's name, as it's written on a plate. Listings put a | between a plate's lines.
 pub type Name = Text where is_name(it)
 

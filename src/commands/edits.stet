@@ -16,7 +16,7 @@ pub fn apply(edit state: State, command: Edit) -> Reply {
     every arm: Arm {
       if (old state.network).has_arm(arm)
           and not (old state.approved).wording_on(arm).is_empty()
-          and command != :delete(:path, arm.path) {
+          and command != :delete(:path(arm.path)) {
         today = if command is :split(split) {
           (old state.network).arm_after(split, arm)
         } else {
@@ -36,7 +36,7 @@ pub fn apply(edit state: State, command: Edit) -> Reply {
       every id: Id {
         whole = if command is :split(split) and id == split.new_path { split.path } else { id }
         is_kept = (old state.approved).leads_onto(old state.network, plate, whole)
-          and command != :delete(:path, id)
+          and command != :delete(:path(id))
         state.approved.leads_onto(state.network, plate, id)
           == (is_kept or state.approved.was_approved_on(state.network, plate, id))
       }
@@ -46,7 +46,7 @@ pub fn apply(edit state: State, command: Edit) -> Reply {
   // An arm keeps its own room until its path is deleted, or a split passes it to the new path.
   // Only `standard` changes the others'.
   claim every arm: Arm {
-    command == :delete(:path, arm.path)
+    command == :delete(:path(arm.path))
       or state.network.own_room(arm) == match command {
         :split(split) if succeeds => (old state.network).room_after(split, arm)
         else => (old state.network).own_room(arm)
@@ -59,8 +59,8 @@ pub fn apply(edit state: State, command: Edit) -> Reply {
   // An added name stays until its place or its post is deleted.
   claim every post: Id {
     every place: Id {
-      command == :delete(:place, place)
-        or command == :delete(:junction, post)
+      command == :delete(:place(place))
+        or command == :delete(:junction(post))
         or state.network.has_addition(post, place) == (old state.network).has_addition(post, place)
     }
   }
@@ -70,7 +70,7 @@ pub fn apply(edit state: State, command: Edit) -> Reply {
   claim every post: Id {
     every place: Id {
       state.network.steer_at(post, place) == match command {
-        :delete(:place, deleted) if succeeds and deleted == place => none
+        :delete(:place(deleted)) if succeeds and deleted == place => none
         :split(split) if succeeds => (old state.network).steer_after(split, post, place)
         else => (old state.network).steer_at(post, place)
       }
@@ -141,14 +141,14 @@ pub fn apply(edit state: State, command: Edit) -> Reply {
       state.edit_network(network => network.set_standard_room(room))
       reply.ok("a standard arm has room for {room}")
     }
-    :delete(kind, id) => {
-      match kind {
-        :junction => state.edit_network(network => network.delete_junction(id))
-        :path => state.delete_path(id)
-        :place => state.edit_network(network => network.delete_place(id))
+    :delete(item) => {
+      match item {
+        :junction(id) => state.edit_network(network => network.delete_junction(id))
+        :path(id) => state.delete_path(id)
+        :place(id) => state.edit_network(network => network.delete_place(id))
       }
 
-      reply.ok("deleted {kind.name} {id}")
+      reply.ok("deleted {item.label()}")
     }
   }
 }

@@ -2,11 +2,11 @@
 part of network
 
 pub fn Network.check_junction(self, id: Id) {
-  if not @junctions.has(id) { fail Refusal.missing(:junction, id) }
+  if not @junctions.has(id) { fail Refusal.missing(:junction(id)) }
 }
 
 pub fn Network.add_junction(edit self, id: Id) {
-  if @junctions.has(id) { fail Refusal.exists(:junction, id) }
+  if @junctions.has(id) { fail Refusal.exists(:junction(id)) }
   check_quota(:junction, @junctions.size())
   @junctions.insert(id, Junction {})
 }
@@ -23,11 +23,11 @@ pub fn Network.delete_junction(edit self, id: Id) {
 
   @check_junction(id)
   for path_id, path in @paths.all().to_map() {
-    if path.touches(id) { fail Refusal.in_use(:path, path_id) }
+    if path.touches(id) { fail Refusal.in_use(:path(path_id)) }
   }
 
   for row in @places.all() {
-    if row.value().junction == id { fail Refusal.in_use(:place, row.key()) }
+    if row.value().junction == id { fail Refusal.in_use(:place(row.key())) }
   }
 
   places = @places.all().keys()

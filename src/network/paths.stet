@@ -2,11 +2,11 @@
 part of network
 
 pub fn Network.path(self, id: Id) -> TrailPath {
-  @paths.get(id) else fail Refusal.missing(:path, id)
+  @paths.get(id) else fail Refusal.missing(:path(id))
 }
 
 pub fn Network.add_path(edit self, id: Id, path: TrailPath) {
-  if @paths.has(id) { fail Refusal.exists(:path, id) }
+  if @paths.has(id) { fail Refusal.exists(:path(id)) }
   @check_junction(path.from)
   @check_junction(path.to)
   check_quota(:path, @paths.size())

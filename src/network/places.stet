@@ -2,7 +2,7 @@
 part of network
 
 pub fn Network.place(self, id: Id) -> Place {
-  @places.get(id) else fail Refusal.missing(:place, id)
+  @places.get(id) else fail Refusal.missing(:place(id))
 }
 
 pub fn Network.place_named(self, name: Name) -> Id? {
@@ -38,7 +38,7 @@ fn Network.check_name_is_free(self, id: Id, name: Name) {
 }
 
 pub fn Network.add_place(edit self, id: Id, place: Place) {
-  if @places.has(id) { fail Refusal.exists(:place, id) }
+  if @places.has(id) { fail Refusal.exists(:place(id)) }
   @check_junction(place.junction)
   @check_name_is_free(id, place.name)
   check_quota(:place, @places.size())
