@@ -4,7 +4,7 @@ import ./network { Closure, Overfull, Place, TrailPath }
 import ./plates { Arm, Line, Plates, Replacement }
 import ./routes { Step }
 import ./schedule { CutOff, Schedule, SetAside }
-import ./values { Id, Room }
+import ./values { Id, PlaceId, Room }
 import ./walking { Seconds }
 
 // A path's own times are given to the minute. Only a plate rounds them further.
@@ -17,7 +17,7 @@ pub fn path(id: Id, entered: TrailPath) -> Text {
   "{id}: {entered.from} to {entered.to}, {measures}; {times}{closed}"
 }
 
-pub fn place(id: Id, entered: Place) -> Text { "{id}: {entered.name}, at {entered.junction}" }
+pub fn place(id: PlaceId, entered: Place) -> Text { "{id}: {entered.name}, at {entered.junction}" }
 
 pub fn signed_time(from: Step) -> Text {
   walking.wording(walking.signed_minutes(from.seconds_left))

@@ -4,6 +4,7 @@ import ./commands/edits
 import ./protocol
 import ./refusal { Refusal }
 import ./state { State }
+import ./values { PlaceId }
 
 // Returns why the line was refused, if it was.
 fn refusal_of(edit state: State, line: Str) -> Refusal? {
@@ -160,6 +161,6 @@ test "names that a hiker can tell apart are allowed, and kept as they were typed
   var state = two_places()
   for at, name in distinct {
     expect refusal_of(edit state, "place p{at} j {name}") is none
-    expect state.network.place("p{at}").name == name
+    expect state.network.place(PlaceId("p{at}")).name == name
   }
 }

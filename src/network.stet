@@ -11,7 +11,7 @@ import ./plates { Arm, Line, Plates }
 import ./refusal { Refusal }
 import ./routes { Leg, Routes, Steers, Step, Trails, Walk }
 import ./schedule { CutOff, Destination, Schedule, SetAside }
-import ./values { Height, Id, Kind, Length, Name, Room }
+import ./values { Height, Id, Kind, Length, Name, PlaceId, Room }
 import ./walking { Seconds }
 
 // Every junction has one signpost.
@@ -40,8 +40,10 @@ pub data Place { name: Name, junction: Id }
 // the store wouldn't open it.
 pub data PlaceIndexes { name: store.Index<Text> }
 
-pub PlaceIndexes is store.Indexes<Id, Place> {
-  fn add_keys(edit self, _id: Id, place: Place) { @name.add_unique(unicode.name_key(place.name)) }
+pub PlaceIndexes is store.Indexes<PlaceId, Place> {
+  fn add_keys(edit self, _id: PlaceId, place: Place) {
+    @name.add_unique(unicode.name_key(place.name))
+  }
 }
 
 // That the cartographer added a place's name at a post. Names that are carried aren't stored.
@@ -50,12 +52,12 @@ data Addition {}
 pub type Network {
   pub readonly junctions: store.Table<Id, Junction> = store.Table(),
   pub readonly paths: store.Table<Id, TrailPath> = store.Table(),
-  pub readonly places: store.Table<Id, Place, store.InMemory, PlaceIndexes> = store.Table(),
-  additions: store.Table<(Id, Id), Addition> = store.Table(),  // By place, and then by post.
+  pub readonly places: store.Table<PlaceId, Place, store.InMemory, PlaceIndexes> = store.Table(),
+  additions: store.Table<(PlaceId, Id), Addition> = store.Table(),  // By place, and then by post.
   pub readonly standard_room: Room = 4,
   rooms: store.Table<(Id, Id), Room> = store.Table(),  // By path, and then by post.
   // Each is a path, by place and then by post.
-  pub readonly steers: store.Table<(Id, Id), Id> = store.Table(),
+  pub readonly steers: store.Table<(PlaceId, Id), Id> = store.Table(),
 }
 
 pub Network is store.Tables
@@ -69,7 +71,7 @@ pub spec fn Network.has_no_loose_ends(self) -> Bool {
       @junctions.row(path.from) is not none and @junctions.row(path.to) is not none
     }
   })
-    and every key: (Id, Id) {
+    and every key: (PlaceId, Id) {
       if @steers.row(key) is some(id) { @path_ends_at(id, key.1) }
     }
 }

@@ -3,7 +3,7 @@ import unicode
 import ./names
 import ./network { Climb, Closure, Place, Split, Status, TrailPath }
 import ./refusal { Refusal }
-import ./values { Height, Id, Item, Length, Name, Room }
+import ./values { Height, Id, Item, Length, Name, PlaceId, Room }
 
 pub type Request =
   | change(Edit)
@@ -25,17 +25,17 @@ pub type Edit =
   | set_length(path: Id, length: Length)
   | set_climb(path: Id, climb: Climb)
   | split(Split)
-  | add_place(id: Id, place: Place)
-  | rename_place(id: Id, name: Name)
+  | add_place(id: PlaceId, place: Place)
+  | rename_place(id: PlaceId, name: Name)
   | set_standard_room(room: Room)
   | delete(Item)
 
 pub type PostEdit =
-  | add(place: Id)
-  | remove(place: Id)
-  | steer(place: Id, paths: List<Id>)
-  | unsteer(place: Id)
-  | unsteer_everywhere(place: Id)
+  | add(place: PlaceId)
+  | remove(place: PlaceId)
+  | steer(place: PlaceId, paths: List<Id>)
+  | unsteer(place: PlaceId)
+  | unsteer_everywhere(place: PlaceId)
   | set_room(path: Id, room: Room?)
 
 pub type Query =
@@ -43,7 +43,7 @@ pub type Query =
   | paths
   | places
   | steers
-  | route(from: Id, place: Id)
+  | route(from: Id, place: PlaceId)
   | schedule
   | check
   | approved
@@ -113,24 +113,24 @@ pub fn parse(line: [u8]) -> Request {
     }))
     (:place, [id, junction, _, ..]) => {
       place = Place { name: parse_name(words[3..]), junction: parse_id(junction) }
-      :change(:add_place(parse_id(id), place))
+      :change(:add_place(place_id(id), place))
     }
-    (:rename, [id, _, ..]) => :change(:rename_place(parse_id(id), parse_name(words[2..])))
+    (:rename, [id, _, ..]) => :change(:rename_place(place_id(id), parse_name(words[2..])))
     (:delete, ["junction", id]) => :change(:delete(:junction(parse_id(id))))
     (:delete, ["path", id]) => :change(:delete(:path(parse_id(id))))
-    (:delete, ["place", id]) => :change(:delete(:place(parse_id(id))))
+    (:delete, ["place", id]) => :change(:delete(:place(place_id(id))))
     (:junctions, []) => :query(:junctions)
     (:paths, []) => :query(:paths)
     (:places, []) => :query(:places)
     (:steers, []) => :query(:steers)
-    (:route, [from, place]) => :query(:route(parse_id(from), parse_id(place)))
+    (:route, [from, place]) => :query(:route(parse_id(from), place_id(place)))
     (:visit, [post]) => :visit(parse_id(post))
-    (:add, [place]) => :change_post(:add(parse_id(place)))
-    (:remove, [place]) => :change_post(:remove(parse_id(place)))
+    (:add, [place]) => :change_post(:add(place_id(place)))
+    (:remove, [place]) => :change_post(:remove(place_id(place)))
     (:steer, [place, _, ..]) =>
-      :change_post(:steer(parse_id(place), words[2..].map(path => parse_id(path))))
-    (:unsteer, [place]) => :change_post(:unsteer(parse_id(place)))
-    (:unsteer, [place, "all"]) => :change_post(:unsteer_everywhere(parse_id(place)))
+      :change_post(:steer(place_id(place), words[2..].map(path => parse_id(path))))
+    (:unsteer, [place]) => :change_post(:unsteer(place_id(place)))
+    (:unsteer, [place, "all"]) => :change_post(:unsteer_everywhere(place_id(place)))
     (:room, [path, "standard"]) => :change_post(:set_room(parse_id(path), none))
     (:room, [path, count]) => :change_post(:set_room(parse_id(path), parse_room(count)))
     (:show, []) => :show
@@ -151,8 +151,11 @@ pub fn parse(line: [u8]) -> Request {
   }
 }
 
-fn parse_id(word: Str) -> Id {
-  Id.of(word) else fail Refusal.bad_value("an id is 1 to {values.max_id_size} of a-z, 0-9 and -")
+fn parse_id(word: Str) -> Id { Id.of(word) else fail bad_id() }
+fn place_id(word: Str) -> PlaceId { PlaceId.of(word) else fail bad_id() }
+
+fn bad_id() -> Refusal {
+  :bad_value("an id is 1 to {values.max_id_size} of a-z, 0-9 and -")
 }
 
 fn parse_name(words: [Str]) -> Name {

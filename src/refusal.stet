@@ -1,4 +1,4 @@
-import ./values { Id, Item, Kind, Length }
+import ./values { Id, Item, Kind, Length, PlaceId }
 
 // Why a command was refused. A refused command changes nothing.
 pub type Refusal =
@@ -10,26 +10,26 @@ pub type Refusal =
   | over_quota(kind: Kind)
   | same_ends
   | nothing_left(path: Id, length: Length)
-  | name_taken(place: Id)
+  | name_taken(place: PlaceId)
   | in_use(Item)
   | still_closed(path: Id)
-  | still_steered(path: Id, place: Id, post: Id)
-  | already_there(place: Id)
-  | no_route(from: Id, place: Id)
+  | still_steered(path: Id, place: PlaceId, post: Id)
+  | already_there(place: PlaceId)
+  | no_route(from: Id, place: PlaceId)
   | not_visiting
-  | already_added(place: Id)
+  | already_added(place: PlaceId)
   | too_many_names
-  | not_shown(place: Id)
-  | carried(place: Id, sources: Text)
+  | not_shown(place: PlaceId)
+  | carried(place: PlaceId, sources: Text)
   | no_arm(path: Id)
   | no_way_on(path: Id, junction: Id)
   | comes_back(junction: Id)
-  | past_the_place(place: Id, junction: Id)
+  | past_the_place(place: PlaceId, junction: Id)
   | steered_onto_closure(path: Id)
-  | would_be_set_aside(post: Id, place: Id)
+  | would_be_set_aside(post: Id, place: PlaceId)
   | too_many_steers
-  | not_steered_here(place: Id)
-  | not_steered(place: Id)
+  | not_steered_here(place: PlaceId)
+  | not_steered(place: PlaceId)
   | same_status(path: Id, status: Text)
   | no_trial
   | stale_trial

@@ -11,13 +11,14 @@ pub const max_steers = 20_000
 
 // The short code of a junction, a path or a place. Each of the three has its own set of ids.
 pub type Id = Text where is_id(it)
+pub type PlaceId = distinct Text where is_id(Str(it))
 
 fn is_id(text: Str) -> Bool {
   1 <= text.size <= max_id_size and text.bytes.all(c => c is 'a'..='z' | '0'..='9' | '-')
 }
 
 // Something in the network, as a command or a refusal names it.
-pub type Item = junction(Id) | path(Id) | place(Id)
+pub type Item = junction(Id) | path(Id) | place(PlaceId)
 
 pub fn Item.label(self) -> Text {
   match self {

@@ -6,7 +6,7 @@ import ../plates { Arm }
 import ../protocol { Edit }
 import ../reply { Reply }
 import ../state { State }
-import ../values { Id }
+import ../values { Id, PlaceId }
 
 pub fn apply(edit state: State, command: Edit) -> Reply {
   claim if succeeds and (old state).is_in_step() { state.is_in_step() }
@@ -58,7 +58,7 @@ pub fn apply(edit state: State, command: Edit) -> Reply {
 
   // An added name stays until its place or its post is deleted.
   claim every post: Id {
-    every place: Id {
+    every place: PlaceId {
       command == :delete(:place(place))
         or command == :delete(:junction(post))
         or state.network.has_addition(post, place) == (old state.network).has_addition(post, place)
@@ -68,7 +68,7 @@ pub fn apply(edit state: State, command: Edit) -> Reply {
   // A steer stays until its place is deleted, or a split passes it to the new path. It keeps its
   // path from being deleted.
   claim every post: Id {
-    every place: Id {
+    every place: PlaceId {
       state.network.steer_at(post, place) == match command {
         :delete(:place(deleted)) if succeeds and deleted == place => none
         :split(split) if succeeds => (old state.network).steer_after(split, post, place)
@@ -157,6 +157,6 @@ fn path_reply(network: Network, id: Id) -> Reply {
   reply.ok("path {describe.path(id, network.path(id))}")
 }
 
-fn place_reply(network: Network, id: Id) -> Reply {
+fn place_reply(network: Network, id: PlaceId) -> Reply {
   reply.ok("place {describe.place(id, network.place(id))}")
 }

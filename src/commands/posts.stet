@@ -6,7 +6,7 @@ import ../protocol { PostEdit }
 import ../refusal { Refusal }
 import ../reply { Reply }
 import ../schedule { SetAside }
-import ../values { Id }
+import ../values { Id, PlaceId }
 
 pub fn run(edit network: Network, post: Id, command: PostEdit) -> Reply {
   // Only the arm that's named, at this post, gets another room.
@@ -25,7 +25,7 @@ pub fn run(edit network: Network, post: Id, command: PostEdit) -> Reply {
   // Only the name that's given is added or removed, and only at this post.
   claim if succeeds {
     every at: Id {
-      every place: Id {
+      every place: PlaceId {
         network.has_addition(at, place) == match command {
           :add(added) if at == post and place == added => true
           :remove(removed) if at == post and place == removed => false
@@ -38,7 +38,7 @@ pub fn run(edit network: Network, post: Id, command: PostEdit) -> Reply {
   // Only the place that's given is steered or unsteered, and each steer that's set is in force.
   claim if succeeds {
     every at: Id {
-      every place: Id {
+      every place: PlaceId {
         is_kept = network.steer_at(at, place) == (old network).steer_at(at, place)
         match command {
           :steer(steered, _) if place == steered => is_kept or network.is_in_force(at, place)
@@ -70,14 +70,14 @@ pub fn run(edit network: Network, post: Id, command: PostEdit) -> Reply {
   }
 }
 
-fn add(edit network: Network, post: Id, place: Id) -> Reply {
+fn add(edit network: Network, post: Id, place: PlaceId) -> Reply {
   walk = network.add_name(post, place)
   summary = describe.walk(network.place(place), walk[0])
   reply.ok("{summary}, signed at {walk.size.with_noun("post")}")
 }
 
 // Only an addition can be removed. Taking a carried name off one post would break its route.
-fn remove(edit network: Network, post: Id, place: Id) -> Reply {
+fn remove(edit network: Network, post: Id, place: PlaceId) -> Reply {
   name = network.place(place).name
   sources = network.posts_carrying(place, through: post).join(", ")
   was_added_here = network.remove_name(post, place)
@@ -89,20 +89,20 @@ fn remove(edit network: Network, post: Id, place: Id) -> Reply {
   }
 }
 
-fn steer(edit network: Network, post: Id, place: Id, paths: [Id]) -> Reply {
+fn steer(edit network: Network, post: Id, place: PlaceId, paths: [Id]) -> Reply {
   walk = network.steer(post, place, paths)
   summary = describe.walk(network.place(place), walk[0])
   quickest = describe.signed_time(network.quickest_walk(post, place)[0])
   reply.ok("{summary}; the quickest way is {quickest}", walk.map(step => describe.step(step)))
 }
 
-fn unsteer(edit network: Network, post: Id, place: Id) -> Reply {
+fn unsteer(edit network: Network, post: Id, place: PlaceId) -> Reply {
   _ = network.place(place)
   network.unsteer(post, place)
   reply.ok("removed 1 steer")
 }
 
-fn unsteer_everywhere(edit network: Network, place: Id) -> Reply {
+fn unsteer_everywhere(edit network: Network, place: PlaceId) -> Reply {
   _ = network.place(place)
   removed = network.unsteer_everywhere(place)
   if removed == 0 { fail Refusal.not_steered(place) }

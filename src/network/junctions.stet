@@ -15,7 +15,7 @@ pub fn Network.delete_junction(edit self, id: Id) {
   claim identical(self, Network { ..old self, junctions: @junctions, additions: @additions })
   claim if (old self).has_no_loose_ends() { @has_no_loose_ends() }
   claim every post: Id {
-    every place: Id {
+    every place: PlaceId {
       is_forgotten = succeeds and post == id and @places.row(place) is not none
       @has_addition(post, place) == ((old self).has_addition(post, place) and not is_forgotten)
     }
@@ -32,7 +32,7 @@ pub fn Network.delete_junction(edit self, id: Id) {
 
   places = @places.all().keys()
   for done, place in places {
-    invariant every key: (Id, Id) {
+    invariant every key: (PlaceId, Id) {
       is_removed = key.1 == id and places[..done].has(key.0)
       @additions.row(key) == if is_removed { none } else { (old @additions).row(key) }
     }

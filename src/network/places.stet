@@ -1,18 +1,18 @@
 // Enters, renames and deletes places.
 part of network
 
-pub fn Network.place(self, id: Id) -> Place {
+pub fn Network.place(self, id: PlaceId) -> Place {
   @places.get(id) else fail Refusal.missing(:place(id))
 }
 
-pub fn Network.place_named(self, name: Name) -> Id? {
+pub fn Network.place_named(self, name: Name) -> PlaceId? {
   (id, _) = try @places.find(it => it.name, unicode.name_key(name))
   id
 }
 
 // Hikers go by the name, so two places whose names read the same could send them back and forth.
-spec fn Network.is_name_free(self, id: Id, name: Name) -> Bool {
-  every other: Id {
+spec fn Network.is_name_free(self, id: PlaceId, name: Name) -> Bool {
+  every other: PlaceId {
     if other != id and @places.row(other) is some(place) {
       names.reading(place.name) != names.reading(name)
     }
@@ -21,14 +21,14 @@ spec fn Network.is_name_free(self, id: Id, name: Name) -> Bool {
 
 // Whether each place that's been entered or renamed since `was` has a name of its own.
 pub spec fn Network.has_no_new_namesakes(self, was: Network) -> Bool {
-  every id: Id {
+  every id: PlaceId {
     if @places.row(id) is some(place) and was.places.row(id)?.name != place.name {
       @is_name_free(id, place.name)
     }
   }
 }
 
-fn Network.check_name_is_free(self, id: Id, name: Name) {
+fn Network.check_name_is_free(self, id: PlaceId, name: Name) {
   claim succeeds == @is_name_free(id, name)
 
   wanted = names.reading(name)
@@ -37,7 +37,7 @@ fn Network.check_name_is_free(self, id: Id, name: Name) {
   }
 }
 
-pub fn Network.add_place(edit self, id: Id, place: Place) {
+pub fn Network.add_place(edit self, id: PlaceId, place: Place) {
   if @places.has(id) { fail Refusal.exists(:place(id)) }
   @check_junction(place.junction)
   @check_name_is_free(id, place.name)
@@ -45,13 +45,13 @@ pub fn Network.add_place(edit self, id: Id, place: Place) {
   @places.insert(id, place)
 }
 
-pub fn Network.rename_place(edit self, id: Id, name: Name) {
+pub fn Network.rename_place(edit self, id: PlaceId, name: Name) {
   place = @place(id)
   @check_name_is_free(id, name)
   @places.put(id, Place { ..place, name })
 }
 
-pub fn Network.delete_place(edit self, id: Id) {
+pub fn Network.delete_place(edit self, id: PlaceId) {
   claim identical(self, Network {
     ..old self,
     places: @places,
@@ -66,13 +66,13 @@ pub fn Network.delete_place(edit self, id: Id) {
   }
 
   claim every post: Id {
-    every place: Id {
+    every place: PlaceId {
       is_forgotten = succeeds and place == id
       @has_addition(post, place) == ((old self).has_addition(post, place) and not is_forgotten)
     }
   }
 
-  claim every key: (Id, Id) {
+  claim every key: (PlaceId, Id) {
     @steers.row(key) == if succeeds and key.0 == id { none } else { (old @steers).row(key) }
   }
 

@@ -10,8 +10,8 @@ test "names that were saved before they were refused still fit the places' table
   ]
   var network = Network.new()
   for at, name in saved {
-    network.places.insert("p{at}", Place { name, junction: "top" })
+    network.places.insert(PlaceId("p{at}"), Place { name, junction: "top" })
   }
 
-  for at, name in saved { expect network.place_named(name) == "p{at}" }
+  for at, name in saved { expect network.place_named(name) == PlaceId("p{at}") }
 }

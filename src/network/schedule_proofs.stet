@@ -2,15 +2,15 @@
 part of network
 
 pub spec fn Network.has_distinct_names(self) -> Bool {
-  every id: Id {
-    every other: Id {
+  every id: PlaceId {
+    every other: PlaceId {
       if @places.row(id) is some(place) and @places.row(other)?.name == place.name { id == other }
     }
   }
 }
 
 spec fn Network.has_place_named(self, name: Name) -> Bool {
-  any id: Id { @places.row(id)?.name == name }
+  any id: PlaceId { @places.row(id)?.name == name }
 }
 
 // Whether these open paths lead from one junction to the other.
@@ -24,7 +24,7 @@ pub spec fn Network.is_signed_by(self, made: Schedule) -> Bool {
   (every name: Name { made.carried.has(name) == @has_place_named(name) })
     and (every lost in made.cut_off { @has_place_named(lost.name) })
     and (every steer in made.set_aside { @has_place_named(steer.name) })
-    and every id: Id {
+    and every id: PlaceId {
       if @places.row(id) is some(place) {
         made.carried.get(place.name) is some(found)
           and @is_routed_by(id, place, found)
@@ -38,7 +38,7 @@ pub spec fn Network.is_signed_by(self, made: Schedule) -> Bool {
 }
 
 // Whether the schedule reports just those of a place's steers that aren't in force.
-spec fn Network.has_set_aside(self, id: Id, place: Place, made: Schedule) -> Bool {
+spec fn Network.has_set_aside(self, id: PlaceId, place: Place, made: Schedule) -> Bool {
   every steer: SetAside {
     if steer.name == place.name {
       made.set_aside.has(steer)
@@ -49,7 +49,7 @@ spec fn Network.has_set_aside(self, id: Id, place: Place, made: Schedule) -> Boo
 
 // Whether the routes lead to a place by the quickest open paths that obey its steers in force, from
 // just the posts where its name was added.
-spec fn Network.is_routed_by(self, id: Id, place: Place, found: Routes) -> Bool {
+spec fn Network.is_routed_by(self, id: PlaceId, place: Place, found: Routes) -> Bool {
   found.goal == place.junction
     and @has_steers_in_force(id, found.obeyed)
     and (every _, step in found.steps { @can_walk(step.leg) })
@@ -79,7 +79,7 @@ spec fn Network.has_no_quicker_walk(self, post: Id, found: Routes) -> Bool {
 pub proof fn added_name_is_shown(
   network: Network,
   made: Schedule,
-  id: Id,
+  id: PlaceId,
   place: Place,
   post: Id,
   walk: [Leg],
@@ -107,7 +107,13 @@ pub proof fn added_name_is_shown(
 }
 
 // A name is only on a post where it was added, or one that an arm with that name points to.
-pub proof fn shown_name_was_added(network: Network, made: Schedule, id: Id, arm: Arm, line: Line) {
+pub proof fn shown_name_was_added(
+  network: Network,
+  made: Schedule,
+  id: PlaceId,
+  arm: Arm,
+  line: Line,
+) {
   require network.is_signed_by(made), network.places.row(id)?.name == line.name
   require plates.shows(made.plates, arm, line)
   claim network.has_addition(arm.post, id) or any earlier: Arm {
@@ -131,7 +137,7 @@ pub proof fn shown_name_was_added(network: Network, made: Schedule, id: Id, arm:
 pub proof fn steer_is_obeyed_or_reported(
   network: Network,
   made: Schedule,
-  id: Id,
+  id: PlaceId,
   path: Id,
   arm: Arm,
   line: Line,
@@ -146,7 +152,7 @@ pub proof fn steer_is_obeyed_or_reported(
 pub proof fn steers_never_lose_a_name(
   network: Network,
   made: Schedule,
-  id: Id,
+  id: PlaceId,
   place: Place,
   post: Id,
   walk: [Leg],
@@ -175,7 +181,7 @@ pub spec fn is_shown_at(made: Schedule, post: Id, name: Name) -> Bool {
 spec fn Network.is_detour(
   self,
   detour: Walk,
-  id: Id,
+  id: PlaceId,
   place: Place,
   start: Id,
   direct: Int,
@@ -187,7 +193,7 @@ spec fn Network.is_detour(
 
 // A hiker can follow any open walk as far as the first steer that's in force, and from there the
 // walk that puts it in force.
-proof fn some_detour_obeys(network: Network, id: Id, place: Place, start: Id, walk: [Leg]) {
+proof fn some_detour_obeys(network: Network, id: PlaceId, place: Place, start: Id, walk: [Leg]) {
   require network.places.row(id) == place, network.has_walk(walk, start, place.junction)
   claim any detour: Walk {
     network.is_detour(detour, id, place, start, routes.duration(walk))
@@ -217,14 +223,14 @@ proof fn some_detour_obeys(network: Network, id: Id, place: Place, start: Id, wa
 // ## Why `Network.schedule` gives such a schedule
 
 spec fn Network.has_destinations(self, destinations: Map<Name, Destination>) -> Bool {
-  (every name: Name { destinations.has(name) == @has_place_named(name) }) and every id: Id {
+  (every name: Name { destinations.has(name) == @has_place_named(name) }) and every id: PlaceId {
     if @places.row(id) is some(place) {
       destinations.get(place.name) is some(wanted) and @is_destination(id, place, wanted)
     }
   }
 }
 
-spec fn Network.is_destination(self, id: Id, place: Place, wanted: Destination) -> Bool {
+spec fn Network.is_destination(self, id: PlaceId, place: Place, wanted: Destination) -> Bool {
   wanted.junction == place.junction
     and @has_steers(id, wanted.steers)
     and every post: Id { wanted.starts.has(post) == @has_addition(post, id) }
@@ -246,7 +252,7 @@ proof fn walk_is_on_trails(network: Network, trails: Trails, walk: [Leg], start:
 proof fn in_force_on_trails(
   network: Network,
   trails: Trails,
-  id: Id,
+  id: PlaceId,
   place: Place,
   steers: Steers,
   post: Id,
@@ -268,7 +274,7 @@ proof fn in_force_on_trails(
 proof fn steers_in_force_on_trails(
   network: Network,
   trails: Trails,
-  id: Id,
+  id: PlaceId,
   place: Place,
   steers: Steers,
   obeyed: Steers,
@@ -288,7 +294,7 @@ proof fn steers_in_force_on_trails(
 proof fn serving_is_routing(
   network: Network,
   trails: Trails,
-  id: Id,
+  id: PlaceId,
   place: Place,
   wanted: Destination,
   found: Routes,
@@ -313,7 +319,7 @@ proof fn serving_is_signing(
   require made.is_for(destinations, trails)
   claim network.is_signed_by(made)
 
-  prove every id: Id {
+  prove every id: PlaceId {
     if network.places.row(id) is some(place) {
       made.carried.get(place.name) is some(found) and network.is_routed_by(id, place, found)
     }

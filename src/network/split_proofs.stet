@@ -12,7 +12,7 @@ pub proof fn split_cuts_off_no_name(
   now: Network,
   split: Split,
   made: Schedule,
-  id: Id,
+  id: PlaceId,
   place: Place,
   post: Id,
   walk: [Leg],
@@ -37,7 +37,7 @@ pub proof fn split_sets_no_steer_aside(
   was: Network,
   now: Network,
   split: Split,
-  id: Id,
+  id: PlaceId,
   place: Place,
   post: Id,
   walk: [Leg],
@@ -58,7 +58,7 @@ spec fn Network.stands_in_for(
   way: Walk,
   walk: [Leg],
   was: Network,
-  place: Id,
+  place: PlaceId,
   start: Id,
   goal: Id,
 ) -> Bool {
@@ -88,7 +88,7 @@ spec fn Network.legs_for(self, leg: Leg, split: Split) -> [Leg] {
   }
 }
 
-proof fn leg_survives_split(was: Network, now: Network, split: Split, place: Id, leg: Leg) {
+proof fn leg_survives_split(was: Network, now: Network, split: Split, place: PlaceId, leg: Leg) {
   require now.is_split_of(was, split), was.can_walk(leg)
   claim now.stands_in_for(
     Walk { legs: now.legs_for(leg, split) },
@@ -113,7 +113,7 @@ proof fn walk_survives_split(
   was: Network,
   now: Network,
   split: Split,
-  place: Id,
+  place: PlaceId,
   start: Id,
   goal: Id,
   walk: [Leg],

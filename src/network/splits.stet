@@ -40,7 +40,7 @@ spec fn Network.is_far_end(self, post: Id, split: Split) -> Bool {
 }
 
 // The steer that a post is to have once this network is split.
-pub spec fn Network.steer_after(self, split: Split, post: Id, place: Id) -> Id? {
+pub spec fn Network.steer_after(self, split: Split, post: Id, place: PlaceId) -> Id? {
   is_passed = @is_far_end(post, split) and @steer_at(post, place) == split.path
   if is_passed { split.new_path } else { @steer_at(post, place) }
 }
@@ -67,9 +67,9 @@ pub spec fn Network.is_split_of(self, was: Network, split: Split) -> Bool {
   @has_split_path(was, split)
     and identical(@places, was.places)
     and identical(@additions, was.additions)
-    and (every place: Id { @steer_at(split.junction, place) is none })
+    and (every place: PlaceId { @steer_at(split.junction, place) is none })
     and every post: Id {
-      every place: Id {
+      every place: PlaceId {
         @steer_at(post, place) == was.steer_after(split, post, place)
       }
     }
@@ -93,7 +93,7 @@ pub fn Network.split_path(edit self, split: Split) {
   }
 
   claim every post: Id {
-    every place: Id {
+    every place: PlaceId {
       @steer_at(post, place)
         == if succeeds {
           (old self).steer_after(split, post, place)
@@ -150,14 +150,14 @@ fn Network.pass_room(edit self, post: Id, from: Id, to: Id) {
 // Moves a post's steers by one path to another, even those that are set aside.
 fn Network.pass_steers(edit self, post: Id, from: Id, to: Id) {
   claim identical(self, Network { ..old self, steers: @steers })
-  claim every key: (Id, Id) {
+  claim every key: (PlaceId, Id) {
     is_passed = key.1 == post and (old @steers).row(key) == from
     @steers.row(key) == if is_passed { to } else { (old @steers).row(key) }
   }
 
   all_steers = @steers.all().to_map()
   for key, path in all_steers {
-    invariant every other: (Id, Id) {
+    invariant every other: (PlaceId, Id) {
       is_passed = other.1 == post and all_steers.get(other) == from and not _rest.has(other)
       @steers.row(other) == if is_passed { to } else { all_steers.get(other) }
     }

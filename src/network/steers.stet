@@ -1,11 +1,11 @@
 // The steers that the cartographer entered, to send a name along the route that she chose.
 part of network
 
-pub spec fn Network.steer_at(self, post: Id, place: Id) -> Id? { @steers.row((place, post)) }
+pub spec fn Network.steer_at(self, post: Id, place: PlaceId) -> Id? { @steers.row((place, post)) }
 
 // A steer is in force if some open walk from its post reaches its place, and obeys every steer for
 // that place. No command puts one at the place's own post.
-pub spec fn Network.is_in_force(self, post: Id, place: Id) -> Bool {
+pub spec fn Network.is_in_force(self, post: Id, place: PlaceId) -> Bool {
   goal = @places.row(place)?.junction else return false
   @steer_at(post, place) is not none and post != goal and any walk: Walk {
     @has_walk(walk.legs, post, goal)
@@ -14,29 +14,29 @@ pub spec fn Network.is_in_force(self, post: Id, place: Id) -> Bool {
   }
 }
 
-spec fn Network.obeys_every_steer(self, walk: [Leg], place: Id) -> Bool {
+spec fn Network.obeys_every_steer(self, walk: [Leg], place: PlaceId) -> Bool {
   every leg in walk {
     if @steer_at(leg.from, place) is some(path) { leg.path == path }
   }
 }
 
-pub spec fn Network.obeys_steers_in_force(self, walk: [Leg], place: Id) -> Bool {
+pub spec fn Network.obeys_steers_in_force(self, walk: [Leg], place: PlaceId) -> Bool {
   every leg in walk {
     if @is_in_force(leg.from, place) { @steer_at(leg.from, place) == leg.path }
   }
 }
 
-spec fn Network.has_steers(self, place: Id, steers: Steers) -> Bool {
+spec fn Network.has_steers(self, place: PlaceId, steers: Steers) -> Bool {
   every post: Id { steers.get(post) == @steer_at(post, place) }
 }
 
-spec fn Network.has_steers_in_force(self, place: Id, steers: Steers) -> Bool {
+spec fn Network.has_steers_in_force(self, place: PlaceId, steers: Steers) -> Bool {
   every post: Id {
     steers.get(post) == if @is_in_force(post, place) { @steer_at(post, place) } else { none }
   }
 }
 
-fn Network.steers_for(self, place: Id) -> Steers {
+fn Network.steers_for(self, place: PlaceId) -> Steers {
   claim @has_steers(place, result)
 
   Map.of(@steers.all().under(place).to_list(), (((_, post), path)) => (post, path))
@@ -44,13 +44,13 @@ fn Network.steers_for(self, place: Id) -> Steers {
 
 // Steers a place along some paths, and returns the walk that's now signed from the first post. If
 // this fails, discard the network, since some of the steers may have been set.
-pub fn Network.steer(edit self, from: Id, place: Id, paths: [Id]) -> List<Step> {
+pub fn Network.steer(edit self, from: Id, place: PlaceId, paths: [Id]) -> List<Step> {
   claim identical(self, Network { ..old self, steers: @steers })
   claim if (old self).has_no_loose_ends() { @has_no_loose_ends() }
 
   // It removes no steer, and leaves other places' alone. Each that it sets is in force.
   claim every post: Id {
-    every steered: Id {
+    every steered: PlaceId {
       if succeeds and @steer_at(post, steered) != (old self).steer_at(post, steered) {
         steered == place and @is_in_force(post, place)
       }
@@ -59,7 +59,7 @@ pub fn Network.steer(edit self, from: Id, place: Id, paths: [Id]) -> List<Step> 
 
   given = @steers_along(from, place, paths)
   for post, path in given {
-    invariant every key: (Id, Id) {
+    invariant every key: (PlaceId, Id) {
       @steers.row(key) == (old @steers).row(key)
         or (key.0 == place and given.has(key.1) and @steers.row(key) == given.get(key.1))
     }
@@ -77,7 +77,7 @@ pub fn Network.steer(edit self, from: Id, place: Id, paths: [Id]) -> List<Step> 
 }
 
 // A steer for each post that a hiker leaves, if she walks these paths in order.
-fn Network.steers_along(self, from: Id, place: Id, paths: [Id]) -> Steers {
+fn Network.steers_along(self, from: Id, place: PlaceId, paths: [Id]) -> Steers {
   claim if succeeds {
     every post, id in result { @path_ends_at(id, post) }
   }
@@ -97,15 +97,15 @@ fn Network.steers_along(self, from: Id, place: Id, paths: [Id]) -> Steers {
   given
 }
 
-pub fn Network.unsteer(edit self, post: Id, place: Id) {
+pub fn Network.unsteer(edit self, post: Id, place: PlaceId) {
   if not @steers.has((place, post)) { fail Refusal.not_steered_here(place) }
   @steers.remove((place, post))
 }
 
 // Returns how many steers there were to remove.
-pub fn Network.unsteer_everywhere(edit self, place: Id) -> Size {
+pub fn Network.unsteer_everywhere(edit self, place: PlaceId) -> Size {
   claim identical(self, Network { ..old self, steers: @steers })
-  claim every key: (Id, Id) {
+  claim every key: (PlaceId, Id) {
     @steers.row(key) == if key.0 == place { none } else { (old @steers).row(key) }
   }
 
@@ -113,7 +113,7 @@ pub fn Network.unsteer_everywhere(edit self, place: Id) -> Size {
 }
 
 pub spec fn Network.has_steer_by(self, path: Id) -> Bool {
-  any key: (Id, Id) { @steers.row(key) == path }
+  any key: (PlaceId, Id) { @steers.row(key) == path }
 }
 
 fn Network.check_no_steer_names(self, path: Id) {
