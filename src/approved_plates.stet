@@ -12,10 +12,10 @@
 import server/store
 import ./network { Network, Split, TrailPath }
 import ./plates { Arm, Line, Plates, Replacement }
-import ./values { Id }
+import ./values { Id, PathId }
 
 // An approved plate, known by the name that its arm had when it was approved.
-pub data PlateId { post: Id, path: Id, toward: Id }
+pub data PlateId { post: Id, path: PathId, toward: Id }
 
 pub PlateId is Ordered
 
@@ -32,7 +32,7 @@ pub type ApprovedPlates {
   // The plate on each renamed arm.
   renamed: store.Table<Arm, PlateId> = store.Table(),
   // The plates that lead onto each part of a split path.
-  parts: store.Table<Id, List<PlateId>> = store.Table(),
+  parts: store.Table<PathId, List<PlateId>> = store.Table(),
 }
 
 pub ApprovedPlates is store.Tables { wording as "approved" }
@@ -49,7 +49,7 @@ pub spec fn ApprovedPlates.is_in_step_with(self, network: Network) -> Bool {
         and @wording.row(plate) is not none
         and every other: Arm { other == arm or @renamed.row(other) != plate }
     }
-  }) and every id: Id { @parts.row(id) is none or network.paths.row(id) is not none }
+  }) and every id: PathId { @parts.row(id) is none or network.paths.row(id) is not none }
 }
 
 // ## The approved wording
@@ -73,7 +73,7 @@ pub spec fn ApprovedPlates.has_same_wording(self, other: ApprovedPlates) -> Bool
 pub fn ApprovedPlates.replace_with(edit self, all: Plates) {
   claim @has_wording(all)
   claim every arm: Arm { @renamed.row(arm) is none }
-  claim every id: Id { @parts.row(id) is none }
+  claim every id: PathId { @parts.row(id) is none }
 
   @wording.clear()
   @renamed.clear()
@@ -95,7 +95,7 @@ pub fn ApprovedPlates.follow_split(edit self, split: Split, whole: TrailPath) {
 }
 
 // The deleted path's plates go back to their approved names.
-pub fn ApprovedPlates.follow_deletion(edit self, id: Id, deleted: TrailPath) {
+pub fn ApprovedPlates.follow_deletion(edit self, id: PathId, deleted: TrailPath) {
   (near, far) = arms_of(id, deleted)
   @parts.remove(id)
   @renamed.remove(near)
@@ -103,7 +103,7 @@ pub fn ApprovedPlates.follow_deletion(edit self, id: Id, deleted: TrailPath) {
 }
 
 // The arms at a path's FROM and TO ends.
-fn arms_of(id: Id, path: TrailPath) -> (Arm, Arm) {
+fn arms_of(id: PathId, path: TrailPath) -> (Arm, Arm) {
   (
     Arm { post: path.from, path: id, toward: path.to },
     Arm { post: path.to, path: id, toward: path.from },
@@ -220,16 +220,21 @@ pub fn ApprovedPlates.changes_to(self, working: Plates) -> List<Replacement> {
 // ## Which plates lead onto a closed path
 
 // Whether a path has the id and the ends that a plate was approved with.
-pub spec fn ApprovedPlates.was_approved_on(self, network: Network, plate: PlateId, id: Id) -> Bool {
+pub spec fn ApprovedPlates.was_approved_on(
+  self,
+  network: Network,
+  plate: PlateId,
+  id: PathId,
+) -> Bool {
   @wording.row(plate) is not none and plate.path == id and network.has_arm(plate.approved_name())
 }
 
-pub spec fn ApprovedPlates.leads_onto(self, network: Network, plate: PlateId, id: Id) -> Bool {
+pub spec fn ApprovedPlates.leads_onto(self, network: Network, plate: PlateId, id: PathId) -> Bool {
   @was_approved_on(network, plate, id) or (@parts.row(id) is some(leading) and leading.has(plate))
 }
 
 // The plates that lead onto a path.
-fn ApprovedPlates.plates_onto(self, id: Id, path: TrailPath) -> List<PlateId> {
+fn ApprovedPlates.plates_onto(self, id: PathId, path: TrailPath) -> List<PlateId> {
   claim every network: Network {
     if network.paths.row(id) == path {
       every plate: PlateId { result.has(plate) == @leads_onto(network, plate, id) }
@@ -246,14 +251,15 @@ fn ApprovedPlates.plates_onto(self, id: Id, path: TrailPath) -> List<PlateId> {
 // The plates whose own path is closed, in whole or in part, in the order of their names.
 pub fn ApprovedPlates.onto_closed_paths(self, network: Network) -> List<PlateId> {
   claim every plate: PlateId {
-    result.has(plate) == any id: Id { network.is_closed(id) and @leads_onto(network, plate, id) }
+    result.has(plate)
+      == any id: PathId { network.is_closed(id) and @leads_onto(network, plate, id) }
   }
 
   var found = Set<PlateId>()
   all_paths = network.paths.all().to_map()
   for id, path in all_paths {
     invariant every plate: PlateId {
-      found.has(plate) == any done: Id {
+      found.has(plate) == any done: PathId {
         not _rest.has(done) and network.is_closed(done) and @leads_onto(network, plate, done)
       }
     }

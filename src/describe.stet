@@ -4,13 +4,13 @@ import ./network { Closure, Overfull, Place, TrailPath }
 import ./plates { Arm, Line, Plates, Replacement }
 import ./routes { Step }
 import ./schedule { CutOff, Schedule, SetAside }
-import ./values { Id, PlaceId, Room }
+import ./values { PathId, PlaceId, Room }
 import ./walking { Seconds }
 
 // A path's own times are given to the minute. Only a plate rounds them further.
 fn to_the_minute(seconds: Seconds) -> Text { walking.wording(Int(seconds).ceil_div(60)) }
 
-pub fn path(id: Id, entered: TrailPath) -> Text {
+pub fn path(id: PathId, entered: TrailPath) -> Text {
   measures = "{entered.length} m, up {entered.climb.up}, down {entered.climb.down}"
   times = "{to_the_minute(entered.seconds_out())} out, {to_the_minute(entered.seconds_back())} back"
   closed = if entered.status is :closed { "; closed" } else { "" }
@@ -83,5 +83,5 @@ pub fn closure(planned: Closure) -> Text {
     :open => "reopening"
   }
 
-  "{action} {planned.paths.join(", ")}"
+  "{action} {planned.paths.map(id => "{id}").join(", ")}"
 }

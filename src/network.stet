@@ -11,7 +11,7 @@ import ./plates { Arm, Line, Plates }
 import ./refusal { Refusal }
 import ./routes { Leg, Routes, Steers, Step, Trails, Walk }
 import ./schedule { CutOff, Destination, Schedule, SetAside }
-import ./values { Height, Id, Kind, Length, Name, PlaceId, Room }
+import ./values { Height, Id, Kind, Length, Name, PathId, PlaceId, Room }
 import ./walking { Seconds }
 
 // Every junction has one signpost.
@@ -51,13 +51,13 @@ data Addition {}
 
 pub type Network {
   pub readonly junctions: store.Table<Id, Junction> = store.Table(),
-  pub readonly paths: store.Table<Id, TrailPath> = store.Table(),
+  pub readonly paths: store.Table<PathId, TrailPath> = store.Table(),
   pub readonly places: store.Table<PlaceId, Place, store.InMemory, PlaceIndexes> = store.Table(),
   additions: store.Table<(PlaceId, Id), Addition> = store.Table(),  // By place, and then by post.
   pub readonly standard_room: Room = 4,
-  rooms: store.Table<(Id, Id), Room> = store.Table(),  // By path, and then by post.
+  rooms: store.Table<(PathId, Id), Room> = store.Table(),  // By path, and then by post.
   // Each is a path, by place and then by post.
-  pub readonly steers: store.Table<(PlaceId, Id), Id> = store.Table(),
+  pub readonly steers: store.Table<(PlaceId, Id), PathId> = store.Table(),
 }
 
 pub Network is store.Tables
@@ -66,7 +66,7 @@ pub fn Network.new() -> Network { Network {} }
 
 // Whether each path ends at junctions, and each steer names a path that ends at its post.
 pub spec fn Network.has_no_loose_ends(self) -> Bool {
-  (every id: Id {
+  (every id: PathId {
     if @paths.row(id) is some(path) {
       @junctions.row(path.from) is not none and @junctions.row(path.to) is not none
     }

@@ -3,7 +3,7 @@ import unicode
 import ./names
 import ./network { Climb, Closure, Place, Split, Status, TrailPath }
 import ./refusal { Refusal }
-import ./values { Height, Id, Item, Length, Name, PlaceId, Room }
+import ./values { Height, Id, Item, Length, Name, PathId, PlaceId, Room }
 
 pub type Request =
   | change(Edit)
@@ -21,9 +21,9 @@ pub type Request =
 
 pub type Edit =
   | add_junction(id: Id)
-  | add_path(id: Id, path: TrailPath)
-  | set_length(path: Id, length: Length)
-  | set_climb(path: Id, climb: Climb)
+  | add_path(id: PathId, path: TrailPath)
+  | set_length(path: PathId, length: Length)
+  | set_climb(path: PathId, climb: Climb)
   | split(Split)
   | add_place(id: PlaceId, place: Place)
   | rename_place(id: PlaceId, name: Name)
@@ -33,10 +33,10 @@ pub type Edit =
 pub type PostEdit =
   | add(place: PlaceId)
   | remove(place: PlaceId)
-  | steer(place: PlaceId, paths: List<Id>)
+  | steer(place: PlaceId, paths: List<PathId>)
   | unsteer(place: PlaceId)
   | unsteer_everywhere(place: PlaceId)
-  | set_room(path: Id, room: Room?)
+  | set_room(path: PathId, room: Room?)
 
 pub type Query =
   | junctions
@@ -100,16 +100,16 @@ pub fn parse(line: [u8]) -> Request {
   match (verb, words[1..]) {
     (:junction, [id]) => :change(:add_junction(parse_id(id)))
     (:path, [id, from, to, length]) =>
-      :change(:add_path(parse_id(id), parse_path(from, to, length, Climb { up: 0, down: 0 })))
+      :change(:add_path(path_id(id), parse_path(from, to, length, Climb { up: 0, down: 0 })))
     (:path, [id, from, to, length, up, down]) =>
-      :change(:add_path(parse_id(id), parse_path(from, to, length, parse_climb(up, down))))
-    (:climb, [path, up, down]) => :change(:set_climb(parse_id(path), parse_climb(up, down)))
-    (:length, [path, length]) => :change(:set_length(parse_id(path), parse_length(length)))
+      :change(:add_path(path_id(id), parse_path(from, to, length, parse_climb(up, down))))
+    (:climb, [path, up, down]) => :change(:set_climb(path_id(path), parse_climb(up, down)))
+    (:length, [path, length]) => :change(:set_length(path_id(path), parse_length(length)))
     (:split, [path, metres, junction, new_path]) => :change(:split(Split {
-      path: parse_id(path),
+      path: path_id(path),
       metres: parse_length(metres),
       junction: parse_id(junction),
-      new_path: parse_id(new_path),
+      new_path: path_id(new_path),
     }))
     (:place, [id, junction, _, ..]) => {
       place = Place { name: parse_name(words[3..]), junction: parse_id(junction) }
@@ -117,7 +117,7 @@ pub fn parse(line: [u8]) -> Request {
     }
     (:rename, [id, _, ..]) => :change(:rename_place(place_id(id), parse_name(words[2..])))
     (:delete, ["junction", id]) => :change(:delete(:junction(parse_id(id))))
-    (:delete, ["path", id]) => :change(:delete(:path(parse_id(id))))
+    (:delete, ["path", id]) => :change(:delete(:path(path_id(id))))
     (:delete, ["place", id]) => :change(:delete(:place(place_id(id))))
     (:junctions, []) => :query(:junctions)
     (:paths, []) => :query(:paths)
@@ -128,11 +128,11 @@ pub fn parse(line: [u8]) -> Request {
     (:add, [place]) => :change_post(:add(place_id(place)))
     (:remove, [place]) => :change_post(:remove(place_id(place)))
     (:steer, [place, _, ..]) =>
-      :change_post(:steer(place_id(place), words[2..].map(path => parse_id(path))))
+      :change_post(:steer(place_id(place), words[2..].map(path => path_id(path))))
     (:unsteer, [place]) => :change_post(:unsteer(place_id(place)))
     (:unsteer, [place, "all"]) => :change_post(:unsteer_everywhere(place_id(place)))
-    (:room, [path, "standard"]) => :change_post(:set_room(parse_id(path), none))
-    (:room, [path, count]) => :change_post(:set_room(parse_id(path), parse_room(count)))
+    (:room, [path, "standard"]) => :change_post(:set_room(path_id(path), none))
+    (:room, [path, count]) => :change_post(:set_room(path_id(path), parse_room(count)))
     (:show, []) => :show
     (:leave, []) => :leave
     (:standard, [count]) => :change(:set_standard_room(parse_room(count)))
@@ -152,6 +152,7 @@ pub fn parse(line: [u8]) -> Request {
 }
 
 fn parse_id(word: Str) -> Id { Id.of(word) else fail bad_id() }
+fn path_id(word: Str) -> PathId { PathId.of(word) else fail bad_id() }
 fn place_id(word: Str) -> PlaceId { PlaceId.of(word) else fail bad_id() }
 
 fn bad_id() -> Refusal {
@@ -171,8 +172,8 @@ fn parse_path(from: Str, to: Str, length: Str, climb: Climb) -> TrailPath {
 }
 
 fn parse_closure(words: [Str], status: Status) -> Closure {
-  var paths = List<Id>()
-  for word in words { paths.push_unique(parse_id(word)) }
+  var paths = List<PathId>()
+  for word in words { paths.push_unique(path_id(word)) }
   Closure { paths, status }
 }
 

@@ -1,4 +1,4 @@
-import ./values { Id, Item, Kind, Length, PlaceId }
+import ./values { Id, Item, Kind, Length, PathId, PlaceId }
 
 // Why a command was refused. A refused command changes nothing.
 pub type Refusal =
@@ -9,11 +9,11 @@ pub type Refusal =
   | exists(Item)
   | over_quota(kind: Kind)
   | same_ends
-  | nothing_left(path: Id, length: Length)
+  | nothing_left(path: PathId, length: Length)
   | name_taken(place: PlaceId)
   | in_use(Item)
-  | still_closed(path: Id)
-  | still_steered(path: Id, place: PlaceId, post: Id)
+  | still_closed(path: PathId)
+  | still_steered(path: PathId, place: PlaceId, post: Id)
   | already_there(place: PlaceId)
   | no_route(from: Id, place: PlaceId)
   | not_visiting
@@ -21,16 +21,16 @@ pub type Refusal =
   | too_many_names
   | not_shown(place: PlaceId)
   | carried(place: PlaceId, sources: Text)
-  | no_arm(path: Id)
-  | no_way_on(path: Id, junction: Id)
+  | no_arm(path: PathId)
+  | no_way_on(path: PathId, junction: Id)
   | comes_back(junction: Id)
   | past_the_place(place: PlaceId, junction: Id)
-  | steered_onto_closure(path: Id)
+  | steered_onto_closure(path: PathId)
   | would_be_set_aside(post: Id, place: PlaceId)
   | too_many_steers
   | not_steered_here(place: PlaceId)
   | not_steered(place: PlaceId)
-  | same_status(path: Id, status: Text)
+  | same_status(path: PathId, status: Text)
   | no_trial
   | stale_trial
   | interrupted

@@ -2,11 +2,11 @@
 part routes/quickest_proofs, routes/steers_in_force
 
 import graph
-import ./values { Id }
+import ./values { Id, PathId }
 import ./walking { Seconds }
 
 // A path, walked in one direction.
-pub data Leg { path: Id, from: Id, to: Id, seconds: Seconds }
+pub data Leg { path: PathId, from: Id, to: Id, seconds: Seconds }
 
 // The way on from a junction, and the time from that junction to the goal.
 pub data Step { leg: Leg, seconds_left: Int } where 0 <= seconds_left <= longest_walk

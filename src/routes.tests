@@ -1,4 +1,6 @@
-fn leg(from: Id, to: Id, seconds: Seconds) -> Leg { Leg { path: "{from}{to}", from, to, seconds } }
+fn leg(from: Id, to: Id, seconds: Seconds) -> Leg {
+  Leg { path: PathId("{from}{to}"), from, to, seconds }
+}
 
 fn way(take legs: List<Leg>, start: Id, goal: Id, steers: Steers = Map()) -> Text {
   walk = Trails.new(legs).routes_to(goal, [start], steers).walk_from(start)
@@ -38,7 +40,7 @@ test "routes that meet share their steps, and junctions off them have none" {
 // ## Steers
 
 // Each steer is given by its path, whose id begins with the post that it leaves.
-fn steers_by(paths: [Id]) -> Steers { Map.of(paths, path => (Id(path[..1]), path)) }
+fn steers_by(paths: [PathId]) -> Steers { Map.of(paths, path => (Id(Str(path)[..1]), path)) }
 
 // The quickest way from a to z is by b. There's a longer one by c, and d is a dead end.
 fn detour() -> List<Leg> {
@@ -54,7 +56,7 @@ fn detour() -> List<Leg> {
   ]
 }
 
-fn in_force(paths: [Id]) -> List<Id> {
+fn in_force(paths: [PathId]) -> List<PathId> {
   Trails.new(detour()).routes_to("z", [], steers_by(paths)).obeyed.values()
 }
 

@@ -3,7 +3,7 @@ part schedule/hiker_proofs
 
 import ./plates { Arm, Line, Plates, shows }
 import ./routes { Routes, Steers, Step, Trails, is_on_the_way }
-import ./values { Id, Name }
+import ./values { Id, Name, PathId }
 import ./walking
 
 // A place's junction, the posts where the cartographer added its name, and how she steered it.
@@ -13,7 +13,7 @@ pub data Destination { junction: Id, starts: List<Id>, steers: Steers = Map() }
 pub data CutOff { post: Id, name: Name }
 
 // A steer that isn't in force, whether or not the name is on its post.
-pub data SetAside { post: Id, name: Name, path: Id }
+pub data SetAside { post: Id, name: Name, path: PathId }
 
 pub type Schedule {
   pub readonly plates: Plates = Map(),

@@ -4,8 +4,8 @@ import ./routes { Leg }
 fn star() -> Trails {
   var legs = List<Leg>()
   for end in ["a", "b", "d"] {
-    legs.push(Leg { path: "{end}c", from: end, to: "c", seconds: 600 })
-    legs.push(Leg { path: "{end}c", from: "c", to: end, seconds: 60 })
+    legs.push(Leg { path: PathId("{end}c"), from: end, to: "c", seconds: 600 })
+    legs.push(Leg { path: PathId("{end}c"), from: "c", to: end, seconds: 60 })
   }
 
   Trails.new(legs)

@@ -5,7 +5,7 @@ import ./approved_plates { ApprovedPlates, PlateId }
 import ./network { Network, Overfull, Split }
 import ./plates { Arm }
 import ./schedule { Schedule }
-import ./values { Id }
+import ./values { PathId }
 
 pub type State {
   pub readonly network: Network = Network.new(),
@@ -32,7 +32,7 @@ pub State is saved_state.Stored {
       or (after.revision == before.revision and identical(after.network, before.network))
 
     // A closed path never leaves the network, since it would be open if it were entered again.
-    proved require every id: Id {
+    proved require every id: PathId {
       if before.network.is_closed(id) { after.network.paths.row(id) is not none }
     }
 
@@ -72,7 +72,7 @@ pub fn State.split_path(edit self, split: Split) {
   @approved.follow_split(split, whole)
 }
 
-pub fn State.delete_path(edit self, id: Id) {
+pub fn State.delete_path(edit self, id: PathId) {
   deleted = @network.path(id)
   @edit_network(network => network.delete_path(id))
   @approved.follow_deletion(id, deleted)
@@ -98,7 +98,7 @@ pub fn State.approve(edit self) -> (Schedule, List<Overfull>) {
         and @approved.wording_displaced_by(arm).is_empty()
     })
       and every plate: PlateId {
-        every id: Id {
+        every id: PathId {
           @approved.leads_onto(@network, plate, id)
             == @approved.was_approved_on(@network, plate, id)
         }

@@ -11,6 +11,7 @@ pub const max_steers = 20_000
 
 // The short code of a junction, a path or a place. Each of the three has its own set of ids.
 pub type Id = Text where is_id(it)
+pub type PathId = distinct Text where is_id(Str(it))
 pub type PlaceId = distinct Text where is_id(Str(it))
 
 fn is_id(text: Str) -> Bool {
@@ -18,7 +19,7 @@ fn is_id(text: Str) -> Bool {
 }
 
 // Something in the network, as a command or a refusal names it.
-pub type Item = junction(Id) | path(Id) | place(PlaceId)
+pub type Item = junction(Id) | path(PathId) | place(PlaceId)
 
 pub fn Item.label(self) -> Text {
   match self {

@@ -6,7 +6,7 @@ import ../plates { Arm }
 import ../protocol { Edit }
 import ../reply { Reply }
 import ../state { State }
-import ../values { Id, PlaceId }
+import ../values { Id, PathId, PlaceId }
 
 pub fn apply(edit state: State, command: Edit) -> Reply {
   claim if succeeds and (old state).is_in_step() { state.is_in_step() }
@@ -33,7 +33,7 @@ pub fn apply(edit state: State, command: Edit) -> Reply {
   // lead onto no other path, except one with its approved id and ends.
   claim if succeeds and (old state).is_in_step() {
     every plate: PlateId {
-      every id: Id {
+      every id: PathId {
         whole = if command is :split(split) and id == split.new_path { split.path } else { id }
         is_kept = (old state.approved).leads_onto(old state.network, plate, whole)
           and command != :delete(:path(id))
@@ -77,14 +77,14 @@ pub fn apply(edit state: State, command: Edit) -> Reply {
     }
   }
 
-  claim every id: Id {
+  claim every id: PathId {
     if (old state.network).has_steer_by(id) and (old state.network).paths.row(id) is not none {
       state.network.paths.row(id) is not none
     }
   }
 
   // A correction never closes or reopens a path, which takes a trial.
-  claim every id: Id {
+  claim every id: PathId {
     if (old state.network).paths.row(id) is some(was) and state.network.paths.row(id) is some(now) {
       now.status == was.status
     }
@@ -153,7 +153,7 @@ pub fn apply(edit state: State, command: Edit) -> Reply {
   }
 }
 
-fn path_reply(network: Network, id: Id) -> Reply {
+fn path_reply(network: Network, id: PathId) -> Reply {
   reply.ok("path {describe.path(id, network.path(id))}")
 }
 

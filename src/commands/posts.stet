@@ -6,7 +6,7 @@ import ../protocol { PostEdit }
 import ../refusal { Refusal }
 import ../reply { Reply }
 import ../schedule { SetAside }
-import ../values { Id, PlaceId }
+import ../values { Id, PathId, PlaceId }
 
 pub fn run(edit network: Network, post: Id, command: PostEdit) -> Reply {
   // Only the arm that's named, at this post, gets another room.
@@ -89,7 +89,7 @@ fn remove(edit network: Network, post: Id, place: PlaceId) -> Reply {
   }
 }
 
-fn steer(edit network: Network, post: Id, place: PlaceId, paths: [Id]) -> Reply {
+fn steer(edit network: Network, post: Id, place: PlaceId, paths: [PathId]) -> Reply {
   walk = network.steer(post, place, paths)
   summary = describe.walk(network.place(place), walk[0])
   quickest = describe.signed_time(network.quickest_walk(post, place)[0])

@@ -1,10 +1,10 @@
 // Closes and reopens paths.
 part of network
 
-pub spec fn Network.is_closed(self, id: Id) -> Bool { @paths.row(id)?.status == :closed }
+pub spec fn Network.is_closed(self, id: PathId) -> Bool { @paths.row(id)?.status == :closed }
 
 // Some paths that close, or reopen, together.
-pub data Closure { paths: List<Id>, status: Status }
+pub data Closure { paths: List<PathId>, status: Status }
 
 // Whether it names each path once, and each is there and has the other status.
 pub spec fn Network.allows(self, closure: Closure) -> Bool {
@@ -16,8 +16,8 @@ pub spec fn Network.allows(self, closure: Closure) -> Bool {
 }
 
 // Whether this is `was` with those paths given that status, and with nothing else changed.
-pub spec fn Network.differs_by(self, was: Network, paths: [Id], status: Status) -> Bool {
-  identical(self, Network { ..was, paths: @paths }) and every id: Id {
+pub spec fn Network.differs_by(self, was: Network, paths: [PathId], status: Status) -> Bool {
+  identical(self, Network { ..was, paths: @paths }) and every id: PathId {
     if was.paths.row(id) is some(path) and paths.has(id) {
       @paths.row(id) == TrailPath { ..path, status }
     } else {

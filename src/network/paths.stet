@@ -1,11 +1,11 @@
 // Enters, corrects and deletes paths, which give the posts their arms.
 part of network
 
-pub fn Network.path(self, id: Id) -> TrailPath {
+pub fn Network.path(self, id: PathId) -> TrailPath {
   @paths.get(id) else fail Refusal.missing(:path(id))
 }
 
-pub fn Network.add_path(edit self, id: Id, path: TrailPath) {
+pub fn Network.add_path(edit self, id: PathId, path: TrailPath) {
   if @paths.has(id) { fail Refusal.exists(:path(id)) }
   @check_junction(path.from)
   @check_junction(path.to)
@@ -13,15 +13,15 @@ pub fn Network.add_path(edit self, id: Id, path: TrailPath) {
   @paths.insert(id, path)
 }
 
-pub fn Network.set_length(edit self, id: Id, length: Length) {
+pub fn Network.set_length(edit self, id: PathId, length: Length) {
   @paths.put(id, TrailPath { ..@path(id), length })
 }
 
-pub fn Network.set_climb(edit self, id: Id, climb: Climb) {
+pub fn Network.set_climb(edit self, id: PathId, climb: Climb) {
   @paths.put(id, TrailPath { ..@path(id), climb })
 }
 
-pub fn Network.delete_path(edit self, id: Id) {
+pub fn Network.delete_path(edit self, id: PathId) {
   claim succeeds == ((old @paths).row(id)?.status == :open and not (old self).has_steer_by(id))
   claim identical(self, Network { ..old self, paths: @paths, rooms: @rooms })
   claim if succeeds {
@@ -40,7 +40,7 @@ pub fn Network.delete_path(edit self, id: Id) {
 
 // ## The arms at their ends
 
-spec fn Network.path_ends_at(self, id: Id, junction: Id) -> Bool {
+spec fn Network.path_ends_at(self, id: PathId, junction: Id) -> Bool {
   @paths.row(id) is some(path) and (path.from == junction or path.to == junction)
 }
 

@@ -138,7 +138,7 @@ pub proof fn steer_is_obeyed_or_reported(
   network: Network,
   made: Schedule,
   id: PlaceId,
-  path: Id,
+  path: PathId,
   arm: Arm,
   line: Line,
 ) {

@@ -68,7 +68,7 @@ spec fn Network.stands_in_for(
 }
 
 // The leg that leaves a junction by a path.
-spec fn TrailPath.leg_from(self, junction: Id, id: Id) -> Leg {
+spec fn TrailPath.leg_from(self, junction: Id, id: PathId) -> Leg {
   if junction == @from {
     Leg { path: id, from: @from, to: @to, seconds: @seconds_out() }
   } else {

@@ -2,7 +2,7 @@
 part of network
 
 // A new junction, some metres along a path, and the new path that's to go on from there.
-pub data Split { path: Id, metres: Length, junction: Id, new_path: Id }
+pub data Split { path: PathId, metres: Length, junction: Id, new_path: PathId }
 
 // Whether `first` and `rest` lead along `whole` by way of the junction, add up to it, and are as
 // open or closed as it was.
@@ -30,7 +30,7 @@ pub spec fn Network.has_split_path(self, was: Network, split: Split) -> Bool {
     and first.length == split.metres
     and is_share(first.climb.up, whole.climb.up, split.metres, whole.length)
     and is_share(first.climb.down, whole.climb.down, split.metres, whole.length)
-    and every id: Id {
+    and every id: PathId {
       id == split.path or id == split.new_path or @paths.row(id) == was.paths.row(id)
     }
 }
@@ -40,7 +40,7 @@ spec fn Network.is_far_end(self, post: Id, split: Split) -> Bool {
 }
 
 // The steer that a post is to have once this network is split.
-pub spec fn Network.steer_after(self, split: Split, post: Id, place: PlaceId) -> Id? {
+pub spec fn Network.steer_after(self, split: Split, post: Id, place: PlaceId) -> PathId? {
   is_passed = @is_far_end(post, split) and @steer_at(post, place) == split.path
   if is_passed { split.new_path } else { @steer_at(post, place) }
 }
@@ -141,14 +141,14 @@ fn TrailPath.parts(self, metres: Length, junction: Id) -> (TrailPath, TrailPath)
 }
 
 // Moves a post's own room for one path, if it has one, to another.
-fn Network.pass_room(edit self, post: Id, from: Id, to: Id) {
+fn Network.pass_room(edit self, post: Id, from: PathId, to: PathId) {
   room = @rooms.get((from, post)) else return
   @rooms.remove((from, post))
   @rooms.put((to, post), room)
 }
 
 // Moves a post's steers by one path to another, even those that are set aside.
-fn Network.pass_steers(edit self, post: Id, from: Id, to: Id) {
+fn Network.pass_steers(edit self, post: Id, from: PathId, to: PathId) {
   claim identical(self, Network { ..old self, steers: @steers })
   claim every key: (PlaceId, Id) {
     is_passed = key.1 == post and (old @steers).row(key) == from

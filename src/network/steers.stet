@@ -1,7 +1,9 @@
 // The steers that the cartographer entered, to send a name along the route that she chose.
 part of network
 
-pub spec fn Network.steer_at(self, post: Id, place: PlaceId) -> Id? { @steers.row((place, post)) }
+pub spec fn Network.steer_at(self, post: Id, place: PlaceId) -> PathId? {
+  @steers.row((place, post))
+}
 
 // A steer is in force if some open walk from its post reaches its place, and obeys every steer for
 // that place. No command puts one at the place's own post.
@@ -44,7 +46,7 @@ fn Network.steers_for(self, place: PlaceId) -> Steers {
 
 // Steers a place along some paths, and returns the walk that's now signed from the first post. If
 // this fails, discard the network, since some of the steers may have been set.
-pub fn Network.steer(edit self, from: Id, place: PlaceId, paths: [Id]) -> List<Step> {
+pub fn Network.steer(edit self, from: Id, place: PlaceId, paths: [PathId]) -> List<Step> {
   claim identical(self, Network { ..old self, steers: @steers })
   claim if (old self).has_no_loose_ends() { @has_no_loose_ends() }
 
@@ -77,7 +79,7 @@ pub fn Network.steer(edit self, from: Id, place: PlaceId, paths: [Id]) -> List<S
 }
 
 // A steer for each post that a hiker leaves, if she walks these paths in order.
-fn Network.steers_along(self, from: Id, place: PlaceId, paths: [Id]) -> Steers {
+fn Network.steers_along(self, from: Id, place: PlaceId, paths: [PathId]) -> Steers {
   claim if succeeds {
     every post, id in result { @path_ends_at(id, post) }
   }
@@ -112,11 +114,11 @@ pub fn Network.unsteer_everywhere(edit self, place: PlaceId) -> Size {
   @steers.remove_range(:under(place)).size
 }
 
-pub spec fn Network.has_steer_by(self, path: Id) -> Bool {
+pub spec fn Network.has_steer_by(self, path: PathId) -> Bool {
   any key: (PlaceId, Id) { @steers.row(key) == path }
 }
 
-fn Network.check_no_steer_names(self, path: Id) {
+fn Network.check_no_steer_names(self, path: PathId) {
   for (place, post), named in @steers.all().to_map() {
     if named == path { fail Refusal.still_steered(path, place, post) }
   }

@@ -2,7 +2,7 @@
 part of routes
 
 // One place's steers. Each is a post, and the path by which the name is to leave it.
-pub type Steers = Map<Id, Id>
+pub type Steers = Map<Id, PathId>
 
 pub spec fn obeys(leg: Leg, steers: Steers) -> Bool {
   every post, path in steers { leg.from != post or leg.path == path }
