@@ -12,10 +12,10 @@
 import server/store
 import ./network { Network, Split, TrailPath }
 import ./plates { Arm, Line, Plates, Replacement }
-import ./values { Id, PathId }
+import ./values { JunctionId, PathId }
 
 // An approved plate, known by the name that its arm had when it was approved.
-pub data PlateId { post: Id, path: PathId, toward: Id }
+pub data PlateId { post: JunctionId, path: PathId, toward: JunctionId }
 
 pub PlateId is Ordered
 

@@ -11,7 +11,7 @@ import ./plates { Arm, Line, Plates }
 import ./refusal { Refusal }
 import ./routes { Leg, Routes, Steers, Step, Trails, Walk }
 import ./schedule { CutOff, Destination, Schedule, SetAside }
-import ./values { Height, Id, Kind, Length, Name, PathId, PlaceId, Room }
+import ./values { Height, JunctionId, Kind, Length, Name, PathId, PlaceId, Room }
 import ./walking { Seconds }
 
 // Every junction has one signpost.
@@ -22,19 +22,26 @@ pub data Climb { up: Height, down: Height }
 
 pub type Status = open | closed
 
-pub data TrailPath { from: Id, to: Id, length: Length, climb: Climb, status: Status = :open }
-  where from != to
+pub data TrailPath {
+  from: JunctionId,
+  to: JunctionId,
+  length: Length,
+  climb: Climb,
+  status: Status = :open,
+} where from != to
 
 pub fn TrailPath.seconds_out(self) -> Seconds { walking.seconds(@length, @climb.up, @climb.down) }
 pub fn TrailPath.seconds_back(self) -> Seconds { walking.seconds(@length, @climb.down, @climb.up) }
 
-pub fn TrailPath.touches(self, junction: Id) -> Bool { @from == junction or @to == junction }
+pub fn TrailPath.touches(self, junction: JunctionId) -> Bool {
+  @from == junction or @to == junction
+}
 
-fn TrailPath.other_end(self, junction: Id) -> Id {
+fn TrailPath.other_end(self, junction: JunctionId) -> JunctionId {
   if @from == junction { @to } else { @from }
 }
 
-pub data Place { name: Name, junction: Id }
+pub data Place { name: Name, junction: JunctionId }
 
 // The key isn't `names.reading`, since a saved network may hold two names that read the same, and
 // the store wouldn't open it.
@@ -50,14 +57,13 @@ pub PlaceIndexes is store.Indexes<PlaceId, Place> {
 data Addition {}
 
 pub type Network {
-  pub readonly junctions: store.Table<Id, Junction> = store.Table(),
+  pub readonly junctions: store.Table<JunctionId, Junction> = store.Table(),
   pub readonly paths: store.Table<PathId, TrailPath> = store.Table(),
   pub readonly places: store.Table<PlaceId, Place, store.InMemory, PlaceIndexes> = store.Table(),
-  additions: store.Table<(PlaceId, Id), Addition> = store.Table(),  // By place, and then by post.
+  additions: store.Table<(PlaceId, JunctionId), Addition> = store.Table(),
   pub readonly standard_room: Room = 4,
-  rooms: store.Table<(PathId, Id), Room> = store.Table(),  // By path, and then by post.
-  // Each is a path, by place and then by post.
-  pub readonly steers: store.Table<(PlaceId, Id), PathId> = store.Table(),
+  rooms: store.Table<(PathId, JunctionId), Room> = store.Table(),
+  pub readonly steers: store.Table<(PlaceId, JunctionId), PathId> = store.Table(),
 }
 
 pub Network is store.Tables
@@ -71,7 +77,7 @@ pub spec fn Network.has_no_loose_ends(self) -> Bool {
       @junctions.row(path.from) is not none and @junctions.row(path.to) is not none
     }
   })
-    and every key: (PlaceId, Id) {
+    and every key: (PlaceId, JunctionId) {
       if @steers.row(key) is some(id) { @path_ends_at(id, key.1) }
     }
 }

@@ -1,8 +1,8 @@
 // What's written on the posts.
-import ./values { Id, Name, PathId }
+import ./values { JunctionId, Name, PathId }
 
 // A post has an arm for each path that leaves its junction.
-pub data Arm { post: Id, path: PathId, toward: Id }
+pub data Arm { post: JunctionId, path: PathId, toward: JunctionId }
 
 // The order of these fields puts a plate's nearest destination first.
 pub data Line { minutes: Int, name: Name }

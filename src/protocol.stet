@@ -3,12 +3,12 @@ import unicode
 import ./names
 import ./network { Climb, Closure, Place, Split, Status, TrailPath }
 import ./refusal { Refusal }
-import ./values { Height, Id, Item, Length, Name, PathId, PlaceId, Room }
+import ./values { Height, Item, JunctionId, Length, Name, PathId, PlaceId, Room }
 
 pub type Request =
   | change(Edit)
   | query(Query)
-  | visit(post: Id)
+  | visit(post: JunctionId)
   | change_post(PostEdit)
   | show
   | leave
@@ -20,7 +20,7 @@ pub type Request =
   | quit
 
 pub type Edit =
-  | add_junction(id: Id)
+  | add_junction(id: JunctionId)
   | add_path(id: PathId, path: TrailPath)
   | set_length(path: PathId, length: Length)
   | set_climb(path: PathId, climb: Climb)
@@ -43,7 +43,7 @@ pub type Query =
   | paths
   | places
   | steers
-  | route(from: Id, place: PlaceId)
+  | route(from: JunctionId, place: PlaceId)
   | schedule
   | check
   | approved
@@ -98,7 +98,7 @@ pub fn parse(line: [u8]) -> Request {
   words = text.words().list()
   verb = verb_of(line) else fail Refusal.unknown_command
   match (verb, words[1..]) {
-    (:junction, [id]) => :change(:add_junction(parse_id(id)))
+    (:junction, [id]) => :change(:add_junction(junction_id(id)))
     (:path, [id, from, to, length]) =>
       :change(:add_path(path_id(id), parse_path(from, to, length, Climb { up: 0, down: 0 })))
     (:path, [id, from, to, length, up, down]) =>
@@ -108,23 +108,23 @@ pub fn parse(line: [u8]) -> Request {
     (:split, [path, metres, junction, new_path]) => :change(:split(Split {
       path: path_id(path),
       metres: parse_length(metres),
-      junction: parse_id(junction),
+      junction: junction_id(junction),
       new_path: path_id(new_path),
     }))
     (:place, [id, junction, _, ..]) => {
-      place = Place { name: parse_name(words[3..]), junction: parse_id(junction) }
+      place = Place { name: parse_name(words[3..]), junction: junction_id(junction) }
       :change(:add_place(place_id(id), place))
     }
     (:rename, [id, _, ..]) => :change(:rename_place(place_id(id), parse_name(words[2..])))
-    (:delete, ["junction", id]) => :change(:delete(:junction(parse_id(id))))
+    (:delete, ["junction", id]) => :change(:delete(:junction(junction_id(id))))
     (:delete, ["path", id]) => :change(:delete(:path(path_id(id))))
     (:delete, ["place", id]) => :change(:delete(:place(place_id(id))))
     (:junctions, []) => :query(:junctions)
     (:paths, []) => :query(:paths)
     (:places, []) => :query(:places)
     (:steers, []) => :query(:steers)
-    (:route, [from, place]) => :query(:route(parse_id(from), place_id(place)))
-    (:visit, [post]) => :visit(parse_id(post))
+    (:route, [from, place]) => :query(:route(junction_id(from), place_id(place)))
+    (:visit, [post]) => :visit(junction_id(post))
     (:add, [place]) => :change_post(:add(place_id(place)))
     (:remove, [place]) => :change_post(:remove(place_id(place)))
     (:steer, [place, _, ..]) =>
@@ -151,7 +151,7 @@ pub fn parse(line: [u8]) -> Request {
   }
 }
 
-fn parse_id(word: Str) -> Id { Id.of(word) else fail bad_id() }
+fn junction_id(word: Str) -> JunctionId { JunctionId.of(word) else fail bad_id() }
 fn path_id(word: Str) -> PathId { PathId.of(word) else fail bad_id() }
 fn place_id(word: Str) -> PlaceId { PlaceId.of(word) else fail bad_id() }
 
@@ -168,7 +168,7 @@ fn parse_name(words: [Str]) -> Name {
 
 fn parse_path(from: Str, to: Str, length: Str, climb: Climb) -> TrailPath {
   if from == to { fail Refusal.same_ends }
-  TrailPath { from: parse_id(from), to: parse_id(to), length: parse_length(length), climb }
+  TrailPath { from: junction_id(from), to: junction_id(to), length: parse_length(length), climb }
 }
 
 fn parse_closure(words: [Str], status: Status) -> Closure {

@@ -1,4 +1,4 @@
-import ./values { Id, Item, Kind, Length, PathId, PlaceId }
+import ./values { Item, JunctionId, Kind, Length, PathId, PlaceId }
 
 // Why a command was refused. A refused command changes nothing.
 pub type Refusal =
@@ -13,20 +13,20 @@ pub type Refusal =
   | name_taken(place: PlaceId)
   | in_use(Item)
   | still_closed(path: PathId)
-  | still_steered(path: PathId, place: PlaceId, post: Id)
+  | still_steered(path: PathId, place: PlaceId, post: JunctionId)
   | already_there(place: PlaceId)
-  | no_route(from: Id, place: PlaceId)
+  | no_route(from: JunctionId, place: PlaceId)
   | not_visiting
   | already_added(place: PlaceId)
   | too_many_names
   | not_shown(place: PlaceId)
   | carried(place: PlaceId, sources: Text)
   | no_arm(path: PathId)
-  | no_way_on(path: PathId, junction: Id)
-  | comes_back(junction: Id)
-  | past_the_place(place: PlaceId, junction: Id)
+  | no_way_on(path: PathId, junction: JunctionId)
+  | comes_back(junction: JunctionId)
+  | past_the_place(place: PlaceId, junction: JunctionId)
   | steered_onto_closure(path: PathId)
-  | would_be_set_aside(post: Id, place: PlaceId)
+  | would_be_set_aside(post: JunctionId, place: PlaceId)
   | too_many_steers
   | not_steered_here(place: PlaceId)
   | not_steered(place: PlaceId)

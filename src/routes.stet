@@ -2,11 +2,11 @@
 part routes/quickest_proofs, routes/steers_in_force
 
 import graph
-import ./values { Id, PathId }
+import ./values { JunctionId, PathId }
 import ./walking { Seconds }
 
 // A path, walked in one direction.
-pub data Leg { path: PathId, from: Id, to: Id, seconds: Seconds }
+pub data Leg { path: PathId, from: JunctionId, to: JunctionId, seconds: Seconds }
 
 // The way on from a junction, and the time from that junction to the goal.
 pub data Step { leg: Leg, seconds_left: Int } where 0 <= seconds_left <= longest_walk
@@ -14,9 +14,9 @@ pub data Step { leg: Leg, seconds_left: Int } where 0 <= seconds_left <= longest
 // The routes from some junctions to one goal. A junction has only one step, so routes that meet
 // stay together.
 pub type Routes {
-  pub readonly goal: Id,
+  pub readonly goal: JunctionId,
   pub readonly obeyed: Steers,
-  pub readonly steps: Map<Id, Step>,
+  pub readonly steps: Map<JunctionId, Step>,
 }
   claim not @steps.has(@goal)
   claim every junction, step in @steps { step.leg.from == junction }
@@ -24,13 +24,13 @@ pub type Routes {
   claim every _, step in @steps { obeys(step.leg, @obeyed) }
 
 // A step either arrives, or leads to another whose time is less by just the leg between them.
-pub spec fn is_continued(step: Step, steps: Map<Id, Step>, goal: Id) -> Bool {
+pub spec fn is_continued(step: Step, steps: Map<JunctionId, Step>, goal: JunctionId) -> Bool {
   if step.leg.to == goal { return step.seconds_left == step.leg.seconds }
   steps.get(step.leg.to) is some(next) and step.seconds_left == step.leg.seconds + next.seconds_left
 }
 
 // The steps from `start` to the goal, of which there are none if no route leaves from there.
-pub fn Routes.walk_from(self, start: Id) -> List<Step> {
+pub fn Routes.walk_from(self, start: JunctionId) -> List<Step> {
   claim result.is_empty() == not @steps.has(start)
   claim if result.last() is some(last) { last.leg.to == @goal }
 
@@ -52,8 +52,8 @@ pub fn Routes.walk_from(self, start: Id) -> List<Step> {
 // The legs that can be walked, laid out once for many searches.
 pub type Trails {
   pub readonly legs: List<Leg>,
-  legs_from: Map<Id, List<Leg>>,
-  nodes: Map<Id, Size>,
+  legs_from: Map<JunctionId, List<Leg>>,
+  nodes: Map<JunctionId, Size>,
   // This has an edge for each leg, from its end to its start, so that a single search from a goal
   // gives every junction's time to it.
   backwards: graph.Network,
@@ -70,7 +70,12 @@ pub type Trails {
     @nodes.get(leg.to) == @edges[edge].0 and @nodes.get(leg.from) == @edges[edge].1
   }
 
-spec fn is_edge_for(backwards: graph.Network, nodes: Map<Id, Size>, edge: Int, leg: Leg) -> Bool {
+spec fn is_edge_for(
+  backwards: graph.Network,
+  nodes: Map<JunctionId, Size>,
+  edge: Int,
+  leg: Leg,
+) -> Bool {
   nodes.get(leg.from) is some(from)
     and nodes.get(leg.to) is some(to)
     and backwards.has_numbered_edge(to, from, edge)
@@ -79,7 +84,7 @@ spec fn is_edge_for(backwards: graph.Network, nodes: Map<Id, Size>, edge: Int, l
 // Claims about every walk, or some walk, use this, since a list in code has a limited size.
 pub spec data Walk { legs: [Leg] }
 
-pub spec fn Trails.has_walk(self, walk: [Leg], start: Id, goal: Id) -> Bool {
+pub spec fn Trails.has_walk(self, walk: [Leg], start: JunctionId, goal: JunctionId) -> Bool {
   if walk.size == 0 { return start == goal }
   @legs.has(walk[0]) and walk[0].from == start and @has_walk(walk[1..], walk[0].to, goal)
 }
@@ -94,7 +99,7 @@ pub const longest_detour = 2 * longest_walk
 
 // If any walk from `start` to the goal obeys the same steers, a route leaves from there, and is at
 // least as quick.
-pub spec fn Routes.is_quickest_from(self, start: Id, trails: Trails) -> Bool {
+pub spec fn Routes.is_quickest_from(self, start: JunctionId, trails: Trails) -> Bool {
   every walk: Walk {
     if start != @goal
         and trails.has_walk(walk.legs, start, @goal)
@@ -106,7 +111,11 @@ pub spec fn Routes.is_quickest_from(self, start: Id, trails: Trails) -> Bool {
 }
 
 // Whether a junction is a start, or some step leads to it.
-pub spec fn is_on_the_way(junction: Id, starts: [Id], steps: Map<Id, Step>) -> Bool {
+pub spec fn is_on_the_way(
+  junction: JunctionId,
+  starts: [JunctionId],
+  steps: Map<JunctionId, Step>,
+) -> Bool {
   starts.has(junction) or any _, earlier in steps { earlier.leg.to == junction }
 }
 
@@ -114,7 +123,7 @@ pub spec fn is_on_the_way(junction: Id, starts: [Id], steps: Map<Id, Step>) -> B
 pub fn Trails.new(take legs: List<Leg>) -> Trails {
   claim result.legs == old legs
 
-  var nodes = Map<Id, Size>(), edges = List<(Int, Int)>()
+  var nodes = Map<JunctionId, Size>(), edges = List<(Int, Int)>()
   for at, leg in legs {
     invariant edges.size == at
     invariant every i in 0..at {
@@ -134,7 +143,7 @@ pub fn Trails.new(take legs: List<Leg>) -> Trails {
 
 // Follows, from each start, the quickest walk to the goal that obeys all these steers. A start that
 // has no such walk is left out.
-fn Trails.routes_obeying(self, goal: Id, starts: [Id], steers: Steers) -> Routes {
+fn Trails.routes_obeying(self, goal: JunctionId, starts: [JunctionId], steers: Steers) -> Routes {
   claim result.goal == goal and identical(result.obeyed, steers)
   claim every _, step in result.steps { @legs.has(step.leg) }
   claim every start in starts { result.is_quickest_from(start, self) }
@@ -143,7 +152,7 @@ fn Trails.routes_obeying(self, goal: Id, starts: [Id], steers: Steers) -> Routes
 
   proof walks_end_at_nodes(self, goal)
   times = @search(goal, steers) else return Routes { goal, obeyed: steers, steps: Map() }
-  var steps = Map<Id, Step>()
+  var steps = Map<JunctionId, Step>()
   for done, start in starts {
     invariant every earlier in starts[..done] {
       earlier == goal or steps.has(earlier) or @time_from(earlier, times) is none
@@ -190,7 +199,7 @@ fn Trails.routes_obeying(self, goal: Id, starts: [Id], steers: Steers) -> Routes
 
 // Every junction's time to the goal, by the legs that the steers allow. It's none if no leg ends
 // there.
-fn Trails.search(self, goal: Id, steers: Steers) -> graph.ShortestPaths? {
+fn Trails.search(self, goal: JunctionId, steers: Steers) -> graph.ShortestPaths? {
   claim if result is some(times) {
     @is_search_from(goal, steers, times)
   } else {
@@ -215,7 +224,7 @@ fn Trails.search(self, goal: Id, steers: Steers) -> graph.ShortestPaths? {
   steered.shortest_paths([goal_node], @costs)
 }
 
-fn Trails.time_from(self, junction: Id, times: graph.ShortestPaths) -> Int? {
+fn Trails.time_from(self, junction: JunctionId, times: graph.ShortestPaths) -> Int? {
   times.cost(try @nodes.get(junction))
 }
 
@@ -223,7 +232,7 @@ fn Trails.time_from(self, junction: Id, times: graph.ShortestPaths) -> Int? {
 // Choosing here keeps an unrelated closure from moving a name to another arm.
 fn Trails.first_leg(
   self,
-  junction: Id,
+  junction: JunctionId,
   seconds_left: Int,
   times: graph.ShortestPaths,
   steers: Steers,

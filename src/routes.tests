@@ -1,8 +1,8 @@
-fn leg(from: Id, to: Id, seconds: Seconds) -> Leg {
+fn leg(from: JunctionId, to: JunctionId, seconds: Seconds) -> Leg {
   Leg { path: PathId("{from}{to}"), from, to, seconds }
 }
 
-fn way(take legs: List<Leg>, start: Id, goal: Id, steers: Steers = Map()) -> Text {
+fn way(take legs: List<Leg>, start: JunctionId, goal: JunctionId, steers: Steers = Map()) -> Text {
   walk = Trails.new(legs).routes_to(goal, [start], steers).walk_from(start)
   walk.map(step => "{step.leg.path} {step.seconds_left}").join(", ")
 }
@@ -40,7 +40,9 @@ test "routes that meet share their steps, and junctions off them have none" {
 // ## Steers
 
 // Each steer is given by its path, whose id begins with the post that it leaves.
-fn steers_by(paths: [PathId]) -> Steers { Map.of(paths, path => (Id(Str(path)[..1]), path)) }
+fn steers_by(paths: [PathId]) -> Steers {
+  Map.of(paths, path => (JunctionId(Str(path)[..1]), path))
+}
 
 // The quickest way from a to z is by b. There's a longer one by c, and d is a dead end.
 fn detour() -> List<Leg> {

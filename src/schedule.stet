@@ -3,17 +3,17 @@ part schedule/hiker_proofs
 
 import ./plates { Arm, Line, Plates, shows }
 import ./routes { Routes, Steers, Step, Trails, is_on_the_way }
-import ./values { Id, Name, PathId }
+import ./values { JunctionId, Name, PathId }
 import ./walking
 
 // A place's junction, the posts where the cartographer added its name, and how she steered it.
-pub data Destination { junction: Id, starts: List<Id>, steers: Steers = Map() }
+pub data Destination { junction: JunctionId, starts: List<JunctionId>, steers: Steers = Map() }
 
 // A name that was added at a post which has no route to it.
-pub data CutOff { post: Id, name: Name }
+pub data CutOff { post: JunctionId, name: Name }
 
 // A steer that isn't in force, whether or not the name is on its post.
-pub data SetAside { post: Id, name: Name, path: PathId }
+pub data SetAside { post: JunctionId, name: Name, path: PathId }
 
 pub type Schedule {
   pub readonly plates: Plates = Map(),
@@ -30,7 +30,7 @@ pub type Schedule {
   }
   claim plates.are_tidy(@plates)
 
-pub spec fn calls_for(steps: Map<Id, Step>, arm: Arm, line: Line) -> Bool {
+pub spec fn calls_for(steps: Map<JunctionId, Step>, arm: Arm, line: Line) -> Bool {
   steps.get(arm.post) is some(step)
     and arm.path == step.leg.path
     and arm.toward == step.leg.to
@@ -47,11 +47,11 @@ pub spec fn serves(routes: Routes, destination: Destination, trails: Trails) -> 
 }
 
 // Whether a post has an arm that shows a name.
-spec fn Schedule.is_signed(self, name: Name, post: Id) -> Bool {
+spec fn Schedule.is_signed(self, name: Name, post: JunctionId) -> Bool {
   @carried.get(name) is some(routes) and routes.steps.has(post)
 }
 
-spec fn is_start(destinations: Map<Name, Destination>, name: Name, post: Id) -> Bool {
+spec fn is_start(destinations: Map<Name, Destination>, name: Name, post: JunctionId) -> Bool {
   destinations.get(name) is some(destination) and destination.starts.has(post)
 }
 
@@ -110,7 +110,7 @@ pub fn Schedule.new(trails: Trails, destinations: Map<Name, Destination>) -> Sch
   schedule
 }
 
-fn cut_off_from(name: Name, starts: [Id], routes: Routes) -> List<CutOff> {
+fn cut_off_from(name: Name, starts: [JunctionId], routes: Routes) -> List<CutOff> {
   claim every lost: CutOff {
     result.has(lost)
       == (lost.name == name and starts.has(lost.post) and not routes.steps.has(lost.post))

@@ -3,7 +3,8 @@ import ./routes { Leg }
 // Paths join a, b and d to c. Each takes 10 minutes toward c, and 1 minute away from it.
 fn star() -> Trails {
   var legs = List<Leg>()
-  for end in ["a", "b", "d"] {
+  ends: List<JunctionId> = ["a", "b", "d"]
+  for end in ends {
     legs.push(Leg { path: PathId("{end}c"), from: end, to: "c", seconds: 600 })
     legs.push(Leg { path: PathId("{end}c"), from: "c", to: end, seconds: 60 })
   }
@@ -11,7 +12,7 @@ fn star() -> Trails {
   Trails.new(legs)
 }
 
-fn schedule_for(destinations: [(Name, Id, List<Id>)]) -> Schedule {
+fn schedule_for(destinations: [(Name, JunctionId, List<JunctionId>)]) -> Schedule {
   by_name =
     Map.of(destinations, ((name, junction, starts)) => (name, Destination { junction, starts }))
   Schedule.new(star(), by_name)

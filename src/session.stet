@@ -12,10 +12,10 @@ import ./protocol { Request, Verb }
 import ./refusal { Refusal }
 import ./reply { Reply }
 import ./state { State, database }
-import ./values { Id }
+import ./values { JunctionId }
 
 pub type Session {
-  pub readonly visiting: Id? = none,
+  pub readonly visiting: JunctionId? = none,
   pub readonly trial: Trial? = none,
   pub readonly has_quit: Bool = false,
 }
@@ -108,7 +108,7 @@ pub fn Session.run(edit self, request: Request) -> Reply {
   }
 }
 
-fn Session.post(self) -> Id { @visiting else fail Refusal.not_visiting }
+fn Session.post(self) -> JunctionId { @visiting else fail Refusal.not_visiting }
 
 // Runs `apply` on a draft of the State, which is saved unless it fails.
 fn change(apply: pure fn(edit State) -> Reply fails Refusal uses nothing) -> Reply {

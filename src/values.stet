@@ -9,8 +9,9 @@ pub const max_room = 20
 pub const max_added_names = 20_000
 pub const max_steers = 20_000
 
-// The short code of a junction, a path or a place. Each of the three has its own set of ids.
-pub type Id = Text where is_id(it)
+// The short codes that things go by. Each kind has its own set, and its own type so that two ids
+// can't be swapped in a call or a key. A post goes by its junction's id.
+pub type JunctionId = distinct Text where is_id(Str(it))
 pub type PathId = distinct Text where is_id(Str(it))
 pub type PlaceId = distinct Text where is_id(Str(it))
 
@@ -19,7 +20,7 @@ fn is_id(text: Str) -> Bool {
 }
 
 // Something in the network, as a command or a refusal names it.
-pub type Item = junction(Id) | path(PathId) | place(PlaceId)
+pub type Item = junction(JunctionId) | path(PathId) | place(PlaceId)
 
 pub fn Item.label(self) -> Text {
   match self {

@@ -6,7 +6,7 @@ import ../plates { Arm }
 import ../protocol { Edit }
 import ../reply { Reply }
 import ../state { State }
-import ../values { Id, PathId, PlaceId }
+import ../values { JunctionId, PathId, PlaceId }
 
 pub fn apply(edit state: State, command: Edit) -> Reply {
   claim if succeeds and (old state).is_in_step() { state.is_in_step() }
@@ -57,7 +57,7 @@ pub fn apply(edit state: State, command: Edit) -> Reply {
     == if command is :set_standard_room(room) { room } else { old state.network.standard_room }
 
   // An added name stays until its place or its post is deleted.
-  claim every post: Id {
+  claim every post: JunctionId {
     every place: PlaceId {
       command == :delete(:place(place))
         or command == :delete(:junction(post))
@@ -67,7 +67,7 @@ pub fn apply(edit state: State, command: Edit) -> Reply {
 
   // A steer stays until its place is deleted, or a split passes it to the new path. It keeps its
   // path from being deleted.
-  claim every post: Id {
+  claim every post: JunctionId {
     every place: PlaceId {
       state.network.steer_at(post, place) == match command {
         :delete(:place(deleted)) if succeeds and deleted == place => none

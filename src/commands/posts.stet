@@ -6,9 +6,9 @@ import ../protocol { PostEdit }
 import ../refusal { Refusal }
 import ../reply { Reply }
 import ../schedule { SetAside }
-import ../values { Id, PathId, PlaceId }
+import ../values { JunctionId, PathId, PlaceId }
 
-pub fn run(edit network: Network, post: Id, command: PostEdit) -> Reply {
+pub fn run(edit network: Network, post: JunctionId, command: PostEdit) -> Reply {
   // Only the arm that's named, at this post, gets another room.
   claim every arm: Arm {
     network.own_room(arm) == match command {
@@ -24,7 +24,7 @@ pub fn run(edit network: Network, post: Id, command: PostEdit) -> Reply {
 
   // Only the name that's given is added or removed, and only at this post.
   claim if succeeds {
-    every at: Id {
+    every at: JunctionId {
       every place: PlaceId {
         network.has_addition(at, place) == match command {
           :add(added) if at == post and place == added => true
@@ -37,7 +37,7 @@ pub fn run(edit network: Network, post: Id, command: PostEdit) -> Reply {
 
   // Only the place that's given is steered or unsteered, and each steer that's set is in force.
   claim if succeeds {
-    every at: Id {
+    every at: JunctionId {
       every place: PlaceId {
         is_kept = network.steer_at(at, place) == (old network).steer_at(at, place)
         match command {
@@ -70,16 +70,16 @@ pub fn run(edit network: Network, post: Id, command: PostEdit) -> Reply {
   }
 }
 
-fn add(edit network: Network, post: Id, place: PlaceId) -> Reply {
+fn add(edit network: Network, post: JunctionId, place: PlaceId) -> Reply {
   walk = network.add_name(post, place)
   summary = describe.walk(network.place(place), walk[0])
   reply.ok("{summary}, signed at {walk.size.with_noun("post")}")
 }
 
 // Only an addition can be removed. Taking a carried name off one post would break its route.
-fn remove(edit network: Network, post: Id, place: PlaceId) -> Reply {
+fn remove(edit network: Network, post: JunctionId, place: PlaceId) -> Reply {
   name = network.place(place).name
-  sources = network.posts_carrying(place, through: post).join(", ")
+  sources = network.posts_carrying(place, through: post).map(id => "{id}").join(", ")
   was_added_here = network.remove_name(post, place)
   match (was_added_here, sources.is_empty()) {
     (true, true) => reply.ok("removed {name}")
@@ -89,14 +89,14 @@ fn remove(edit network: Network, post: Id, place: PlaceId) -> Reply {
   }
 }
 
-fn steer(edit network: Network, post: Id, place: PlaceId, paths: [PathId]) -> Reply {
+fn steer(edit network: Network, post: JunctionId, place: PlaceId, paths: [PathId]) -> Reply {
   walk = network.steer(post, place, paths)
   summary = describe.walk(network.place(place), walk[0])
   quickest = describe.signed_time(network.quickest_walk(post, place)[0])
   reply.ok("{summary}; the quickest way is {quickest}", walk.map(step => describe.step(step)))
 }
 
-fn unsteer(edit network: Network, post: Id, place: PlaceId) -> Reply {
+fn unsteer(edit network: Network, post: JunctionId, place: PlaceId) -> Reply {
   _ = network.place(place)
   network.unsteer(post, place)
   reply.ok("removed 1 steer")
@@ -110,7 +110,7 @@ fn unsteer_everywhere(edit network: Network, place: PlaceId) -> Reply {
 }
 
 // Lists each arm of a post, and says where each of its names comes from.
-pub fn show(network: Network, post: Id) -> Reply {
+pub fn show(network: Network, post: JunctionId) -> Reply {
   network.check_junction(post)
   schedule = network.schedule()
   set_aside = schedule.set_aside.filter(ignored => ignored.post == post)
@@ -132,7 +132,7 @@ pub fn show(network: Network, post: Id) -> Reply {
   reply.ok("at post {post}", lines)
 }
 
-fn origin(network: Network, post: Id, line: Line, set_aside_here: [SetAside]) -> Text {
+fn origin(network: Network, post: JunctionId, line: Line, set_aside_here: [SetAside]) -> Text {
   place = network.place_named(line.name) else panic("a plate only names places")
   source = if network.is_added(post, place) { "added here" } else { "carried" }
   is_steered = network.steers.has((place, post))

@@ -40,7 +40,7 @@ pub fn Network.delete_path(edit self, id: PathId) {
 
 // ## The arms at their ends
 
-spec fn Network.path_ends_at(self, id: PathId, junction: Id) -> Bool {
+spec fn Network.path_ends_at(self, id: PathId, junction: JunctionId) -> Bool {
   @paths.row(id) is some(path) and (path.from == junction or path.to == junction)
 }
 
@@ -50,7 +50,7 @@ pub spec fn Network.has_arm(self, arm: Arm) -> Bool {
   (arm.post, arm.toward) == (path.from, path.to) or (arm.post, arm.toward) == (path.to, path.from)
 }
 
-pub fn Network.arms_at(self, post: Id) -> List<Arm> {
+pub fn Network.arms_at(self, post: JunctionId) -> List<Arm> {
   leaving = @paths.all().to_list().filter(((_, path)) => path.touches(post))
   leaving.map(((id, path)) => Arm { post, path: id, toward: path.other_end(post) })
 }

@@ -65,14 +65,14 @@ pub fn Network.delete_place(edit self, id: PlaceId) {
     identical(self, old self)
   }
 
-  claim every post: Id {
+  claim every post: JunctionId {
     every place: PlaceId {
       is_forgotten = succeeds and place == id
       @has_addition(post, place) == ((old self).has_addition(post, place) and not is_forgotten)
     }
   }
 
-  claim every key: (PlaceId, Id) {
+  claim every key: (PlaceId, JunctionId) {
     @steers.row(key) == if succeeds and key.0 == id { none } else { (old @steers).row(key) }
   }
 

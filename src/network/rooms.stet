@@ -16,7 +16,7 @@ pub fn Network.set_standard_room(edit self, room: Room) {
 }
 
 // With none, the arm goes back to the standard room.
-pub fn Network.set_room(edit self, post: Id, path: PathId, room: Room?) {
+pub fn Network.set_room(edit self, post: JunctionId, path: PathId, room: Room?) {
   claim succeeds == (@paths.row(path) is some(it) and (it.from == post or it.to == post))
   claim identical(self, Network { ..old self, rooms: @rooms })
   claim every arm: Arm {

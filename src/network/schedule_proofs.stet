@@ -14,7 +14,7 @@ spec fn Network.has_place_named(self, name: Name) -> Bool {
 }
 
 // Whether these open paths lead from one junction to the other.
-pub spec fn Network.has_walk(self, walk: [Leg], start: Id, goal: Id) -> Bool {
+pub spec fn Network.has_walk(self, walk: [Leg], start: JunctionId, goal: JunctionId) -> Bool {
   if walk.size == 0 { return start == goal }
   @can_walk(walk[0]) and walk[0].from == start and @has_walk(walk[1..], walk[0].to, goal)
 }
@@ -29,7 +29,7 @@ pub spec fn Network.is_signed_by(self, made: Schedule) -> Bool {
         made.carried.get(place.name) is some(found)
           and @is_routed_by(id, place, found)
           and @has_set_aside(id, place, made)
-          and every post: Id {
+          and every post: JunctionId {
             made.cut_off.has(CutOff { post, name: place.name })
               == (@has_addition(post, id) and not found.steps.has(post))
           }
@@ -56,12 +56,12 @@ spec fn Network.is_routed_by(self, id: PlaceId, place: Place, found: Routes) -> 
     and (every post, _ in found.steps {
       @has_addition(post, id) or any _, earlier in found.steps { earlier.leg.to == post }
     })
-    and every post: Id {
+    and every post: JunctionId {
       if @has_addition(post, id) or found.steps.has(post) { @has_no_quicker_walk(post, found) }
     }
 }
 
-spec fn Network.has_no_quicker_walk(self, post: Id, found: Routes) -> Bool {
+spec fn Network.has_no_quicker_walk(self, post: JunctionId, found: Routes) -> Bool {
   every walk: Walk {
     if post != found.goal
         and @has_walk(walk.legs, post, found.goal)
@@ -81,7 +81,7 @@ pub proof fn added_name_is_shown(
   made: Schedule,
   id: PlaceId,
   place: Place,
-  post: Id,
+  post: JunctionId,
   walk: [Leg],
 ) {
   require network.is_signed_by(made), network.places.row(id) == place
@@ -154,7 +154,7 @@ pub proof fn steers_never_lose_a_name(
   made: Schedule,
   id: PlaceId,
   place: Place,
-  post: Id,
+  post: JunctionId,
   walk: [Leg],
 ) {
   require network.is_signed_by(made), network.places.row(id) == place
@@ -172,7 +172,7 @@ pub proof fn steers_never_lose_a_name(
   }
 }
 
-pub spec fn is_shown_at(made: Schedule, post: Id, name: Name) -> Bool {
+pub spec fn is_shown_at(made: Schedule, post: JunctionId, name: Name) -> Bool {
   any arm, lines in made.plates {
     arm.post == post and any line in lines { line.name == name }
   }
@@ -183,7 +183,7 @@ spec fn Network.is_detour(
   detour: Walk,
   id: PlaceId,
   place: Place,
-  start: Id,
+  start: JunctionId,
   direct: Int,
 ) -> Bool {
   @has_walk(detour.legs, start, place.junction)
@@ -193,7 +193,13 @@ spec fn Network.is_detour(
 
 // A hiker can follow any open walk as far as the first steer that's in force, and from there the
 // walk that puts it in force.
-proof fn some_detour_obeys(network: Network, id: PlaceId, place: Place, start: Id, walk: [Leg]) {
+proof fn some_detour_obeys(
+  network: Network,
+  id: PlaceId,
+  place: Place,
+  start: JunctionId,
+  walk: [Leg],
+) {
   require network.places.row(id) == place, network.has_walk(walk, start, place.junction)
   claim any detour: Walk {
     network.is_detour(detour, id, place, start, routes.duration(walk))
@@ -233,14 +239,20 @@ spec fn Network.has_destinations(self, destinations: Map<Name, Destination>) -> 
 spec fn Network.is_destination(self, id: PlaceId, place: Place, wanted: Destination) -> Bool {
   wanted.junction == place.junction
     and @has_steers(id, wanted.steers)
-    and every post: Id { wanted.starts.has(post) == @has_addition(post, id) }
+    and every post: JunctionId { wanted.starts.has(post) == @has_addition(post, id) }
 }
 
 spec fn Network.has_trails(self, trails: Trails) -> Bool {
   every leg: Leg { trails.legs.has(leg) == @can_walk(leg) }
 }
 
-proof fn walk_is_on_trails(network: Network, trails: Trails, walk: [Leg], start: Id, goal: Id) {
+proof fn walk_is_on_trails(
+  network: Network,
+  trails: Trails,
+  walk: [Leg],
+  start: JunctionId,
+  goal: JunctionId,
+) {
   require network.has_trails(trails)
   claim trails.has_walk(walk, start, goal) == network.has_walk(walk, start, goal)
 
@@ -255,7 +267,7 @@ proof fn in_force_on_trails(
   id: PlaceId,
   place: Place,
   steers: Steers,
-  post: Id,
+  post: JunctionId,
 ) {
   require network.has_trails(trails), network.has_steers(id, steers)
   require network.places.row(id) == place
@@ -283,7 +295,7 @@ proof fn steers_in_force_on_trails(
   require network.places.row(id) == place, trails.are_in_force(obeyed, place.junction, steers)
   claim network.has_steers_in_force(id, obeyed)
 
-  prove every post: Id {
+  prove every post: JunctionId {
     obeyed.get(post)
       == if network.is_in_force(post, id) { network.steer_at(post, id) } else { none }
   } by {
@@ -304,7 +316,7 @@ proof fn serving_is_routing(
   claim network.is_routed_by(id, place, found)
 
   steers_in_force_on_trails(network, trails, id, place, wanted.steers, found.obeyed)
-  prove every post: Id {
+  prove every post: JunctionId {
     if found.is_quickest_from(post, trails) { network.has_no_quicker_walk(post, found) }
   }
 }

@@ -14,7 +14,7 @@ pub proof fn split_cuts_off_no_name(
   made: Schedule,
   id: PlaceId,
   place: Place,
-  post: Id,
+  post: JunctionId,
   walk: [Leg],
 ) {
   require now.is_split_of(was, split), now.is_signed_by(made), was.places.row(id) == place
@@ -39,7 +39,7 @@ pub proof fn split_sets_no_steer_aside(
   split: Split,
   id: PlaceId,
   place: Place,
-  post: Id,
+  post: JunctionId,
   walk: [Leg],
 ) {
   require now.is_split_of(was, split), was.places.row(id) == place
@@ -59,8 +59,8 @@ spec fn Network.stands_in_for(
   walk: [Leg],
   was: Network,
   place: PlaceId,
-  start: Id,
-  goal: Id,
+  start: JunctionId,
+  goal: JunctionId,
 ) -> Bool {
   @has_walk(way.legs, start, goal)
     and routes.duration(way.legs) <= 2 * routes.duration(walk)
@@ -68,7 +68,7 @@ spec fn Network.stands_in_for(
 }
 
 // The leg that leaves a junction by a path.
-spec fn TrailPath.leg_from(self, junction: Id, id: PathId) -> Leg {
+spec fn TrailPath.leg_from(self, junction: JunctionId, id: PathId) -> Leg {
   if junction == @from {
     Leg { path: id, from: @from, to: @to, seconds: @seconds_out() }
   } else {
@@ -100,7 +100,14 @@ proof fn leg_survives_split(was: Network, now: Network, split: Split, place: Pla
   )
 }
 
-proof fn walks_join(network: Network, first: [Leg], rest: [Leg], start: Id, middle: Id, goal: Id) {
+proof fn walks_join(
+  network: Network,
+  first: [Leg],
+  rest: [Leg],
+  start: JunctionId,
+  middle: JunctionId,
+  goal: JunctionId,
+) {
   require network.has_walk(first, start, middle), network.has_walk(rest, middle, goal)
   claim network.has_walk(first + rest, start, goal)
 
@@ -114,8 +121,8 @@ proof fn walk_survives_split(
   now: Network,
   split: Split,
   place: PlaceId,
-  start: Id,
-  goal: Id,
+  start: JunctionId,
+  goal: JunctionId,
   walk: [Leg],
 ) {
   require now.is_split_of(was, split), was.has_walk(walk, start, goal)

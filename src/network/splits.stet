@@ -2,11 +2,16 @@
 part of network
 
 // A new junction, some metres along a path, and the new path that's to go on from there.
-pub data Split { path: PathId, metres: Length, junction: Id, new_path: PathId }
+pub data Split { path: PathId, metres: Length, junction: JunctionId, new_path: PathId }
 
 // Whether `first` and `rest` lead along `whole` by way of the junction, add up to it, and are as
 // open or closed as it was.
-spec fn TrailPath.is_made_of(self, first: TrailPath, rest: TrailPath, junction: Id) -> Bool {
+spec fn TrailPath.is_made_of(
+  self,
+  first: TrailPath,
+  rest: TrailPath,
+  junction: JunctionId,
+) -> Bool {
   (first.from, first.to, rest.from, rest.to) == (@from, junction, junction, @to)
     and first.length + rest.length == @length
     and first.climb.up + rest.climb.up == @climb.up
@@ -35,12 +40,12 @@ pub spec fn Network.has_split_path(self, was: Network, split: Split) -> Bool {
     }
 }
 
-spec fn Network.is_far_end(self, post: Id, split: Split) -> Bool {
+spec fn Network.is_far_end(self, post: JunctionId, split: Split) -> Bool {
   @paths.row(split.path)?.to == post
 }
 
 // The steer that a post is to have once this network is split.
-pub spec fn Network.steer_after(self, split: Split, post: Id, place: PlaceId) -> PathId? {
+pub spec fn Network.steer_after(self, split: Split, post: JunctionId, place: PlaceId) -> PathId? {
   is_passed = @is_far_end(post, split) and @steer_at(post, place) == split.path
   if is_passed { split.new_path } else { @steer_at(post, place) }
 }
@@ -68,7 +73,7 @@ pub spec fn Network.is_split_of(self, was: Network, split: Split) -> Bool {
     and identical(@places, was.places)
     and identical(@additions, was.additions)
     and (every place: PlaceId { @steer_at(split.junction, place) is none })
-    and every post: Id {
+    and every post: JunctionId {
       every place: PlaceId {
         @steer_at(post, place) == was.steer_after(split, post, place)
       }
@@ -92,7 +97,7 @@ pub fn Network.split_path(edit self, split: Split) {
       and @junctions.differs_only_at(old @junctions, split.junction)
   }
 
-  claim every post: Id {
+  claim every post: JunctionId {
     every place: PlaceId {
       @steer_at(post, place)
         == if succeeds {
@@ -129,7 +134,7 @@ pub fn Network.split_path(edit self, split: Split) {
 
 // The part of a path up to a junction that's some metres along it, and the rest. Both keep its
 // status, since only a trial may reopen any stretch of a closed path.
-fn TrailPath.parts(self, metres: Length, junction: Id) -> (TrailPath, TrailPath) {
+fn TrailPath.parts(self, metres: Length, junction: JunctionId) -> (TrailPath, TrailPath) {
   require metres < @length, not @touches(junction)
 
   first = Climb { up: @climb.up * metres / @length, down: @climb.down * metres / @length }
@@ -141,23 +146,23 @@ fn TrailPath.parts(self, metres: Length, junction: Id) -> (TrailPath, TrailPath)
 }
 
 // Moves a post's own room for one path, if it has one, to another.
-fn Network.pass_room(edit self, post: Id, from: PathId, to: PathId) {
+fn Network.pass_room(edit self, post: JunctionId, from: PathId, to: PathId) {
   room = @rooms.get((from, post)) else return
   @rooms.remove((from, post))
   @rooms.put((to, post), room)
 }
 
 // Moves a post's steers by one path to another, even those that are set aside.
-fn Network.pass_steers(edit self, post: Id, from: PathId, to: PathId) {
+fn Network.pass_steers(edit self, post: JunctionId, from: PathId, to: PathId) {
   claim identical(self, Network { ..old self, steers: @steers })
-  claim every key: (PlaceId, Id) {
+  claim every key: (PlaceId, JunctionId) {
     is_passed = key.1 == post and (old @steers).row(key) == from
     @steers.row(key) == if is_passed { to } else { (old @steers).row(key) }
   }
 
   all_steers = @steers.all().to_map()
   for key, path in all_steers {
-    invariant every other: (PlaceId, Id) {
+    invariant every other: (PlaceId, JunctionId) {
       is_passed = other.1 == post and all_steers.get(other) == from and not _rest.has(other)
       @steers.row(other) == if is_passed { to } else { all_steers.get(other) }
     }

@@ -1,4 +1,4 @@
-fn trail(from: Id, to: Id, length: Length, up: Height, down: Height) -> TrailPath {
+fn trail(from: JunctionId, to: JunctionId, length: Length, up: Height, down: Height) -> TrailPath {
   TrailPath { from, to, length, climb: Climb { up, down } }
 }
 

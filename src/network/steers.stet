@@ -1,13 +1,13 @@
 // The steers that the cartographer entered, to send a name along the route that she chose.
 part of network
 
-pub spec fn Network.steer_at(self, post: Id, place: PlaceId) -> PathId? {
+pub spec fn Network.steer_at(self, post: JunctionId, place: PlaceId) -> PathId? {
   @steers.row((place, post))
 }
 
 // A steer is in force if some open walk from its post reaches its place, and obeys every steer for
 // that place. No command puts one at the place's own post.
-pub spec fn Network.is_in_force(self, post: Id, place: PlaceId) -> Bool {
+pub spec fn Network.is_in_force(self, post: JunctionId, place: PlaceId) -> Bool {
   goal = @places.row(place)?.junction else return false
   @steer_at(post, place) is not none and post != goal and any walk: Walk {
     @has_walk(walk.legs, post, goal)
@@ -29,11 +29,11 @@ pub spec fn Network.obeys_steers_in_force(self, walk: [Leg], place: PlaceId) -> 
 }
 
 spec fn Network.has_steers(self, place: PlaceId, steers: Steers) -> Bool {
-  every post: Id { steers.get(post) == @steer_at(post, place) }
+  every post: JunctionId { steers.get(post) == @steer_at(post, place) }
 }
 
 spec fn Network.has_steers_in_force(self, place: PlaceId, steers: Steers) -> Bool {
-  every post: Id {
+  every post: JunctionId {
     steers.get(post) == if @is_in_force(post, place) { @steer_at(post, place) } else { none }
   }
 }
@@ -46,12 +46,12 @@ fn Network.steers_for(self, place: PlaceId) -> Steers {
 
 // Steers a place along some paths, and returns the walk that's now signed from the first post. If
 // this fails, discard the network, since some of the steers may have been set.
-pub fn Network.steer(edit self, from: Id, place: PlaceId, paths: [PathId]) -> List<Step> {
+pub fn Network.steer(edit self, from: JunctionId, place: PlaceId, paths: [PathId]) -> List<Step> {
   claim identical(self, Network { ..old self, steers: @steers })
   claim if (old self).has_no_loose_ends() { @has_no_loose_ends() }
 
   // It removes no steer, and leaves other places' alone. Each that it sets is in force.
-  claim every post: Id {
+  claim every post: JunctionId {
     every steered: PlaceId {
       if succeeds and @steer_at(post, steered) != (old self).steer_at(post, steered) {
         steered == place and @is_in_force(post, place)
@@ -61,7 +61,7 @@ pub fn Network.steer(edit self, from: Id, place: PlaceId, paths: [PathId]) -> Li
 
   given = @steers_along(from, place, paths)
   for post, path in given {
-    invariant every key: (PlaceId, Id) {
+    invariant every key: (PlaceId, JunctionId) {
       @steers.row(key) == (old @steers).row(key)
         or (key.0 == place and given.has(key.1) and @steers.row(key) == given.get(key.1))
     }
@@ -79,7 +79,7 @@ pub fn Network.steer(edit self, from: Id, place: PlaceId, paths: [PathId]) -> Li
 }
 
 // A steer for each post that a hiker leaves, if she walks these paths in order.
-fn Network.steers_along(self, from: Id, place: PlaceId, paths: [PathId]) -> Steers {
+fn Network.steers_along(self, from: JunctionId, place: PlaceId, paths: [PathId]) -> Steers {
   claim if succeeds {
     every post, id in result { @path_ends_at(id, post) }
   }
@@ -99,7 +99,7 @@ fn Network.steers_along(self, from: Id, place: PlaceId, paths: [PathId]) -> Stee
   given
 }
 
-pub fn Network.unsteer(edit self, post: Id, place: PlaceId) {
+pub fn Network.unsteer(edit self, post: JunctionId, place: PlaceId) {
   if not @steers.has((place, post)) { fail Refusal.not_steered_here(place) }
   @steers.remove((place, post))
 }
@@ -107,7 +107,7 @@ pub fn Network.unsteer(edit self, post: Id, place: PlaceId) {
 // Returns how many steers there were to remove.
 pub fn Network.unsteer_everywhere(edit self, place: PlaceId) -> Size {
   claim identical(self, Network { ..old self, steers: @steers })
-  claim every key: (PlaceId, Id) {
+  claim every key: (PlaceId, JunctionId) {
     @steers.row(key) == if key.0 == place { none } else { (old @steers).row(key) }
   }
 
@@ -115,7 +115,7 @@ pub fn Network.unsteer_everywhere(edit self, place: PlaceId) -> Size {
 }
 
 pub spec fn Network.has_steer_by(self, path: PathId) -> Bool {
-  any key: (PlaceId, Id) { @steers.row(key) == path }
+  any key: (PlaceId, JunctionId) { @steers.row(key) == path }
 }
 
 fn Network.check_no_steer_names(self, path: PathId) {

@@ -30,7 +30,7 @@ pub fn Network.trails(self) -> Trails {
   Trails.new(legs)
 }
 
-fn Network.routes_to(self, place: PlaceId, starts: [Id]) -> Routes {
+fn Network.routes_to(self, place: PlaceId, starts: [JunctionId]) -> Routes {
   claim if succeeds { @has_steers_in_force(place, result.obeyed) }
 
   (trails, entered, steers) = (@trails(), @place(place), @steers_for(place))
@@ -40,7 +40,7 @@ fn Network.routes_to(self, place: PlaceId, starts: [Id]) -> Routes {
 }
 
 // The walk along which a name would be signed from a post.
-pub fn Network.walk(self, from: Id, place: PlaceId) -> List<Step> {
+pub fn Network.walk(self, from: JunctionId, place: PlaceId) -> List<Step> {
   claim if succeeds { not result.is_empty() }
 
   @check_junction(from)
@@ -51,6 +51,6 @@ pub fn Network.walk(self, from: Id, place: PlaceId) -> List<Step> {
 }
 
 // The walk that would be signed if the place had no steers.
-pub fn Network.quickest_walk(self, from: Id, place: PlaceId) -> List<Step> {
+pub fn Network.quickest_walk(self, from: JunctionId, place: PlaceId) -> List<Step> {
   @trails().routes_to(@place(place).junction, [from], Map()).walk_from(from)
 }

@@ -1,7 +1,12 @@
 // Proves that the search's times are those of the quickest walks.
 part of routes
 
-spec fn Trails.is_search_from(self, goal: Id, steers: Steers, times: graph.ShortestPaths) -> Bool {
+spec fn Trails.is_search_from(
+  self,
+  goal: JunctionId,
+  steers: Steers,
+  times: graph.ShortestPaths,
+) -> Bool {
   @time_from(goal, times) == 0 and every leg in @legs {
     if obeys(leg, steers)
         and @time_from(leg.to, times) is some(rest)
@@ -13,10 +18,10 @@ spec fn Trails.is_search_from(self, goal: Id, steers: Steers, times: graph.Short
 
 proof fn no_walk_is_a_shortcut(
   trails: Trails,
-  goal: Id,
+  goal: JunctionId,
   steers: Steers,
   times: graph.ShortestPaths,
-  start: Id,
+  start: JunctionId,
   walk: [Leg],
 ) {
   require trails.is_search_from(goal, steers, times), trails.has_walk(walk, start, goal)
@@ -32,7 +37,7 @@ proof fn search_time_is_quickest(
   trails: Trails,
   times: graph.ShortestPaths,
   found: Routes,
-  start: Id,
+  start: JunctionId,
 ) {
   require trails.is_search_from(found.goal, found.obeyed, times)
   require start == found.goal
@@ -50,8 +55,8 @@ proof fn search_time_is_quickest(
   }
 }
 
-proof fn walks_end_at_nodes(trails: Trails, goal: Id) {
-  claim every start: Id {
+proof fn walks_end_at_nodes(trails: Trails, goal: JunctionId) {
+  claim every start: JunctionId {
     every walk: Walk {
       if trails.has_walk(walk.legs, start, goal) { start == goal or trails.nodes.has(goal) }
     }
@@ -60,7 +65,7 @@ proof fn walks_end_at_nodes(trails: Trails, goal: Id) {
   }
 }
 
-proof fn walk_ends_at_node(trails: Trails, walk: [Leg], start: Id, goal: Id) {
+proof fn walk_ends_at_node(trails: Trails, walk: [Leg], start: JunctionId, goal: JunctionId) {
   require trails.has_walk(walk, start, goal)
   claim start == goal or trails.nodes.has(goal)
 

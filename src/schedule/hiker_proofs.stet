@@ -5,7 +5,7 @@ pub spec fn Schedule.points_to(self, name: Name, arm: Arm) -> Bool {
   @plates.get(arm) is some(lines) and any line in lines { line.name == name }
 }
 
-spec fn Schedule.is_reached(self, name: Name, junction: Id) -> Bool {
+spec fn Schedule.is_reached(self, name: Name, junction: JunctionId) -> Bool {
   @carried.get(name) is some(routes) and routes.goal == junction
 }
 
@@ -71,7 +71,7 @@ pub proof fn never_circles(schedule: Schedule, name: Name, walk: [Arm]) {
   gets_nearer(schedule, name, walk, walk.size - 1)
 }
 
-spec fn Schedule.seconds_left(self, name: Name, junction: Id) -> Int {
+spec fn Schedule.seconds_left(self, name: Name, junction: JunctionId) -> Int {
   routes = @carried.get(name) else return 0
   routes.steps.get(junction)?.seconds_left else 0
 }
