@@ -1,6 +1,6 @@
 // The lines that replies are made of.
 import ./approved_plates { PlateId }
-import ./network { Closure, Overfull, Place, TrailPath }
+import ./network { Closure, Overfull, Place, Steer, TrailPath }
 import ./plates { Arm, Line, Plates, Replacement }
 import ./routes { Step }
 import ./schedule { CutOff, Schedule, SetAside }
@@ -18,6 +18,11 @@ pub fn path(id: PathId, entered: TrailPath) -> Text {
 }
 
 pub fn place(id: PlaceId, entered: Place) -> Text { "{id}: {entered.name}, at {entered.junction}" }
+
+pub fn steer(entered: Steer) -> Text {
+  status = if entered.is_in_force { "" } else { ", set aside" }
+  "{entered.place} at {entered.post} by {entered.path}{status}"
+}
 
 pub fn signed_time(from: Step) -> Text {
   walking.wording(walking.signed_minutes(from.seconds_left))
@@ -67,14 +72,14 @@ fn overfull(found: Overfull) -> Text {
 
 pub fn cut_off(lost: CutOff) -> Text { "cut off: no open route from {lost.post} to {lost.name}" }
 
-pub fn set_aside(steer: SetAside) -> Text {
-  "set aside: {steer.name} at {steer.post} by {steer.path}"
+pub fn set_aside(ignored: SetAside) -> Text {
+  "set aside: {ignored.name} at {ignored.post} by {ignored.path}"
 }
 
 pub fn problems(arms: [Overfull], made: Schedule) -> List<Text> {
   arms.map(found => overfull(found))
     + made.cut_off.map(lost => cut_off(lost))
-    + made.set_aside.map(steer => set_aside(steer))
+    + made.set_aside.map(ignored => set_aside(ignored))
 }
 
 pub fn closure(planned: Closure) -> Text {

@@ -1,9 +1,7 @@
 // The commands that only read.
 import ../describe
-import ../network { Network }
 import ../protocol { Query }
 import ../reply { Reply }
-import ../schedule { SetAside }
 import ../state { State }
 import ./approval
 
@@ -17,7 +15,7 @@ pub fn run(state: State, query: Query) -> Reply {
       "place",
       network.places.all().to_list().map(((id, place)) => describe.place(id, place)),
     )
-    :steers => listing("steer", steer_lines(network))
+    :steers => listing("steer", network.all_steers().map(steer => describe.steer(steer)))
     :route(from, place) => {
       walk = network.walk(from, place)
       reply.ok(describe.walk(network.place(place), walk[0]), walk.map(step => describe.step(step)))
@@ -27,14 +25,6 @@ pub fn run(state: State, query: Query) -> Reply {
     :changes => approval.changes(state)
     :approved => approval.approved(state)
   }
-}
-
-fn steer_lines(network: Network) -> List<Text> {
-  set_aside = Set.of(network.schedule().set_aside)
-  network.steers.all().to_list().map((((place, post), path)) => {
-    is_set_aside = set_aside.has(SetAside { post, name: network.place(place).name, path })
-    "{place} at {post} by {path}{if is_set_aside { ", set aside" } else { "" }}"
-  })
 }
 
 fn listing(noun: Str, take lines: List<Text>) -> Reply {

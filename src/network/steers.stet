@@ -44,6 +44,40 @@ fn Network.steers_for(self, place: PlaceId) -> Steers {
   Map.of(@steers.all().under(place).to_list(), (((_, post), path)) => (post, path))
 }
 
+pub data Steer { place: PlaceId, post: JunctionId, path: PathId, is_in_force: Bool }
+
+// Every steer, by place and then by post.
+pub fn Network.all_steers(self) -> List<Steer> {
+  claim every steer: Steer { result.has(steer) == @has_steer(steer) }
+
+  trails = @trails()
+  var all = List<Steer>()
+  all_places = @places.all().to_map()
+  for id, place in all_places {
+    invariant every steer: Steer {
+      all.has(steer) == (@has_steer(steer) and not _rest.has(steer.place))
+    }
+
+    steers = @steers_for(id)
+    in_force = trails.steers_in_force(place.junction, steers)
+    proof steers_in_force_on_trails(self, trails, id, place, steers, in_force)
+    all += steers.map((post, path) => Steer {
+      place: id,
+      post,
+      path,
+      is_in_force: in_force.has(post),
+    })
+  }
+
+  all
+}
+
+spec fn Network.has_steer(self, steer: Steer) -> Bool {
+  @places.row(steer.place) is not none
+    and @steer_at(steer.post, steer.place) == steer.path
+    and @is_in_force(steer.post, steer.place) == steer.is_in_force
+}
+
 // Steers a place along some paths, and returns the walk that's now signed from the first post. If
 // this fails, discard the network, since some of the steers may have been set.
 pub fn Network.steer(edit self, from: JunctionId, place: PlaceId, paths: [PathId]) -> List<Step> {

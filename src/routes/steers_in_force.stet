@@ -46,7 +46,7 @@ pub spec fn Trails.can_obey(self, post: JunctionId, goal: JunctionId, steers: St
   }
 }
 
-fn Trails.steers_in_force(self, goal: JunctionId, steers: Steers) -> Steers {
+pub fn Trails.steers_in_force(self, goal: JunctionId, steers: Steers) -> Steers {
   claim @are_in_force(result, goal, steers)
 
   if steers.is_empty() { return Map() }  // Most places have none, and need only one search.
