@@ -1,6 +1,7 @@
-// The lines that replies are made of.
+// Words the network, its plates and its warnings as lines of replies. Each command words its own
+// last line.
 import ./approved_plates { PlateId }
-import ./network { Closure, Overfull, Place, Steer, TrailPath }
+import ./network { Closure, Overfull, Place, Sign, Steer, TrailPath }
 import ./plates { Arm, Line, Plates, Replacement }
 import ./routes { Step }
 import ./schedule { CutOff, Schedule, SetAside }
@@ -18,6 +19,8 @@ pub fn path(id: PathId, entered: TrailPath) -> Text {
 }
 
 pub fn place(id: PlaceId, entered: Place) -> Text { "{id}: {entered.name}, at {entered.junction}" }
+
+pub fn place_here(entered: Place) -> Text { "here: {entered.name}" }
 
 pub fn steer(entered: Steer) -> Text {
   status = if entered.is_in_force { "" } else { ", set aside" }
@@ -38,11 +41,21 @@ pub fn step(taken: Step) -> Text {
 
 fn arm(which: Arm) -> Text { "{which.post}/{which.path} to {which.toward}" }
 
-pub fn arm_in_use(which: Arm, count: Size, room: Room) -> Text {
+fn arm_in_use(which: Arm, count: Size, room: Room) -> Text {
   "{arm(which)}, {count} of {room}{if count > room { ", overfull" } else { "" }}"
 }
 
-pub fn line(shown: Line) -> Text { "{shown.name} {walking.wording(shown.minutes)}" }
+pub fn arm_with_signs(which: Arm, signs: [Sign], room: Room) -> List<Text> {
+  [arm_in_use(which, signs.size, room)] + signs.map(shown => "  {sign(shown)}")
+}
+
+fn sign(shown: Sign) -> Text {
+  source = if shown.is_added { "added here" } else { "carried" }
+  steered = if shown.is_steered { ", steered" } else { "" }
+  "{line(shown.line)} ({shown.place}, {source}{steered})"
+}
+
+fn line(shown: Line) -> Text { "{shown.name} {walking.wording(shown.minutes)}" }
 
 fn wording(lines: [Line]) -> Text { lines.map(shown => line(shown)).join(" | ") }
 
@@ -70,16 +83,18 @@ fn overfull(found: Overfull) -> Text {
   "{arm_in_use(found.arm, found.lines.size, found.room)}: {wording(found.lines)}"
 }
 
-pub fn cut_off(lost: CutOff) -> Text { "cut off: no open route from {lost.post} to {lost.name}" }
+fn cut_off(lost: CutOff) -> Text { "cut off: no open route from {lost.post} to {lost.name}" }
 
-pub fn set_aside(ignored: SetAside) -> Text {
+fn set_aside(ignored: SetAside) -> Text {
   "set aside: {ignored.name} at {ignored.post} by {ignored.path}"
 }
 
+pub fn warnings(names: [CutOff], steers: [SetAside]) -> List<Text> {
+  names.map(lost => cut_off(lost)) + steers.map(ignored => set_aside(ignored))
+}
+
 pub fn problems(arms: [Overfull], made: Schedule) -> List<Text> {
-  arms.map(found => overfull(found))
-    + made.cut_off.map(lost => cut_off(lost))
-    + made.set_aside.map(ignored => set_aside(ignored))
+  arms.map(found => overfull(found)) + warnings(made.cut_off, made.set_aside)
 }
 
 pub fn closure(planned: Closure) -> Text {

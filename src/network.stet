@@ -2,7 +2,7 @@
 // saved, and each part in network/ has one job.
 part network/junctions, network/paths, network/places, network/closures, network/splits
 part network/added_names, network/steers, network/rooms, network/walks, network/working_schedule
-part network/schedule_proofs, network/split_proofs
+part network/post_view, network/schedule_proofs, network/split_proofs
 
 import unicode
 import server/store
@@ -43,8 +43,9 @@ fn TrailPath.other_end(self, junction: JunctionId) -> JunctionId {
 
 pub data Place { name: Name, junction: JunctionId }
 
-// The key isn't `names.reading`, since a saved network may hold two names that read the same, and
-// the store wouldn't open it.
+// Nothing is looked up by this. It has the store refuse data in which two places have the very same
+// name, which the schedule's claims rely on. The key isn't `names.reading`, since a saved network
+// may hold two names that read the same, and the store wouldn't open it.
 pub data PlaceIndexes { name: store.Index<Text> }
 
 pub PlaceIndexes is store.Indexes<PlaceId, Place> {
@@ -63,7 +64,7 @@ pub type Network {
   additions: store.Table<(PlaceId, JunctionId), Addition> = store.Table(),
   pub readonly standard_room: Room = 4,
   rooms: store.Table<(PathId, JunctionId), Room> = store.Table(),
-  pub readonly steers: store.Table<(PlaceId, JunctionId), PathId> = store.Table(),
+  steers: store.Table<(PlaceId, JunctionId), PathId> = store.Table(),
 }
 
 pub Network is store.Tables

@@ -135,7 +135,7 @@ fn Schedule.carry(edit self, name: Name, routes: Routes) {
   proved require not @carried.has(name)
   claim identical(@carried, (old @carried).with_entry(name, routes))
 
-  for post, step in routes.steps {
+  for _, step in routes.steps {
     invariant plates.are_tidy(@plates)
     invariant every arm: Arm {
       every line: Line {
@@ -147,15 +147,18 @@ fn Schedule.carry(edit self, name: Name, routes: Routes) {
       }
     }
 
-    minutes = walking.signed_minutes(step.seconds_left)
-    add_line(
-      edit @plates,
-      Arm { post, path: step.leg.path, toward: step.leg.to },
-      Line { minutes, name },
-    )
+    add_line(edit @plates, arm_for(step), line_for(step, name))
   }
 
   @carried = proof_only(@carried.with_entry(name, routes))
+}
+
+pub fn arm_for(step: Step) -> Arm {
+  Arm { post: step.leg.from, path: step.leg.path, toward: step.leg.to }
+}
+
+pub fn line_for(step: Step, name: Name) -> Line {
+  Line { minutes: walking.signed_minutes(step.seconds_left), name }
 }
 
 fn add_line(edit all: Plates, on: Arm, take added: Line) {

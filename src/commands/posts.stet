@@ -1,11 +1,10 @@
 // The editing mode, in which the cartographer stands at one post.
 import ../describe
 import ../network { Network }
-import ../plates { Arm, Line }
+import ../plates { Arm }
 import ../protocol { PostEdit }
 import ../refusal { Refusal }
 import ../reply { Reply }
-import ../schedule { SetAside }
 import ../values { JunctionId, PathId, PlaceId }
 
 pub fn run(edit network: Network, post: JunctionId, command: PostEdit) -> Reply {
@@ -112,30 +111,12 @@ fn unsteer_everywhere(edit network: Network, place: PlaceId) -> Reply {
 // Lists each arm of a post, and says where each of its names comes from.
 pub fn show(network: Network, post: JunctionId) -> Reply {
   network.check_junction(post)
-  schedule = network.schedule()
-  set_aside = schedule.set_aside.filter(ignored => ignored.post == post)
+  view = network.view(post)
   places_here = network.places.all().values().filter(place => place.junction == post)
-  var lines = places_here.map(place => "here: {place.name}")
+  var lines = places_here.map(place => describe.place_here(place))
   for arm in network.arms_at(post) {
-    plate = plates.lines_on(schedule.plates, arm)
-    lines.push(describe.arm_in_use(arm, plate.size, network.room(arm)))
-    for line in plate {
-      lines.push("  {describe.line(line)} ({origin(network, post, line, set_aside)})")
-    }
+    lines += describe.arm_with_signs(arm, view.signs_on(arm), network.room(arm))
   }
 
-  for lost in schedule.cut_off {
-    if lost.post == post { lines.push(describe.cut_off(lost)) }
-  }
-
-  lines += set_aside.map(ignored => describe.set_aside(ignored))
-  reply.ok("at post {post}", lines)
-}
-
-fn origin(network: Network, post: JunctionId, line: Line, set_aside_here: [SetAside]) -> Text {
-  place = network.place_named(line.name) else panic("a plate only names places")
-  source = if network.is_added(post, place) { "added here" } else { "carried" }
-  is_steered = network.steers.has((place, post))
-    and not set_aside_here.any(ignored => ignored.name == line.name)
-  "{place}, {source}{if is_steered { ", steered" } else { "" }}"
+  reply.ok("at post {post}", lines + describe.warnings(view.cut_off, view.set_aside))
 }

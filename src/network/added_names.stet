@@ -5,7 +5,7 @@ pub spec fn Network.has_addition(self, post: JunctionId, place: PlaceId) -> Bool
   @additions.row((place, post)) is not none
 }
 
-pub fn Network.is_added(self, post: JunctionId, place: PlaceId) -> Bool {
+fn Network.is_added(self, post: JunctionId, place: PlaceId) -> Bool {
   @additions.has((place, post))
 }
 

@@ -5,11 +5,6 @@ pub fn Network.place(self, id: PlaceId) -> Place {
   @places.get(id) else fail Refusal.missing(:place(id))
 }
 
-pub fn Network.place_named(self, name: Name) -> PlaceId? {
-  (id, _) = try @places.find(it => it.name, unicode.name_key(name))
-  id
-}
-
 // Hikers go by the name, so two places whose names read the same could send them back and forth.
 spec fn Network.is_name_free(self, id: PlaceId, name: Name) -> Bool {
   every other: PlaceId {

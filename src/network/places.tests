@@ -1,4 +1,4 @@
-test "names that were saved before they were refused still fit the places' table" {
+test "names that were saved before they were refused still fit the places' table, each with its own id" {
   saved: List<Name> = [
     "Río",
     "Rı\u{301}o",
@@ -9,9 +9,22 @@ test "names that were saved before they were refused still fit the places' table
     "\u{fffa}",
   ]
   var network = Network.new()
+  network.add_junction("foot")
+  network.add_junction("top")
+  network.add_path("ridge", TrailPath {
+    from: "foot",
+    to: "top",
+    length: 9,
+    climb: Climb { up: 0, down: 0 },
+  })
+
   for at, name in saved {
-    network.places.insert(PlaceId("p{at}"), Place { name, junction: "top" })
+    id = PlaceId("p{at}")
+    network.places.insert(id, Place { name, junction: "top" })
+    _ = network.add_name("foot", id)
   }
 
-  for at, name in saved { expect network.place_named(name) == PlaceId("p{at}") }
+  signs = network.view("foot").signs
+  expect signs.map(sign => sign.line.name) == saved
+  for at, sign in signs { expect sign.place == PlaceId("p{at}") }
 }
