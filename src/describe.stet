@@ -1,10 +1,10 @@
 // Words the network, its plates and its warnings as lines of replies. Each command words its own
 // last line.
 import ./approved_plates { PlateId }
-import ./network { Closure, Overfull, Place, Sign, Steer, TrailPath }
+import ./network { Closure, Overfull, Place, Steer, TrailPath }
 import ./plates { Arm, Line, Plates, Replacement }
 import ./routes { Step }
-import ./schedule { CutOff, Schedule, SetAside }
+import ./schedule { CutOff, Schedule, SetAside, Sign }
 import ./values { PathId, PlaceId, Room }
 import ./walking { Seconds }
 

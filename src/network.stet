@@ -2,7 +2,7 @@
 // saved, and each part in network/ has one job.
 part network/junctions, network/paths, network/places, network/closures, network/splits
 part network/added_names, network/steers, network/rooms, network/walks, network/working_schedule
-part network/post_view, network/schedule_proofs, network/split_proofs
+part network/schedule_proofs, network/split_proofs
 
 import unicode
 import server/store
@@ -10,7 +10,7 @@ import ./names
 import ./plates { Arm, Line, Plates }
 import ./refusal { Refusal }
 import ./routes { Leg, Routes, Steers, Step, Trails, Walk }
-import ./schedule { CutOff, Destination, Schedule, SetAside }
+import ./schedule { CutOff, Destination, PostView, Schedule, SetAside }
 import ./values { Height, JunctionId, Kind, Length, Name, PathId, PlaceId, Room }
 import ./walking { Seconds }
 

@@ -1,13 +1,23 @@
 // Carries each destination along its routes, and gathers the names into plates.
-part schedule/hiker_proofs
+part schedule/post_view, schedule/hiker_proofs
 
 import ./plates { Arm, Line, Plates, shows }
 import ./routes { Routes, Steers, Step, Trails, is_on_the_way }
-import ./values { JunctionId, Name, PathId }
+import ./values { JunctionId, Name, PathId, PlaceId }
 import ./walking
 
-// A place's junction, the posts where the cartographer added its name, and how she steered it.
-pub data Destination { junction: JunctionId, starts: List<JunctionId>, steers: Steers = Map() }
+// A place and its junction, the posts where the cartographer added its name, and how she steered
+// it.
+pub data Destination {
+  place: PlaceId,
+  junction: JunctionId,
+  starts: List<JunctionId>,
+  steers: Steers = Map(),
+}
+
+fn Destination.routes_on(self, trails: Trails) -> Routes {
+  trails.routes_to(@junction, @starts, @steers)
+}
 
 // A name that was added at a post which has no route to it.
 pub data CutOff { post: JunctionId, name: Name }
@@ -77,8 +87,18 @@ pub spec fn Schedule.is_for(self, destinations: Map<Name, Destination>, trails: 
     }
 }
 
+// Whether each name is carried along the very routes that the search gives, even where some tie.
+spec fn Schedule.has_routes_of(self, destinations: Map<Name, Destination>, trails: Trails) -> Bool {
+  every name, destination in destinations {
+    if @carried.get(name) is some(routes) {
+      if destination.routes_on(trails) returns found { identical(routes, found) }
+    }
+  }
+}
+
 pub fn Schedule.new(trails: Trails, destinations: Map<Name, Destination>) -> Schedule {
   claim result.is_for(destinations, trails)
+  claim result.has_routes_of(destinations, trails)
 
   var schedule = Schedule {}
   for name, destination in destinations {
@@ -90,6 +110,7 @@ pub fn Schedule.new(trails: Trails, destinations: Map<Name, Destination>) -> Sch
       if schedule.carried.get(other) is some(found) { serves(found, wanted, trails) }
     }
 
+    invariant schedule.has_routes_of(destinations, trails)
     invariant every lost: CutOff {
       schedule.cut_off.has(lost)
         == (is_start(destinations, lost.name, lost.post)
@@ -101,7 +122,7 @@ pub fn Schedule.new(trails: Trails, destinations: Map<Name, Destination>) -> Sch
       schedule.set_aside.has(steer) == schedule.ignores(steer, destinations)
     }
 
-    routes = trails.routes_to(destination.junction, destination.starts, destination.steers)
+    routes = destination.routes_on(trails)
     schedule.carry(name, routes)
     schedule.cut_off += cut_off_from(name, destination.starts, routes)
     schedule.set_aside += set_aside_from(name, destination.steers, routes)
@@ -153,11 +174,11 @@ fn Schedule.carry(edit self, name: Name, routes: Routes) {
   @carried = proof_only(@carried.with_entry(name, routes))
 }
 
-pub fn arm_for(step: Step) -> Arm {
+fn arm_for(step: Step) -> Arm {
   Arm { post: step.leg.from, path: step.leg.path, toward: step.leg.to }
 }
 
-pub fn line_for(step: Step, name: Name) -> Line {
+fn line_for(step: Step, name: Name) -> Line {
   Line { minutes: walking.signed_minutes(step.seconds_left), name }
 }
 

@@ -13,8 +13,13 @@ fn star() -> Trails {
 }
 
 fn schedule_for(destinations: [(Name, JunctionId, List<JunctionId>)]) -> Schedule {
-  by_name =
-    Map.of(destinations, ((name, junction, starts)) => (name, Destination { junction, starts }))
+  by_name = Map.of(
+    destinations,
+    ((name, junction, starts)) => (
+      name,
+      Destination { place: PlaceId(name.lower_ascii()), junction, starts },
+    ),
+  )
   Schedule.new(star(), by_name)
 }
 

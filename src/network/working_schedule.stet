@@ -27,6 +27,12 @@ pub fn Network.schedule(self) -> Schedule {
   made
 }
 
+pub fn Network.view(self, post: JunctionId) -> PostView {
+  claim if @schedule() returns made { result.agrees_with(made, post) }
+
+  PostView.new(@trails(), @destinations(), post)
+}
+
 fn Network.destinations(self) -> Map<Name, Destination> {
   claim if @has_distinct_names() { @has_destinations(result) }
 
@@ -41,6 +47,7 @@ fn Network.destinations(self) -> Map<Name, Destination> {
     }
 
     destinations[place.name] = Destination {
+      place: id,
       junction: place.junction,
       starts: @starts(id),
       steers: @steers_for(id),
