@@ -1,5 +1,8 @@
 # Notes
 
+## Open questions
+- Should an invisible character between a Greek letter's small iota and a later accent make a second name? Today `ᾳ`, U+200B, U+0301 is accepted beside `ᾴ`, against rule 12. Ignoring case turns that iota into a letter before the invisible character is dropped, so the accent lands on the iota. It's left as it is, since mending it would let in the name's capitals, `ΑΙ`, U+200B, U+0301, which are refused beside it now.
+
 ## What must always hold
 1. Once a destination appears, whether or not it's steered, it appears at every later junction on the way there. Following it never leads in a circle, or onto a closed path. Its signed times never increase along the route, and never promise a quicker walk than was calculated.
 2. A name is on each post where it was added, whatever its steers, whenever any open route leads from there to its place.

@@ -134,6 +134,14 @@ test "no way to spell an i makes a name another name, whatever its accents" {
   }
 }
 
+test "case and spaces are evened out both before and after a character's form" {
+  expect_same_name("ᾳ\u{ff9e}", "ΑΙ\u{ff9e}")
+  expect_same_name("Devil \u{301}s", "Devil \u{2800}\u{301}s")
+  expect_same_name("Hut™", "Huttm")
+  expect_same_name("Hut ¨", "Hut¨")
+  expect_same_name("6\u{2033} Rock", "6'' Rock")
+}
+
 test "names that a hiker can tell apart are allowed, and kept as they were typed" {
   // The Persian name has a non-joiner, and the Japanese one a variation selector.
   distinct = [
