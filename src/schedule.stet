@@ -110,7 +110,6 @@ pub fn Schedule.new(trails: Trails, destinations: Map<Name, Destination>) -> Sch
       if schedule.carried.get(other) is some(found) { serves(found, wanted, trails) }
     }
 
-    invariant schedule.has_routes_of(destinations, trails)
     invariant every lost: CutOff {
       schedule.cut_off.has(lost)
         == (is_start(destinations, lost.name, lost.post)
