@@ -1,7 +1,7 @@
 # Notes
 
 ## Open questions
-- Should an invisible character between a Greek letter's small iota and a later accent make a second name? Today `ᾳ`, U+200B, U+0301 is accepted beside `ᾴ`, against rule 12. Ignoring case turns that iota into a letter before the invisible character is dropped, so the accent lands on the iota. It's left as it is, since mending it would let in the name's capitals, `ΑΙ`, U+200B, U+0301, which are refused beside it now.
+- Should an invisible character between a Greek letter's small iota and a later accent make a second name? Today `ᾳ`, U+200B, U+0301 is accepted beside `ᾴ`, against rule 12. Ignoring case turns that iota into a letter before the invisible character is dropped, so the accent lands on the iota. It's left as it is for now, since dropping the invisible character first would let in the name's capitals, `ΑΙ`, U+200B, U+0301, which are refused beside it now.
 
 ## What must always hold
 1. Once a destination appears, whether or not it's steered, it appears at every later junction on the way there. Following it never leads in a circle, or onto a closed path. Its signed times never increase along the route, and never promise a quicker walk than was calculated.
@@ -38,6 +38,7 @@ These are the ones that neither SPEC.md nor README.md gives.
 - `steer` is refused whole if a path doesn't go on from the last, if the walk comes to a junction twice (its first post counts) or goes on from the place's junction, or if one of its steers would be set aside at once, even one that's there already.
 - `unsteer` is refused if there's nothing to remove.
 - A steer that's set aside can still be unsteered, still passes to a split's new path, and still keeps its path from being deleted. That refusal gives the first steer that `steers` lists, and a closed path's own refusal comes before it.
+- A split's new path can be deleted even if a steered route takes it, unless a steer names that path.
 - A steer that's set aside gets its warning even if its name isn't on that post. The warnings come by place id and then post id, after the cut-off names and before any note.
 
 **Closures**
