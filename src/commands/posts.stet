@@ -112,10 +112,11 @@ fn unsteer_everywhere(edit network: Network, place: PlaceId) -> Reply {
 pub fn show(network: Network, post: JunctionId) -> Reply {
   network.check_junction(post)
   view = network.view(post)
+  signs = view.signs_by_arm()
   places_here = network.places.all().values().filter(place => place.junction == post)
   var lines = places_here.map(place => describe.place_here(place))
   for arm in network.arms_at(post) {
-    lines += describe.arm_with_signs(arm, view.signs_on(arm), network.room(arm))
+    lines += describe.arm_with_signs(arm, signs.get(arm) else [], network.room(arm))
   }
 
   reply.ok("at post {post}", lines + describe.warnings(view.cut_off, view.set_aside))

@@ -9,9 +9,9 @@ pub data PostView {
   set_aside: List<SetAside> = [],
 }
 
-// The signs on one arm, in the order of its plate.
-pub fn PostView.signs_on(self, arm: Arm) -> List<Sign> {
-  @signs.filter(sign => sign.arm == arm).sorted_by(sign => sign.line)
+// Each arm's signs, in the order of its plate.
+pub fn PostView.signs_by_arm(self) -> Map<Arm, List<Sign>> {
+  @signs.sorted_by(sign => sign.line).group_by(sign => sign.arm)
 }
 
 // Whether it has just the schedule's lines and warnings for that post.
